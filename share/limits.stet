@@ -1,0 +1,6 @@
+// The numbers that the server enforces and the page explains.
+
+pub const first_charm_count = 3
+
+// Anyone can make an account, so these keep one person from filling the server.
+pub const max_bracelets = 50
