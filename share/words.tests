@@ -1,0 +1,77 @@
+test "a charm is one word, in any script" {
+  expect is_word(each("moon", "Café", "cafe\u{301}", "R2D2", "луна", "月", "चाँद", "1999"))
+  expect is_word("a".repeat(20)) and not is_word("a".repeat(21))
+}
+
+test "a charm can't be a phrase, a picture or invisible" {
+  expect not is_word(
+    each("", " ", "full moon", "moon ", "yo-yo", "a_b", "🌙", "\u{301}", "\u{3164}", "mo\u{200b}on")
+  )
+}
+
+test "a thing has a word in it, and fits on a card" {
+  expect is_thing(each("Grandma's kitchen", "🎂 Cake", "7"))
+  expect not is_thing("") and not is_thing(" ?! ")
+  expect is_thing("é".repeat(40)) and not is_thing("é".repeat(41))
+}
+
+test "capitals, accents and fancy letters don't make a new word" {
+  expect matches("cafe", each("CAFE", "Café", "cafe\u{301}", "ｃａｆｅ", "𝐜𝐚𝐟𝐞", "Cafés"))
+  expect matches("Луна", "луна") and matches("Straße", "STRASSE")
+}
+
+test "nor does a regular plural" {
+  (one, many) = each(
+    ("cat", "cats"),
+    ("box", "boxes"),
+    ("berry", "berries"),
+    ("cookie", "cookies"),
+    ("sky", "skies"),
+    ("pie", "pies"),
+    ("glass", "glasses"),
+    ("bus", "buses"),
+    ("house", "houses"),
+    ("octopus", "octopuses"),
+    ("potato", "potatoes"),
+    ("shoe", "shoes"),
+    ("witch", "witches"),
+    ("rose", "roses"),
+    ("menu", "menus"),
+    ("axe", "axes"),
+    ("lens", "lenses"),
+    ("gas", "gases"),
+    ("waltz", "waltzes"),
+    ("maze", "mazes"),
+  )
+  expect matches(one, many)
+}
+
+test "words that only look alike don't match" {
+  (word, other) = each(
+    ("his", "hi"),
+    ("toe", "to"),
+    ("care", "car"),
+    ("cares", "car"),
+    ("moon", "moonlight"),
+    ("princess", "prince"),
+    ("tease", "tea"),
+    ("please", "plea"),
+    ("tense", "ten"),
+  )
+  expect not matches(word, other)
+}
+
+test "a thing mentions each of its words, and itself run together" {
+  expect mentions("Grandma's red yo-yo", each("grandma", "grandmas", "RED", "yo", "yoyo"))
+  expect mentions("Ice\u{a0}cream", "cream") and mentions("Ice cream", "icecreams")
+  expect mentions("Cats and dogs", "cat")
+}
+
+test "a thing doesn't mention a piece of one of its words" {
+  expect not mentions("Lighthouse keeper", each("light", "house", "keep"))
+}
+
+test "any two charms are both mentioned by a thing that's made of them" (a: Word, b: Word) {
+  thing = "{a}{each(" ", "-", ", ")}{b}"
+  expect mentions(thing, a) and mentions(thing, b)
+}
