@@ -12,6 +12,23 @@ pub fn is_word(text: Str) -> Bool {
 
 pub fn is_thing(text: Str) -> Bool { text.char_count() <= 40 and has_letter(text) }
 
+// Says why `word` can't be a new charm, or returns none if it can.
+pub fn clash(word: Str, charms: [Word], pool: [Thing]) -> Text? {
+  claim (result is none)
+    == ((every charm in charms { not matches(charm, word) })
+      and (every thing in pool { not mentions(thing, word) }))
+
+  for charm in charms {
+    if matches(charm, word) { return "“{word}” matches the charm “{charm}”." }
+  }
+
+  for thing in pool {
+    if mentions(thing, word) { return "“{word}” matches “{thing}”, which is in the pool." }
+  }
+
+  none
+}
+
 pub fn matches(word: Str, other: Str) -> Bool { are_alike(spelling(word), spelling(other)) }
 
 // Whether `word` matches a word in `thing`. A charm has no spaces or punctuation, so "yoyo" counts

@@ -2,6 +2,8 @@ import server/access_test { Customer }
 import server/scenarios { anonymous }
 import server/two_worlds
 import ./account { joined, signed_in }
+import ./bracelets { start_bracelet }
+import ./game/bracelet { Title }
 import ./main { play }
 import ./people { invited }
 
@@ -45,6 +47,7 @@ fn set_up_users(name: Str) -> Customer {
   expect signed_out.post("/_calls/sign_out", "").status() == 204
   ((clerk, _), (leaver, leaver_id)) =
     (invited("clerk-{name}", :staff), invited("left-{name}", :staff))
+  _ = start_bracelet(user, Title.of(name) else panic("a name fits in a title"))
   Customer {
     people: [user],
     staff: [copy admin, copy clerk],  // They may see every user's data.

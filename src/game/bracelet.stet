@@ -1,4 +1,9 @@
 // One group's game, as it's saved. Nothing in it is secret from its players.
+import calls
+import unicode
+import /share/limits { candidate_count, first_charm_count }
+import /share/words { Thing, Word, matches, mentions }
+import ./pool
 
 pub type Title = Text
   where not it.is_blank() and it.char_count() <= 60, "Enter a name of up to 60 characters."
@@ -7,4 +12,44 @@ pub data Bracelet {
   title: Title,
   host: Text,
   players: List<Text>,  // These are account ids, in the order that they'll give.
+  pool: List<Thing> = [],
+  charms: List<Word> = [],  // The first three, and then one for each clue.
+}
+
+pub fn start(title: Title, host: Str, first_charms: [Text], things: Str) -> Bracelet {
+  if first_charms.size != first_charm_count {
+    fail calls.invalid("A bracelet starts with {first_charm_count} charms.")
+  }
+
+  var bracelet = Bracelet { title, host, players: [host] }
+  _ = pool.add(edit bracelet, things)
+  if bracelet.pool.size < candidate_count {
+    fail calls.invalid("The pool needs {candidate_count} different things.", field: "things")
+  }
+
+  for typed in first_charms { bracelet.add_charm(read_charm(typed)) }
+  bracelet
+}
+
+pub fn read_charm(typed: Str) -> Word {
+  Word.of(unicode.trim(typed))
+    else fail calls.invalid("A charm is one word, of up to 20 letters or digits.")
+}
+
+pub fn Bracelet.add_charm(edit self, word: Word) {
+  // A charm is refused for these two reasons, and for no other.
+  claim fails
+    == ((any charm in old @charms { matches(charm, word) })
+      or (any thing in old @pool { mentions(thing, word) }))
+
+  // This holds even if there's a mistake in what counts as a match.
+  claim if succeeds {
+    not (old @charms).has(word) and every thing in @pool { thing != word }
+  }
+
+  claim if succeeds { @charms == (old @charms) + [word] } else { @charms == old @charms }
+  claim identical(self, Bracelet { ..old self, charms: @charms })
+
+  if words.clash(word, @charms, @pool) is some(reason) { fail calls.invalid(reason) }
+  @charms.push(word)
 }

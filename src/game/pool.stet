@@ -1,0 +1,42 @@
+// The things to guess.
+import calls
+import unicode
+import /share/limits { max_pool_size }
+import /share/words { Thing, mentions, spelling }
+import ./bracelet { Bracelet }
+
+// Adds a thing for each line, unless the pool already has it. Returns how many were new.
+pub fn add(edit bracelet: Bracelet, lines: Str) -> Int {
+  size_before = bracelet.pool.size
+  var known = Set.of(bracelet.pool.map(thing => spelling(thing)))
+  for line in lines.lines() {
+    thing = read_thing(line) else continue
+    if known.add(spelling(thing)) { add_thing(edit bracelet, thing) }
+  }
+
+  bracelet.pool.size - size_before
+}
+
+// Returns none for a blank line.
+fn read_thing(line: Str) -> Thing? {
+  text = unicode.words(line).join(" ")
+  if text.is_empty() { return none }
+  Thing.of(text)
+    else fail refusal("“{unicode.truncate(text, 45)}” needs a word, and at most 40 characters.")
+}
+
+fn add_thing(edit bracelet: Bracelet, thing: Thing) {
+  for charm in bracelet.charms {
+    if mentions(thing, charm) {
+      fail refusal("“{thing}” can't join the pool, since “{charm}” is a charm.")
+    }
+  }
+
+  if bracelet.pool.size >= max_pool_size {
+    fail refusal("A pool holds at most {max_pool_size} things.")
+  }
+
+  bracelet.pool.push(thing)
+}
+
+fn refusal(message: Str) -> calls.CallError { calls.invalid(message, field: "things") }
