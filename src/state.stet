@@ -4,6 +4,7 @@ import server/members
 import server/saved_state
 import server/store
 import ./game/bracelet { Bracelet }
+import ./game/rules as game_rules
 import ./roles { Role }
 
 // A form shows the message that follows each `where`.
@@ -58,5 +59,32 @@ pub State is saved_state.Stored {
 
     only_players = bracelets.all_old_rows(before.bracelets, was => was.players.has(tx.user_id))
     tx.guard_rule("only its players change a bracelet", only_players)
+
+    only_host = after.each_change(before, (was, now) => {
+      was.host == tx.user_id or game_rules.keeps_hosts_choices(was, now)
+    })
+
+    tx.guard_rule("only the host changes the name, the pool or the host", only_host)
+
+    charms_stay = after.each_change(before, game_rules.keeps_charms)
+    kept_charms = tx.keeps_rule("a charm is never changed or taken off", charms_stay)
+    proved require kept_charms
+
+    charms_are_free = after.each_change(before, game_rules.new_charms_are_free)
+    kept_charms_free =
+      tx.keeps_rule("a new charm matches no charm, and no word in the pool", charms_are_free)
+    proved require kept_charms_free
+
+    things_are_free = after.each_change(before, game_rules.new_things_are_free)
+    kept_things_free = tx.keeps_rule("no word of a new thing matches a charm", things_are_free)
+    proved require kept_things_free
   }
+}
+
+// Whether `rule` holds for each bracelet that has been added or edited since `before`.
+fn State.each_change(self, before: State, rule: fn(Bracelet, Bracelet) -> Bool) -> Bool {
+  @bracelets.all_changes(before.bracelets, (_, old_row, new_row) => {
+    now = new_row else return true
+    rule(old_row else Bracelet { title: now.title, host: now.host, players: [] }, now)
+  })
 }

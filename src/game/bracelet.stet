@@ -16,7 +16,28 @@ pub data Bracelet {
   charms: List<Word> = [],  // The first three, and then one for each clue.
 }
 
+spec fn Bracelet.has_no_clash(self) -> Bool {
+  every i in 0..@charms.size {
+    (every earlier in 0..i { not matches(@charms[earlier], @charms[i]) })
+      and (every thing in @pool { not mentions(thing, @charms[i]) })
+  }
+}
+
 pub fn start(title: Title, host: Str, first_charms: [Text], things: Str) -> Bracelet {
+  claim if succeeds {
+    result.charms.size == first_charm_count and result.has_no_clash()
+  }
+
+  claim if succeeds {
+    identical(result, Bracelet {
+      title,
+      host,
+      players: [host],
+      pool: result.pool,
+      charms: result.charms,
+    })
+  }
+
   if first_charms.size != first_charm_count {
     fail calls.invalid("A bracelet starts with {first_charm_count} charms.")
   }
@@ -27,7 +48,12 @@ pub fn start(title: Title, host: Str, first_charms: [Text], things: Str) -> Brac
     fail calls.invalid("The pool needs {candidate_count} different things.", field: "things")
   }
 
-  for typed in first_charms { bracelet.add_charm(read_charm(typed)) }
+  for typed in first_charms {
+    invariant bracelet.has_no_clash()
+
+    bracelet.add_charm(read_charm(typed))
+  }
+
   bracelet
 }
 

@@ -7,6 +7,12 @@ import ./bracelet { Bracelet }
 
 // Adds a thing for each line, unless the pool already has it. Returns how many were new.
 pub fn add(edit bracelet: Bracelet, lines: Str) -> Int {
+  claim identical(bracelet, Bracelet { ..old bracelet, pool: bracelet.pool })
+  claim every thing in old bracelet.pool { bracelet.pool.has(thing) }
+  claim every thing in bracelet.pool {
+    (old bracelet.pool).has(thing) or every charm in bracelet.charms { not mentions(thing, charm) }
+  }
+
   size_before = bracelet.pool.size
   var known = Set.of(bracelet.pool.map(thing => spelling(thing)))
   for line in lines.lines() {
@@ -26,6 +32,12 @@ fn read_thing(line: Str) -> Thing? {
 }
 
 fn add_thing(edit bracelet: Bracelet, thing: Thing) {
+  claim if succeeds {
+    every charm in bracelet.charms { not mentions(thing, charm) }
+  }
+
+  claim bracelet.pool == if succeeds { (old bracelet.pool) + [thing] } else { old bracelet.pool }
+
   for charm in bracelet.charms {
     if mentions(thing, charm) {
       fail refusal("“{thing}” can't join the pool, since “{charm}” is a charm.")
