@@ -1,5 +1,6 @@
 // Who may see and do what. Queries and mutations get their rows from these functions, and don't
 // test the user themselves.
+import calls
 import server/backend { User }
 import ./game/bracelet { Bracelet }
 import ./state { State }
@@ -7,4 +8,30 @@ import ./state { State }
 // The bracelets that the user plays, with their ids, newest first.
 pub fn own_bracelets(db: State, user: User) -> List<(Text, Bracelet)> {
   db.bracelets.all_with_key(it => it.player, user.id).reversed().to_list()
+}
+
+pub fn plays(user: User, bracelet: Bracelet) -> Bool { bracelet.players.has(user.id) }
+
+// A stranger can't tell a bracelet that exists from one that doesn't.
+pub fn played(db: State, user: User, id: Str) -> Bracelet {
+  if db.bracelets.get(id) is some(bracelet) and plays(user, bracelet) { return bracelet }
+  fail calls.not_found("That bracelet is gone, or you don't play it.")
+}
+
+pub fn hosts(user: User, bracelet: Bracelet) -> Bool { bracelet.host == user.id }
+
+pub fn hosted(db: State, user: User, id: Str) -> Bracelet {
+  bracelet = played(db, user, id)
+  if not hosts(user, bracelet) { fail calls.forbidden("Only the host can do that.") }
+  bracelet
+}
+
+pub fn invitation_code(user: User, bracelet: Bracelet) -> Text? {
+  if hosts(user, bracelet) { bracelet.invitation_code } else { none }
+}
+
+// Returns the bracelet that a link is for, with its id.
+pub fn invited_to(db: State, code: Str) -> (Text, Bracelet) {
+  db.bracelets.find(it => it.invitation_code, code)
+    else fail calls.not_found("This link no longer works. Ask the host for a new one.")
 }

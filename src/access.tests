@@ -6,6 +6,7 @@ import ./bracelets { start_bracelet }
 import ./game/bracelet { Title }
 import ./main { play }
 import ./people { invited }
+import ./players { player_id, seat }
 
 // This fails if a user can see or change what's another's, or use what's only for staff. It finds
 // each export by itself, so keep it when you replace the example. If the app is meant to share
@@ -15,6 +16,7 @@ test "each route keeps users apart" with scenarios {
   access_test.run(play, set_up_users, [
     :shared("/_calls/account/join"),
     :shared("/_calls/reset/*"),
+    :shared("/_calls/players/invitation /_calls/players/join"),  // A link is for whoever has it.
   ])
 }
 
@@ -47,12 +49,17 @@ fn set_up_users(name: Str) -> Customer {
   expect signed_out.post("/_calls/sign_out", "").status() == 204
   ((clerk, _), (leaver, leaver_id)) =
     (invited("clerk-{name}", :staff), invited("left-{name}", :staff))
-  _ = start_bracelet(user, Title.of(name) else panic("a name fits in a title"))
+  id = start_bracelet(user, Title.of(name) else panic("a name fits in a title"))
+  (_, removed) = (seat(user, id, "friend-{name}"), seat(user, id, "removed-{name}"))
+  removal = Server.players.remove(id, player_id(removed, id))
   Customer {
     people: [user],
     staff: [copy admin, copy clerk],  // They may see every user's data.
     staff_only: ["/_calls/people/*"],
     refused: [(signed_out, "/_calls/account/my_name"), (clerk, only_for_admins)],
-    leavers: [(leaver, admin.new_call(Server.people.set_disabled(leaver_id, true)))],
+    leavers: [
+      (leaver, admin.new_call(Server.people.set_disabled(leaver_id, true))),
+      (removed, user.new_call(removal)),
+    ],
   }
 }

@@ -1,8 +1,10 @@
-// Starting a bracelet, and listing one's own.
+// Listing, opening, starting and deleting bracelets.
 import calls
 import server/backend { Tx, User }
 import ../share/limits { max_bracelets }
+import ../share/words { Thing, Word }
 import ./access
+import ./account
 import ./game/bracelet { Title }
 import ./state { State }
 
@@ -10,6 +12,37 @@ pub data Summary { key id: Text, title: Text }
 
 export query mine(user: User, db: State) -> List<Summary> {
   access.own_bracelets(db, user).map(((id, saved)) => Summary { id, title: saved.title })
+}
+
+pub data Player { key id: Text, name: Text, is_host: Bool, is_you: Bool }
+
+// A bracelet as one of its players sees it.
+pub data Game {
+  id: Text,
+  title: Text,
+  is_host: Bool,
+  invitation_code: Text?,
+  players: List<Player>,  // The next to give comes first.
+  pool: List<Thing>,
+  charms: List<Word>,
+}
+
+export query one(user: User, db: State, id: Text) -> Game {
+  saved = access.played(db, user, id)
+  Game {
+    id,
+    title: saved.title,
+    is_host: access.hosts(user, saved),
+    invitation_code: access.invitation_code(user, saved),
+    players: saved.players.map(player => Player {
+      id: player,
+      name: account.name_of(db, player),
+      is_host: player == saved.host,
+      is_you: player == user.id,
+    }),
+    pool: saved.pool,
+    charms: saved.charms,
+  }
 }
 
 // `things` is the pool, with one on each line. This returns the new id.
@@ -21,11 +54,21 @@ export mutation start(
   charms: List<Text>,
   things: Text,
 ) -> Text {
+  check_room_for_another(db, user)
+  var started = bracelet.start(title, user.id, charms, things)
+  started.invitation_code = tx.new_id()
+  id = tx.new_id()
+  db.bracelets.insert(id, started)
+  id
+}
+
+pub fn check_room_for_another(db: State, user: User) {
   if db.bracelets.count_by(it => it.player, user.id) >= max_bracelets {
     fail calls.invalid("You already play {max_bracelets} bracelets. Leave or delete one first.")
   }
+}
 
-  id = tx.new_id()
-  db.bracelets.insert(id, bracelet.start(title, user.id, charms, things))
-  id
+export mutation delete(user: User, edit db: State, id: Text) {
+  _ = access.hosted(db, user, id)
+  db.bracelets.remove(id)
 }

@@ -11,11 +11,12 @@ import ./roles { Role }
 pub type UserName = Text
   where not it.is_blank() and it.char_count() <= 100, "Enter a name of up to 100 characters."
 
-pub data BraceletIndexes { player: store.Index<Text> }
+pub data BraceletIndexes { player: store.Index<Text>, invitation_code: store.Index<Text> }
 
 pub BraceletIndexes is store.Indexes<Text, Bracelet> {
   fn add_keys(edit self, _id: Text, bracelet: Bracelet) {
     for player in bracelet.players { @player.add(player) }
+    @invitation_code.add_unique(bracelet.invitation_code)
   }
 }
 
@@ -57,14 +58,25 @@ pub State is saved_state.Stored {
       only_own_name or tx.role >= Role.staff.rank(),
     )
 
-    only_players = bracelets.all_old_rows(before.bracelets, was => was.players.has(tx.user_id))
+    only_players = bracelets.all_changes(before.bracelets, (_, old_row, new_row) => {
+      was = old_row else return true
+      was.players.has(tx.user_id)
+        or (new_row is some(now) and game_rules.only_seats(tx.user_id, was, now))
+    })
+
     tx.guard_rule("only its players change a bracelet", only_players)
 
     only_host = after.each_change(before, (was, now) => {
-      was.host == tx.user_id or game_rules.keeps_hosts_choices(was, now)
+      was.host == tx.user_id or game_rules.keeps_hosts_choices(tx.user_id, was, now)
     })
 
-    tx.guard_rule("only the host changes the name, the pool or the host", only_host)
+    tx.guard_rule("only the host changes the pool, the link or who else plays", only_host)
+
+    only_host_deletes = bracelets.all_changes(before.bracelets, (_, was, now) => {
+      now is not none or was?.host == tx.user_id
+    })
+
+    tx.guard_rule("only the host deletes a bracelet", only_host_deletes)
 
     charms_stay = after.each_change(before, game_rules.keeps_charms)
     kept_charms = tx.keeps_rule("a charm is never changed or taken off", charms_stay)

@@ -32,15 +32,23 @@ test "only staff can set someone else's name" {
 }
 
 test "only its players change a bracelet" {
-  expect is_allowed("ann", current => current.bracelets.remove("1"))
-  expect not is_allowed("mal", current => current.bracelets.remove("1"))
+  expect may_change("di", it => it.players.push("di"))
+  expect not may_change("di", it => it.players.reverse())
 }
 
-test "only the host changes the name, the pool or the host" {
+test "only the host deletes a bracelet" {
+  expect is_allowed("ann", current => current.bracelets.remove("1"))
+  expect not is_allowed(each("bo", "mal"), current => current.bracelets.remove("1"))
+}
+
+test "only the host changes the pool, the link or who else plays" {
   who = each("ann", "bo")
   expect may_change(who, it => it.pool.push("Tent")) == (who == "ann")
   expect may_change(who, it => { it.host = "bo" }) == (who == "ann")
   expect may_change(who, it => { it.title = "Mine" }) == (who == "ann")
+  expect may_change(who, it => { it.invitation_code = "new" }) == (who == "ann")
+  expect may_change(who, it => it.players.truncate(2)) == (who == "ann")
+  expect may_change(who, it => it.players.push("di")) == (who == "ann")
 }
 
 test "a charm is never changed or taken off" {

@@ -12,6 +12,7 @@ pub data Bracelet {
   title: Title,
   host: Text,
   players: List<Text>,  // These are account ids, in the order that they'll give.
+  invitation_code: Text = "",
   pool: List<Thing> = [],
   charms: List<Word> = [],  // The first three, and then one for each clue.
 }

@@ -21,6 +21,18 @@ pub fn new_things_are_free(was: Bracelet, now: Bracelet) -> Bool {
   })
 }
 
-pub fn keeps_hosts_choices(was: Bracelet, now: Bracelet) -> Bool {
-  now.title == was.title and now.host == was.host and now.pool == was.pool
+// Only `player` may have come or gone.
+pub fn keeps_hosts_choices(player: Str, was: Bracelet, now: Bracelet) -> Bool {
+  now.title == was.title
+    and now.host == was.host
+    and now.pool == was.pool
+    and now.invitation_code == was.invitation_code
+    and was.players.all(other => other == player or now.players.has(other))
+    and now.players.all(other => other == player or was.players.has(other))
+}
+
+pub fn only_seats(newcomer: Str, was: Bracelet, now: Bracelet) -> Bool {
+  var seated = copy was
+  seated.players.push(newcomer)
+  now == seated
 }

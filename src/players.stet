@@ -1,0 +1,59 @@
+// Joining a bracelet by its link, and leaving it.
+import server/backend { Tx, User }
+import ./access
+import ./account
+import ./bracelets
+import ./game/bracelet { Bracelet }
+import ./game/seating
+import ./state { State }
+
+// `joined_id` is the bracelet's id, for someone who already plays it.
+pub data Invitation { title: Text, host: Text, player_count: Int, joined_id: Text? }
+
+export query invitation(user: User, db: State, code: Text) -> Invitation {
+  (id, bracelet) = access.invited_to(db, code)
+  Invitation {
+    title: bracelet.title,
+    host: account.name_of(db, bracelet.host),
+    player_count: bracelet.players.size,
+    joined_id: if access.plays(user, bracelet) { id } else { none },
+  }
+}
+
+// Returns the bracelet's id.
+export mutation join(user: User, edit db: State, code: Text) -> Text {
+  var (id, bracelet) = access.invited_to(db, code)
+  if access.plays(user, bracelet) { return id }
+  bracelets.check_room_for_another(db, user)
+  seating.add(edit bracelet, user.id)
+  db.bracelets.put(id, bracelet)
+  id
+}
+
+export mutation leave(user: User, edit db: State, id: Text) {
+  unseat(edit db, id, access.played(db, user, id), user.id)
+}
+
+// This also replaces the link, or they could come straight back.
+export mutation remove(user: User, edit db: State, edit tx: Tx, id: Text, player: Text) {
+  var bracelet = access.hosted(db, user, id)
+  bracelet.invitation_code = tx.new_id()
+  unseat(edit db, id, bracelet, player)
+}
+
+fn unseat(edit db: State, id: Str, take bracelet: Bracelet, player: Str) {
+  seating.remove(edit bracelet, player)
+  db.bracelets.put(id, bracelet)
+}
+
+export mutation make_host(user: User, edit db: State, id: Text, player: Text) {
+  var bracelet = access.hosted(db, user, id)
+  seating.make_host(edit bracelet, player)
+  db.bracelets.put(id, bracelet)
+}
+
+export mutation replace_link(user: User, edit db: State, edit tx: Tx, id: Text) {
+  var bracelet = access.hosted(db, user, id)
+  bracelet.invitation_code = tx.new_id()
+  db.bracelets.put(id, bracelet)
+}

@@ -1,0 +1,103 @@
+import tasks
+import server/scenarios { TestClient }
+import ./account { joined }
+import ./bracelets { start_bracelet }
+import ./main { play }
+
+with scenarios
+
+pub fn link_code(host: TestClient, id: Str) -> Text {
+  host.send(Server.bracelets.one(id)).invitation_code else panic("that isn't the host")
+}
+
+// Makes an account, which then joins by the host's link.
+pub fn seat(host: TestClient, id: Str, name: Str) -> TestClient {
+  player = joined(name)
+  _ = player.send(Server.players.join(link_code(host, id)))
+  player
+}
+
+pub fn player_id(player: TestClient, id: Str) -> Text {
+  everyone = player.send(Server.bracelets.one(id)).players
+  copy (everyone.first_where(it => it.is_you) else panic("a player is listed")).id
+}
+
+// Returns a bracelet's id, its host Ann, and Bo and Cy.
+pub fn three_friends() -> (Text, TestClient, TestClient, TestClient) {
+  ann = joined("Ann")
+  id = start_bracelet(ann)
+  (bo, cy) = (seat(ann, id, "Bo"), seat(ann, id, "Cy"))
+  (id, ann, bo, cy)
+}
+
+fn names(player: TestClient, id: Str) -> List<Text> {
+  player.send(Server.bracelets.one(id)).players.map(it => it.name)
+}
+
+test "using a link twice takes one seat, and doesn't show the link" {
+  play(() => {
+    (id, ann, bo, _) = three_friends()
+    expect bo.send(Server.players.join(link_code(ann, id))) == id
+    expect names(bo, id) == ["Ann", "Bo", "Cy"]
+    expect bo.send(Server.bracelets.one(id)).invitation_code is none
+  })
+}
+
+test "someone who's removed can't look, or come back by the old link" {
+  play(() => {
+    (id, ann, bo, _) = three_friends()
+    code = link_code(ann, id)
+    ann.send(Server.players.remove(id, player_id(bo, id)))
+    expect names(ann, id) == ["Ann", "Cy"]
+    expect bo.send(Server.bracelets.one(id)) fails e and e.kind is :not_found
+    expect bo.send(Server.players.join(code)) fails e and e.message.contains("no longer works")
+  })
+}
+
+test "a player can't do what's for the host" {
+  play(() => {
+    (id, _, bo, cy) = three_friends()
+    for call in [
+      Server.players.remove(id, player_id(cy, id)),
+      Server.players.make_host(id, player_id(bo, id)),
+      Server.players.replace_link(id),
+      Server.bracelets.delete(id),
+    ] {
+      expect bo.send(call) fails e and e.message == "Only the host can do that."
+    }
+  })
+}
+
+test "a bracelet is never left without a host" {
+  play(() => {
+    (id, ann, bo, cy) = three_friends()
+    cy_id = player_id(cy, id)
+    cy.send(Server.players.leave(id))
+    expect ann.send(Server.players.make_host(id, cy_id)) fails e and e.kind is :invalid
+    expect ann.send(Server.players.leave(id)) fails e and e.message.contains("else the host")
+    ann.send(Server.players.make_host(id, player_id(bo, id)))
+    ann.send(Server.players.leave(id))
+    expect names(bo, id) == ["Bo"] and bo.send(Server.bracelets.one(id)).is_host
+  })
+}
+
+test "of three people who race for the last seat, one gets it" {
+  play(() => {
+    (id, ann, _, _) = three_friends()
+    for n in 4..=11 { _ = seat(ann, id, "player{n}") }
+    (code, racers) = (link_code(ann, id), ["di", "ed", "flo"].map(name => joined(name)))
+    replies = tasks.map_index(3, i => racers[i].post_call(Server.players.join(code)))
+    expect replies.count(reply => reply.contains("already has 12 players")) == 2
+    expect names(ann, id).size == 12
+  })
+}
+
+test "someone who plays fifty bracelets can't start or join another" {
+  play(() => {
+    ((id, ann, _, _), di) = (three_friends(), joined("di"))
+    for _ in 0..50 { _ = start_bracelet(di) }
+    expect start_bracelet(di) fails e and e.message.contains("already play 50")
+    expect di.send(Server.players.join(link_code(ann, id))) fails e
+      and e.message.contains("already play 50")
+  })
+}
