@@ -2,8 +2,13 @@
 
 pub const first_charm_count = 3
 pub const candidate_count = 6
+pub const max_clue_size = 3
+
+// How long a year waits for its clue, or its guesses, before any player may hurry it.
+pub const patience = 24h
 
 // Anyone can make an account, so these keep one person from filling the server.
 pub const max_bracelets = 50
 pub const max_pool_size = 300
 pub const max_players = 12
+pub const max_years = 100

@@ -4,6 +4,7 @@ import unicode
 import /share/limits { candidate_count, first_charm_count }
 import /share/words { Thing, Word, matches, mentions }
 import ./pool
+import ./year { PastYear, Year }
 
 pub type Title = Text
   where not it.is_blank() and it.char_count() <= 60, "Enter a name of up to 60 characters."
@@ -15,6 +16,8 @@ pub data Bracelet {
   invitation_code: Text = "",
   pool: List<Thing> = [],
   charms: List<Word> = [],  // The first three, and then one for each clue.
+  this_year: Year? = none,
+  past_years: List<PastYear> = [],
 }
 
 spec fn Bracelet.has_no_clash(self) -> Bool {

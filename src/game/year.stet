@@ -1,0 +1,105 @@
+// A year's course: it's dealt, it gets its clue, and it's closed. While it's open, its target and
+// its guesses are in tables of their own.
+import calls
+import random
+import sha256
+import /share/limits { candidate_count, max_clue_size, max_years, patience }
+import /share/words { Thing, Word }
+import ./bracelet { Bracelet, read_charm }
+
+pub type Candidates = List<Thing> where it.size == candidate_count
+
+// A position among a year's candidates.
+pub type Place = Int where 0 <= it < candidate_count
+
+pub data Year {
+  id: Text,  // A year that's passed on gets a new id, so a screen that's behind can't play it.
+  giver: Text,
+  candidates: Candidates,
+  clue: List<Word> = [],
+  waiting_since: Moment,  // When it was dealt, and then when its clue was given.
+}
+
+pub data Guess { player: Text, place: Place }
+
+pub data PastYear {
+  giver: Text,
+  candidates: Candidates,
+  clue: List<Word>,
+  target: Place,
+  guesses: List<Guess>,
+}
+
+pub fn Year.has_clue(self) -> Bool { not @clue.is_empty() }
+
+// Whether `player` may pass the turn on or close the guessing. In the end anyone may, so that
+// nobody's absence can stop a game.
+pub fn Year.may_be_hurried(self, player: Str, host: Str, now: Moment) -> Bool {
+  player == @giver or player == host or now >= @waiting_since + patience
+}
+
+// Opens a year for the first player in line, who goes to the back.
+pub fn deal(edit bracelet: Bracelet, id: Str, now: Moment) -> Year {
+  if bracelet.this_year is not none { fail calls.invalid("This year has already begun.") }
+  if bracelet.past_years.size >= max_years { fail calls.invalid("This bracelet is full.") }
+  if bracelet.players.size < 2 {
+    fail calls.invalid("It takes two to play. Invite a friend first.")
+  }
+
+  candidates = draw_candidates(bracelet, id)
+  giver = bracelet.players.remove(0)
+  bracelet.players.push(giver)
+  year = Year { id, giver, candidates, waiting_since: now }
+  bracelet.this_year = year
+  year
+}
+
+// Draws among the things that have been the target least often. Everyone sees the result, so the
+// seed needn't be secret. The target is drawn separately.
+fn draw_candidates(bracelet: Bracelet, seed: Str) -> Candidates {
+  var dice = random.new(sha256.sha256(seed).load_le64(0)), things = copy bracelet.pool
+  dice.shuffle(edit things)
+  things.sort_by(thing => bracelet.past_years.count(past => past.candidates[past.target] == thing))
+  things.truncate(candidate_count)
+  Candidates.of(things) else panic("a pool always has enough things")
+}
+
+// The new charm and the clue come together, so a year can't have one without the other.
+pub fn give_clue(edit bracelet: Bracelet, new_charm: Str, clue: [Word], now: Moment) {
+  claim if succeeds {
+    every word in clue { bracelet.charms.has(word) }
+  }
+
+  claim if succeeds { bracelet.charms.size == old bracelet.charms.size + 1 }
+
+  var year = copy bracelet.this_year else fail calls.invalid("This year hasn't begun.")
+  if year.has_clue() {
+    fail calls.invalid("This year already has its charm and its clue.")
+  }
+
+  bracelet.add_charm(read_charm(new_charm))
+  check_clue(clue, bracelet.charms)
+  year.clue = clue
+  year.waiting_since = now
+  bracelet.this_year = year
+}
+
+fn check_clue(clue: [Word], charms: [Word]) {
+  claim succeeds
+    == (1 <= clue.size <= 3
+      and every i in 0..clue.size { charms.has(clue[i]) and not clue[..i].has(clue[i]) })
+
+  if not (1 <= clue.size <= max_clue_size) {
+    fail calls.invalid("Jingle from 1 to {max_clue_size} charms.")
+  }
+
+  for i, word in clue {
+    if not charms.has(word) { fail calls.invalid("“{word}” isn't on the bracelet.") }
+    if clue[..i].has(word) { fail calls.invalid("A clue can only use “{word}” once.") }
+  }
+}
+
+pub fn close(edit bracelet: Bracelet, target: Place, take guesses: List<Guess>) {
+  Year { giver, candidates, clue, .. } = bracelet.this_year.take() else panic("no year is open")
+  bracelet.past_years.push(PastYear { giver, candidates, clue, target, guesses })
+}

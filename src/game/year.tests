@@ -1,0 +1,73 @@
+import ./bracelet { six_things, start }
+
+const noon = Moment.epoch() + 12h
+
+fn three_players(things: Str = six_things) -> Bracelet {
+  var ours = start("Ours", "ann", ["warm", "tall", "night"], things)
+  ours.players = ["ann", "bo", "cy"]
+  ours
+}
+
+fn dealt() -> Bracelet {
+  var ours = three_players()
+  _ = deal(edit ours, "y1", noon)
+  ours
+}
+
+fn play_year(edit ours: Bracelet, target: Place = 0) {
+  number = ours.past_years.size + 1
+  _ = deal(edit ours, "y{number}", noon)
+  give_clue(edit ours, "word{number}", ["warm"], noon)
+  close(edit ours, target, [])
+}
+
+test "the players give in turn" {
+  var ours = three_players()
+  for _ in 0..4 { play_year(edit ours) }
+  expect ours.past_years.map(past => past.giver) == ["ann", "bo", "cy", "ann"]
+}
+
+test "a year isn't dealt to someone alone, twice, or once the bracelet is full" {
+  var alone = three_players(), begun = dealt(), full = three_players()
+  alone.players.truncate(1)
+  expect deal(edit alone, "y", noon) fails e and e.message.starts_with("It takes two")
+  expect deal(edit begun, "y", noon) fails e and e.message == "This year has already begun."
+  for _ in 0..100 { play_year(edit full) }
+  expect deal(edit full, "y", noon) fails e and e.message == "This bracelet is full."
+}
+
+test "the candidates are six different things from the pool" (seed: Text) {
+  ours = three_players("{six_things}\nKite\nTent")
+  candidates = draw_candidates(ours, seed)
+  expect Set.of(candidates).size == 6 and candidates.all(thing => ours.pool.has(thing))
+}
+
+test "no target comes up again while six things haven't had their turn" (targets: [Place; 5]) {
+  var ours = three_players("{six_things}\nKite\nTent\nDrum\nFog")
+  for target in targets { play_year(edit ours, target) }
+  expect Set.of(ours.past_years.map(past => past.candidates[past.target])).size == 5
+}
+
+test "a clue may use the new charm, or leave it for another year" {
+  var ours = dealt()
+  clue: List<Word> = each(["soft"], ["night", "soft", "warm"], ["tall", "warm"])
+  give_clue(edit ours, " soft ", clue, noon)
+  expect ours.charms == ["warm", "tall", "night", "soft"] and ours.this_year?.clue == clue
+  expect give_clue(edit ours, "loud", clue, noon) fails e and e.message.contains("already has")
+}
+
+test "a giver's mistakes are explained" {
+  mistakes: List<(Text, List<Word>, Text)> = [
+    ("soft", [], "Jingle from 1 to 3 charms."),
+    ("soft", ["warm", "tall", "night", "soft"], "Jingle from 1 to 3 charms."),
+    ("soft", ["warm", "hoot"], "“hoot” isn't on the bracelet."),
+    ("soft", ["warm", "tall", "warm"], "A clue can only use “warm” once."),
+    ("Nights", ["warm"], "“Nights” matches the charm “night”."),
+    ("owl", ["warm"], "“owl” matches “Owl”, which is in the pool."),
+    ("", ["warm"], "A charm is one word, of up to 20 letters or digits."),
+  ]
+  for (charm, clue, reason) in mistakes {
+    var ours = dealt()
+    expect give_clue(edit ours, charm, clue, noon) fails e and e.message == reason
+  }
+}
