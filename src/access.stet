@@ -3,6 +3,7 @@
 import calls
 import server/backend { User }
 import ./game/bracelet { Bracelet }
+import ./game/year { Year }
 import ./state { State }
 
 // The bracelets that the user plays, with their ids, newest first.
@@ -34,4 +35,37 @@ pub fn invitation_code(user: User, bracelet: Bracelet) -> Text? {
 pub fn invited_to(db: State, code: Str) -> (Text, Bracelet) {
   db.bracelets.find(it => it.invitation_code, code)
     else fail calls.not_found("This link no longer works. Ask the host for a new one.")
+}
+
+// ## The open year
+// `year_id` is the year that the user's screen showed, which may be over by now.
+
+fn open_year(bracelet: Bracelet, year_id: Str) -> Year {
+  if bracelet.this_year is some(open) and open.id == year_id { return open }
+  fail calls.invalid("Too late: the game has moved on.")
+}
+
+pub fn check_giver(user: User, bracelet: Bracelet, year_id: Str) {
+  if open_year(bracelet, year_id).giver != user.id {
+    fail calls.forbidden("Only this year's giver can give the clue.")
+  }
+}
+
+pub fn year_to_guess(user: User, bracelet: Bracelet, year_id: Str) -> Year {
+  open = open_year(bracelet, year_id)
+  if open.giver == user.id { fail calls.forbidden("You're the giver, so you can't guess.") }
+  open
+}
+
+pub fn may_hurry(user: User, bracelet: Bracelet, open: Year, now: Moment) -> Bool {
+  open.may_be_hurried(user.id, bracelet.host, now)
+}
+
+pub fn year_to_hurry(user: User, bracelet: Bracelet, year_id: Str, now: Moment) -> Year {
+  open = open_year(bracelet, year_id)
+  if not may_hurry(user, bracelet, open, now) {
+    fail calls.forbidden("Until a day has passed, only the giver or the host can do that.")
+  }
+
+  open
 }

@@ -1,10 +1,12 @@
 // What the server saves, and the rules that it follows. Rows are held in memory, and each change is
 // synced to a log on disk before the reply is sent.
 import server/members
+import server/private_rows { Private }
 import server/saved_state
 import server/store
 import ./game/bracelet { Bracelet }
 import ./game/rules as game_rules
+import ./game/year { Place }
 import ./roles { Role }
 
 // A form shows the message that follows each `where`.
@@ -24,6 +26,12 @@ pub type State {
   // By user id. Show these to others, and not email addresses.
   pub names: store.Table<Text, UserName> = store.Table(),
   pub bracelets: store.Table<Text, Bracelet, store.InMemory, BraceletIndexes> = store.Table(),
+
+  // Each open year's target, by bracelet. It belongs to the giver.
+  pub targets: store.Table<Text, Private<Place>> = store.Table(),
+
+  // Each open year's guesses, by bracelet and player. Each belongs to that player.
+  pub guesses: store.Table<(Text, Text), Private<Place>> = store.Table(),
 }
 
 pub State is store.Tables
@@ -50,7 +58,7 @@ pub State is saved_state.Stored {
   // nothing is saved. To add a rule, copy one of these, and test it in state.tests.
   fn rules(before: State, after: State, edit tx: saved_state.Tx) {
     // A new table won't compile until it's listed here. Give it a rule, or write `name: _`.
-    State { names, bracelets } = after
+    State { names, bracelets, targets: _, guesses: _ } = after
 
     only_own_name = names.all_changes(before.names, (member_id, _, _) => member_id == tx.user_id)
     tx.guard_rule(

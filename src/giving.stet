@@ -1,0 +1,53 @@
+// The first half of a year: beginning it, and giving its clue.
+import calls
+import server/backend { After, Tx, User }
+import server/private_rows { Private }
+import ../share/limits { candidate_count }
+import ../share/words { Word }
+import ./access
+import ./game/year { Place }
+import ./state { State }
+
+// Any player may begin the next year.
+export mutation begin(_user: User, id: Text) -> After<Deal, ()> {
+  After(Deal { id, passed_year: none, target: draw_target() })
+}
+
+// Hands the year to the next player. They get a new deal, since the last giver saw this target.
+export mutation pass(_user: User, id: Text, year_id: Text) -> After<Deal, ()> {
+  After(Deal { id, passed_year: year_id, target: draw_target() })
+}
+
+fn draw_target() -> Place { Random.below(candidate_count) }
+
+data Deal { id: Text, passed_year: Text?, target: Place }
+
+Deal is backend.Change {
+  fn save(self, user: User, edit db: State, edit tx: Tx) {
+    var bracelet = access.played(db, user, @id)
+    if @passed_year is some(year_id) {
+      passed = access.year_to_hurry(user, bracelet, year_id, tx.now)
+      if passed.has_clue() { fail calls.invalid("The clue has just been given.") }
+      bracelet.this_year = none
+    }
+
+    dealt = year.deal(edit bracelet, tx.new_id(), tx.now)
+    db.targets.put(@id, Private(dealt.giver, @target))
+    db.bracelets.put(@id, bracelet)
+  }
+}
+
+export mutation give_clue(
+  user: User,
+  edit db: State,
+  edit tx: Tx,
+  id: Text,
+  year_id: Text,
+  new_charm: Text,
+  clue: List<Word>,
+) {
+  var bracelet = access.played(db, user, id)
+  access.check_giver(user, bracelet, year_id)
+  year.give_clue(edit bracelet, new_charm, clue, tx.now)
+  db.bracelets.put(id, bracelet)
+}

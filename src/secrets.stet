@@ -1,0 +1,32 @@
+// An open year's target and guesses. Apart from `State.rules`, only `own` and `reveal_year` can look
+// inside one, as main.stet claims.
+import server/backend { User }
+import server/private_rows { Private }
+import ./game/bracelet { Bracelet }
+import ./game/year { Guess, Place }
+import ./state { State }
+
+// Returns none if the secret is someone else's.
+pub fn own(user: User, stored: Private<Place>?) -> Place? {
+  claim if result is not none { stored is some(row) and row.owner == user.id }
+
+  secret = try stored
+  secret.read(private_rows.read_as(user.id))
+}
+
+// Closes the year, and moves its secrets onto the bracelet, where every player sees them.
+pub fn reveal_year(edit db: State, id: Str, take bracelet: Bracelet) {
+  var guesses = List<Guess>()
+  for player in bracelet.players {
+    guess = db.guesses.get((id, player)) else continue
+    place = guess.read(private_rows.read_as(guess.owner)) else panic("an owner can read their row")
+    guesses.push(Guess { player, place })
+    db.guesses.remove((id, player))
+  }
+
+  dealt = db.targets.get(id) else panic("an open year has a target")
+  target = dealt.read(private_rows.read_as(dealt.owner)) else panic("an owner can read their row")
+  year.close(edit bracelet, target, guesses)
+  db.targets.remove(id)
+  db.bracelets.put(id, bracelet)
+}

@@ -1,0 +1,74 @@
+// What the players see of the open year, and of those that are over.
+import server/backend { Now, User }
+import ../share/limits { first_charm_count }
+import ../share/words { Word }
+import ./access
+import ./account { name_of }
+import ./game/year { Candidates, Place }
+import ./secrets
+import ./state { State }
+
+pub data Guesser { key id: Text, name: Text, has_guessed: Bool }
+
+pub data ThisYear {
+  id: Text,
+  number: Int,
+  giver: Text,
+  candidates: Candidates,
+  clue: List<Word>,
+  guessers: List<Guesser>,
+  target: Place?,  // This is none for all but the giver.
+  own_guess: Place?,
+  may_hurry: Bool,
+}
+
+// Returns none between years.
+export query current(user: User, db: State, now: Now, id: Text) -> ThisYear? {
+  bracelet = access.played(db, user, id)
+  open = try bracelet.this_year
+  guessers = bracelet.players.filter(player => player != open.giver)
+  ThisYear {
+    id: open.id,
+    number: bracelet.past_years.size + 1,
+    giver: name_of(db, open.giver),
+    candidates: open.candidates,
+    clue: open.clue,
+    guessers: guessers.map(player => Guesser {
+      id: player,
+      name: name_of(db, player),
+      has_guessed: db.guesses.has((id, player)),
+    }),
+    target: secrets.own(user, db.targets.get(id)),
+    own_guess: secrets.own(user, db.guesses.get((id, user.id))),
+    may_hurry: access.may_hurry(user, bracelet, open, now),
+  }
+}
+
+pub data NamedGuess { name: Text, place: Place }
+
+pub data Memory {
+  key number: Int,
+  giver: Text,
+  new_charm: Word,
+  candidates: Candidates,
+  clue: List<Word>,
+  target: Place,
+  guesses: List<NamedGuess>,
+}
+
+// The finished years, oldest first.
+export query past(user: User, db: State, id: Text) -> List<Memory> {
+  bracelet = access.played(db, user, id)
+  List.filled_by(bracelet.past_years.size, i => {
+    over = bracelet.past_years[i]
+    Memory {
+      number: i + 1,
+      giver: name_of(db, over.giver),
+      new_charm: bracelet.charms[first_charm_count + i],
+      candidates: over.candidates,
+      clue: over.clue,
+      target: over.target,
+      guesses: over.guesses.map(it => NamedGuess { name: name_of(db, it.player), place: it.place }),
+    }
+  })
+}
