@@ -53,7 +53,10 @@ pub fn check_giver(user: User, bracelet: Bracelet, year_id: Str) {
 
 pub fn year_to_guess(user: User, bracelet: Bracelet, year_id: Str) -> Year {
   open = open_year(bracelet, year_id)
-  if open.giver == user.id { fail calls.forbidden("You're the giver, so you can't guess.") }
+  if open.giver == user.id {
+    fail calls.forbidden("You're the giver, so you can't guess.")
+  }
+
   open
 }
 

@@ -69,6 +69,8 @@ pub fn check_room_for_another(db: State, user: User) {
 }
 
 export mutation delete(user: User, edit db: State, id: Text) {
-  _ = access.hosted(db, user, id)
+  saved = access.hosted(db, user, id)
+  for player in saved.players { db.guesses.remove((id, player)) }
+  db.targets.remove(id)
   db.bracelets.remove(id)
 }

@@ -20,7 +20,10 @@ export mutation guess(user: User, edit db: State, id: Text, year_id: Text, place
 export mutation close(user: User, edit db: State, edit tx: Tx, id: Text, year_id: Text) {
   bracelet = access.played(db, user, id)
   open = access.year_to_hurry(user, bracelet, year_id, tx.now)
-  if not open.has_clue() or db.guesses.count_under(id) == 0 { fail calls.invalid("Nobody has guessed yet.") }
+  if not open.has_clue() or db.guesses.count_under(id) == 0 {
+    fail calls.invalid("Nobody has guessed yet.")
+  }
+
   secrets.reveal_year(edit db, id, bracelet)
 }
 

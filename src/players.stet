@@ -5,6 +5,7 @@ import ./account
 import ./bracelets
 import ./game/bracelet { Bracelet }
 import ./game/seating
+import ./guessing
 import ./state { State }
 
 // `joined_id` is the bracelet's id, for someone who already plays it.
@@ -43,7 +44,16 @@ export mutation remove(user: User, edit db: State, edit tx: Tx, id: Text, player
 
 fn unseat(edit db: State, id: Str, take bracelet: Bracelet, player: Str) {
   seating.remove(edit bracelet, player)
+
+  // A year can go on without its giver, but only once it has a clue.
+  if bracelet.this_year is some(open) and open.giver == player and not open.has_clue() {
+    bracelet.this_year = none
+    db.targets.remove(id)
+  }
+
+  db.guesses.remove((id, player))
   db.bracelets.put(id, bracelet)
+  guessing.close_if_complete(edit db, id, bracelet)
 }
 
 export mutation make_host(user: User, edit db: State, id: Text, player: Text) {

@@ -3,6 +3,8 @@ import server/scenarios { TestClient }
 import ./account { joined }
 import ./bracelets { start_bracelet }
 import ./main { play }
+import ./years { give, this_year }
+import ./giving
 
 with scenarios
 
@@ -99,5 +101,53 @@ test "someone who plays fifty bracelets can't start or join another" {
     expect start_bracelet(di) fails e and e.message.contains("already play 50")
     expect di.send(Server.players.join(link_code(ann, id))) fails e
       and e.message.contains("already play 50")
+  })
+}
+
+// ## In the middle of a year
+
+test "a giver who leaves takes the year along, unless it has its clue" {
+  play(() => {
+    (id, ann, bo, cy) = three_friends()
+    ann.send(Server.players.make_host(id, player_id(bo, id)))
+    has_clue = each(false, true)
+    if has_clue { _ = give(ann, id) } else { ann.send(Server.giving.begin(id)) }
+    ann.send(Server.players.leave(id))
+    expect (cy.send(Server.years.current(id)) is not none) == has_clue
+  })
+}
+
+test "a giver who leaves and comes back still can't guess" {
+  play(() => {
+    (id, ann, bo, _) = three_friends()
+    (year_id, target) = give(ann, id)
+    ann.send(Server.players.make_host(id, player_id(bo, id)))
+    ann.send(Server.players.leave(id))
+    _ = ann.send(Server.players.join(link_code(bo, id)))
+    expect ann.send(Server.guessing.guess(id, year_id, target)) fails e and e.kind is :forbidden
+  })
+}
+
+test "a year waits for a newcomer, and not for someone who has left" {
+  play(() => {
+    (id, ann, bo, cy) = three_friends()
+    (year_id, _) = give(ann, id)
+    di = seat(ann, id, "Di")
+    for player in [bo, cy] { player.send(Server.guessing.guess(id, year_id, 0)) }
+    expect ann.send(Server.years.past(id)).is_empty()
+    di.send(Server.players.leave(id))
+    expect ann.send(Server.years.past(id))[0].guesses.size == 2
+  })
+}
+
+test "a guess leaves with its player, and a year with no guessers stays open" {
+  play(() => {
+    (id, ann, bo, cy) = three_friends()
+    (year_id, _) = give(ann, id)
+    bo.send(Server.guessing.guess(id, year_id, 0))
+    for player in [bo, cy] { player.send(Server.players.leave(id)) }
+    expect this_year(ann, id).guessers.is_empty()
+    seat(ann, id, "Di").send(Server.guessing.guess(id, year_id, 1))
+    expect ann.send(Server.years.past(id))[0].guesses.map(it => it.name) == ["Di"]
   })
 }

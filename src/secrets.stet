@@ -1,5 +1,5 @@
-// An open year's target and guesses. Apart from `State.rules`, only `own` and `reveal_year` can look
-// inside one, as main.stet claims.
+// An open year's target and guesses. Apart from `State.rules`, only `own` and `reveal_year` can
+// look inside one, as main.stet claims.
 import server/backend { User }
 import server/private_rows { Private }
 import ./game/bracelet { Bracelet }
