@@ -18,7 +18,7 @@ import ./secrets
 import ./state { database }
 
 // Nothing else can look at an open year's target, or at a guess.
-claim never uses private_rows.read_as except [secrets.own, secrets.reveal_year]
+claim never uses private_rows.read_as except [secrets.own, secrets.reveal_year, state.State.rules]
 
 fn main() {
   system.private_file_modes()  // so that this machine's other users can't read what it saves

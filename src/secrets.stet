@@ -17,16 +17,20 @@ pub fn own(user: User, stored: Private<Place>?) -> Place? {
 // Closes the year, and moves its secrets onto the bracelet, where every player sees them.
 pub fn reveal_year(edit db: State, id: Str, take bracelet: Bracelet) {
   var guesses = List<Guess>()
-  for player in bracelet.players {
+  for done, player in bracelet.players {
+    invariant every earlier in bracelet.players[..done] {
+      if db.guesses.has((id, earlier)) { guesses.any(it => it.player == earlier) }
+    }
+
     guess = db.guesses.get((id, player)) else continue
     place = guess.read(private_rows.read_as(guess.owner)) else panic("an owner can read their row")
     guesses.push(Guess { player, place })
-    db.guesses.remove((id, player))
   }
 
   dealt = db.targets.get(id) else panic("an open year has a target")
   target = dealt.read(private_rows.read_as(dealt.owner)) else panic("an owner can read their row")
   year.close(edit bracelet, target, guesses)
+  for player in bracelet.players { db.guesses.remove((id, player)) }
   db.targets.remove(id)
   db.bracelets.put(id, bracelet)
 }

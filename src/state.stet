@@ -8,6 +8,7 @@ import ./game/bracelet { Bracelet }
 import ./game/rules as game_rules
 import ./game/year { Place }
 import ./roles { Role }
+import ./state_rules
 
 // A form shows the message that follows each `where`.
 pub type UserName = Text
@@ -66,45 +67,21 @@ pub State is saved_state.Stored {
       only_own_name or tx.role >= Role.staff.rank(),
     )
 
-    only_players = bracelets.all_changes(before.bracelets, (_, old_row, new_row) => {
-      was = old_row else return true
-      was.players.has(tx.user_id)
-        or (new_row is some(now) and game_rules.only_seats(tx.user_id, was, now))
+    state_rules.guard_players(before, after, edit tx)
+    state_rules.guard_charms(before, after, edit tx)
+    state_rules.guard_years(before, after, edit tx)
+    state_rules.guard_secrets(before, after, edit tx)
+
+    // This one is here because it reads a target, which only this function may do.
+    true_target = bracelets.all_changes(before.bracelets, (id, old_row, new_row) => {
+      (some(was), some(now)) = (old_row, new_row) else return true
+      closed = game_rules.just_closed(was, now) else return true
+      dealt = before.targets.get(id) else return false
+      dealt.read(private_rows.read_as(dealt.owner)) == closed.target
     })
 
-    tx.guard_rule("only its players change a bracelet", only_players)
-
-    only_host = after.each_change(before, (was, now) => {
-      was.host == tx.user_id or game_rules.keeps_hosts_choices(tx.user_id, was, now)
-    })
-
-    tx.guard_rule("only the host changes the pool, the link or who else plays", only_host)
-
-    only_host_deletes = bracelets.all_changes(before.bracelets, (_, was, now) => {
-      now is not none or was?.host == tx.user_id
-    })
-
-    tx.guard_rule("only the host deletes a bracelet", only_host_deletes)
-
-    charms_stay = after.each_change(before, game_rules.keeps_charms)
-    kept_charms = tx.keeps_rule("a charm is never changed or taken off", charms_stay)
-    proved require kept_charms
-
-    charms_are_free = after.each_change(before, game_rules.new_charms_are_free)
-    kept_charms_free =
-      tx.keeps_rule("a new charm matches no charm, and no word in the pool", charms_are_free)
-    proved require kept_charms_free
-
-    things_are_free = after.each_change(before, game_rules.new_things_are_free)
-    kept_things_free = tx.keeps_rule("no word of a new thing matches a charm", things_are_free)
-    proved require kept_things_free
+    kept_true_target =
+      tx.keeps_rule("the target that's revealed is the one that was dealt", true_target)
+    proved require kept_true_target
   }
-}
-
-// Whether `rule` holds for each bracelet that has been added or edited since `before`.
-fn State.each_change(self, before: State, rule: fn(Bracelet, Bracelet) -> Bool) -> Bool {
-  @bracelets.all_changes(before.bracelets, (_, old_row, new_row) => {
-    now = new_row else return true
-    rule(old_row else Bracelet { title: now.title, host: now.host, players: [] }, now)
-  })
 }

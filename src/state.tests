@@ -1,66 +1,156 @@
 // These tests break each rule in `State.rules` on purpose. The mutations never do, so nothing else
-// would notice if a rule were weakened or removed. The same works for a rule that you add.
-
+// would notice if a rule were weakened or removed.
 import /share/words { Word }
+import ./game/year { Guess, Year }
 
-const sample = Bracelet {
-  title: "Ours",
-  host: "ann",
-  players: ["ann", "bo", "cy"],
-  pool: ["Lighthouse", "Ice cream", "Volcano", "Owl", "Full moon", "Library", "Kite"],
-  charms: ["warm", "tall", "night"],
+// Ann hosts two bracelets, and Bo is the giver in each. Only "clued" has its clue.
+fn sample_state() -> State {
+  var sample = State {}
+  for id in ["dealt", "clued"] {
+    var ours = Bracelet {
+      title: "Ours",
+      host: "ann",
+      players: ["cy", "ann", "bo"],
+      invitation_code: id,
+      pool: ["Lighthouse", "Ice cream", "Volcano", "Owl", "Full moon", "Library"],
+      charms: ["warm", "tall", "night"],
+    }
+
+    ours.this_year = Year {
+      id: "y",
+      giver: "bo",
+      candidates: ours.pool,
+      waiting_since: Moment.epoch(),
+    }
+
+    if id == "clued" { force_clue(edit ours, "soft", ["soft"]) }
+    sample.bracelets.insert(id, ours)
+    sample.targets.insert(id, Private("bo", 2))
+  }
+
+  sample
 }
 
-// Returns whether the rules let `user_id` make this edit, starting from the sample.
-fn is_allowed(user_id: Str, role: Int = 0, make_edit: fn(edit State)) -> Bool {
-  var before = State {}
-  before.bracelets.insert("1", sample)
+fn force_clue(edit ours: Bracelet, charm: Word, clue: List<Word>) {
+  ours.charms.push(charm)
+  set_clue(edit ours, clue)
+}
+
+fn set_clue(edit ours: Bracelet, clue: List<Word>) {
+  if edit ours.this_year is some(open) { open.clue = clue }
+}
+
+// Returns the name of the rule that `user_id` breaks by this edit, or "".
+fn broken_by(
+  user_id: Str,
+  role: Int = 0,
+  before: State = sample_state(),
+  make_edit: fn(edit State),
+) -> Text {
   var after = copy before, tx = saved_state.fake_tx(user_id, Moment.epoch(), role)
   make_edit(edit after)
   saved_state.run_rules(before, after, edit tx)
-  tx.broken_rule is none  // It's an Error, whose text() is the rule's message, or else its name.
+  tx.broken_rule.map(rule => "{rule.text()}") else ""
 }
 
-fn may_change(user_id: Str, make_edit: fn(edit Bracelet)) -> Bool {
-  is_allowed(user_id, current => { _ = current.bracelets.update("1", make_edit) })
+fn broken_in(id: Str, user_id: Str, make_edit: fn(edit Bracelet)) -> Text {
+  broken_by(user_id, current => { _ = current.bracelets.update(id, make_edit) })
 }
 
 test "only staff can set someone else's name" {
-  expect is_allowed("ann", current => current.names.put("ann", "Ann"))
-  expect not is_allowed("bo", current => current.names.put("ann", "Ann"))
-  expect is_allowed("bo", Role.staff.rank(), current => current.names.put("ann", "Ann"))
+  expect broken_by("ann", current => current.names.put("ann", "Ann")) == ""
+  expect broken_by("bo", current => current.names.put("ann", "Ann")).contains("only staff")
+  expect broken_by("bo", Role.staff.rank(), current => current.names.put("ann", "Ann")) == ""
 }
 
 test "only its players change a bracelet" {
-  expect may_change("di", it => it.players.push("di"))
-  expect not may_change("di", it => it.players.reverse())
+  expect broken_in("dealt", "di", it => it.players.push("di")) == ""
+  expect broken_in("dealt", "di", it => it.players.reverse()).contains("only its players")
 }
 
 test "only the host deletes a bracelet" {
-  expect is_allowed("ann", current => current.bracelets.remove("1"))
-  expect not is_allowed(each("bo", "mal"), current => current.bracelets.remove("1"))
+  expect broken_by("ann", current => current.bracelets.remove("dealt")) == ""
+  expect broken_by("bo", current => current.bracelets.remove("dealt")).contains("only the host")
+  expect broken_by("mal", current => current.bracelets.remove("dealt")) != ""
 }
 
 test "only the host changes the pool, the link or who else plays" {
   who = each("ann", "bo")
-  expect may_change(who, it => it.pool.push("Tent")) == (who == "ann")
-  expect may_change(who, it => { it.host = "bo" }) == (who == "ann")
-  expect may_change(who, it => { it.title = "Mine" }) == (who == "ann")
-  expect may_change(who, it => { it.invitation_code = "new" }) == (who == "ann")
-  expect may_change(who, it => it.players.truncate(2)) == (who == "ann")
-  expect may_change(who, it => it.players.push("di")) == (who == "ann")
+  broken = each(
+    broken_in("dealt", who, it => it.pool.push("Tent")),
+    broken_in("dealt", who, it => { it.host = "bo" }),
+    broken_in("dealt", who, it => { it.title = "Mine" }),
+    broken_in("dealt", who, it => { it.invitation_code = "new" }),
+    broken_in("dealt", who, it => it.players.retain(player => player != "cy")),
+    broken_in("dealt", who, it => it.players.push("di")),
+  )
+  expect if who == "ann" { broken == "" } else { broken.contains("only the host") }
 }
 
 test "a charm is never changed or taken off" {
-  expect not may_change("ann", it => { it.charms[1] = "short" })
-  expect not may_change("ann", it => it.charms.truncate(2))
+  expect broken_in("dealt", "ann", it => { it.charms[1] = "short" }).contains("never changed")
+  expect broken_in("dealt", "ann", it => it.charms.truncate(2)).contains("never changed")
+}
+
+test "there are three charms, and one for each clue" {
+  expect broken_in("dealt", "bo", it => it.charms.push("loud")).contains("one for each clue")
+  expect broken_in("dealt", "bo", it => set_clue(edit it, ["warm"])).contains("one for each clue")
+  short = Bracelet { title: "Short", host: "bo", players: ["bo"], charms: ["a", "b"] }
+  expect broken_by("bo", current => current.bracelets.put("new", short)).contains("three charms")
 }
 
 test "a new charm matches no charm, and no word in the pool" {
-  word: Word = each("soft", "Nights", "cream")
-  expect may_change("ann", it => it.charms.push(word)) == (word == "soft")
+  word: Word = each("Nights", "cream")
+  expect broken_in("dealt", "bo", it => force_clue(edit it, "soft", ["warm"])) == ""
+  expect broken_in("dealt", "bo", it => force_clue(edit it, word, ["warm"])).contains("a new charm")
 }
 
 test "no word of a new thing matches a charm" {
-  expect not may_change("ann", it => it.pool.push("Night train"))
+  expect broken_in("dealt", "ann", it => it.pool.push("Night train")).contains("a new thing")
+}
+
+test "a clue is the giver's, and has up to three of the charms" {
+  attempts: List<(Text, List<Word>)> = [
+    ("ann", ["warm"]),
+    ("bo", ["hoot"]),
+    ("bo", ["warm", "tall", "night", "soft"]),
+  ]
+  for (who, clue) in attempts {
+    expect broken_in("dealt", who, it => force_clue(edit it, "soft", clue)).contains("the giver's")
+  }
+}
+
+test "a clue stays as it was given" {
+  expect broken_in("clued", "bo", it => set_clue(edit it, ["warm"])).contains("a clue stays")
+}
+
+test "guessing closes early only for someone who may hurry it" {
+  (cys, anns) = (Guess { player: "cy", place: 0 }, Guess { player: "ann", place: 1 })
+  expect broken_in("clued", "cy", it => year.close(edit it, 2, [cys, anns])) == ""
+  expect broken_in("clued", each("ann", "bo"), it => year.close(edit it, 2, [cys])) == ""
+  expect broken_in("clued", "cy", it => year.close(edit it, 2, [cys])).contains("closes early")
+}
+
+test "the target that's revealed is the one that was dealt, and then never changes" {
+  expect broken_in("clued", "bo", it => year.close(edit it, 3, [])).contains("that was dealt")
+  var closed = sample_state()
+  _ = closed.bracelets.update("clued", it => year.close(edit it, 2, []))
+  broken = broken_by("bo", before: closed, current => {
+    _ = current.bracelets.update("clued", it => { it.past_years[0].target = 3 })
+  })
+
+  expect broken == "a finished year never changes"
+}
+
+test "a target belongs to its year's giver, and stays for as long as that year is open" {
+  expect broken_by("bo", it => it.targets.put("clued", Private("ann", 2))).contains("belongs to")
+  expect broken_by("bo", it => it.targets.put("clued", Private("bo", 3))).contains("a target stays")
+  expect broken_by("bo", it => it.targets.remove("clued")).contains("a target stays")
+}
+
+test "a guess is one's own, at someone else's clue" {
+  expect broken_by("cy", current => current.guesses.put(("clued", "cy"), Private("cy", 1))) == ""
+  (who, id, player) = each(("ann", "clued", "cy"), ("bo", "clued", "bo"), ("cy", "dealt", "cy"))
+  expect broken_by(who, current => current.guesses.put((id, player), Private(player, 1)))
+    .contains("one's own")
 }

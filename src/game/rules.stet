@@ -1,11 +1,22 @@
 // How a saved bracelet may change, from `was` to `now`. `State.rules` holds every change to these,
 // whichever mutation made it. For a new bracelet, `was` is a blank one.
-import /share/words { matches, mentions }
+import /share/words { Word, matches, mentions }
 import ./bracelet { Bracelet }
+import ./year { PastYear }
+
+// ## Charms and the pool
 
 pub fn keeps_charms(was: Bracelet, now: Bracelet) -> Bool {
   was.charms.size <= now.charms.size
     and every i in 0..was.charms.size { now.charms[i] == was.charms[i] }
+}
+
+pub fn gains_a_charm_with_each_clue(was: Bracelet, now: Bracelet) -> Bool {
+  i128(now.charms.size) - was.charms.size == clue_count(now) - clue_count(was)
+}
+
+fn clue_count(bracelet: Bracelet) -> i128 {
+  i128(bracelet.past_years.size) + if bracelet.this_year?.has_clue() == true { 1 } else { 0 }
 }
 
 pub fn new_charms_are_free(was: Bracelet, now: Bracelet) -> Bool {
@@ -21,6 +32,8 @@ pub fn new_things_are_free(was: Bracelet, now: Bracelet) -> Bool {
   })
 }
 
+// ## Players
+
 // Only `player` may have come or gone.
 pub fn keeps_hosts_choices(player: Str, was: Bracelet, now: Bracelet) -> Bool {
   now.title == was.title
@@ -35,4 +48,39 @@ pub fn only_seats(newcomer: Str, was: Bracelet, now: Bracelet) -> Bool {
   var seated = copy was
   seated.players.push(newcomer)
   now == seated
+}
+
+// ## Years
+
+pub fn new_clue_is_fair(player: Str, was: Bracelet, now: Bracelet) -> Bool {
+  open = now.this_year else return true
+  if not open.has_clue() or was.this_year == open { return true }
+  was.this_year?.giver == player
+    and open.clue.size <= 3
+    and open.clue.all(word => now.charms.has(word))
+}
+
+// Once a year has its clue, it either stays as it is or is closed with that clue.
+pub fn keeps_clue(was: Bracelet, now: Bracelet) -> Bool {
+  open = was.this_year else return true
+  not open.has_clue() or now.this_year == open or just_closed(was, now)?.clue == open.clue
+}
+
+pub fn keeps_past_years(was: Bracelet, now: Bracelet) -> Bool {
+  was.past_years.size <= now.past_years.size <= was.past_years.size + 1
+    and every i in 0..was.past_years.size { now.past_years[i] == was.past_years[i] }
+}
+
+// A year is closed by everyone's guesses, or by a player who may hurry it.
+pub fn is_closed_fairly(player: Str, time: Moment, was: Bracelet, now: Bracelet) -> Bool {
+  closed = just_closed(was, now) else return true
+  open = was.this_year else return false
+  has_all_guesses = now.players.all(
+    other => other == open.giver or closed.guesses.any(guess => guess.player == other)
+  )
+  open.has_clue() and (has_all_guesses or open.may_be_hurried(player, was.host, time))
+}
+
+pub fn just_closed(was: Bracelet, now: Bracelet) -> PastYear? {
+  now.past_years.get(was.past_years.size)
 }

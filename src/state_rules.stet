@@ -1,0 +1,114 @@
+// The rules that `State.rules` holds every change to. One with a `proved require` is also proved of
+// every mutation, including any that's added later.
+import server/saved_state { Tx }
+import ./game/bracelet { Bracelet }
+import ./game/rules
+import ./game/year { Year }
+import ./state { State }
+
+pub fn guard_players(before: State, after: State, edit tx: Tx) {
+  only_players = after.bracelets.all_changes(before.bracelets, (_, old_row, new_row) => {
+    was = old_row else return true
+    was.players.has(tx.user_id) or (new_row is some(now) and rules.only_seats(tx.user_id, was, now))
+  })
+
+  kept_only_players = tx.keeps_rule("only its players change a bracelet", only_players)
+  proved require kept_only_players
+
+  only_host = each_change(before, after, (was, now) => {
+    was.host == tx.user_id or rules.keeps_hosts_choices(tx.user_id, was, now)
+  })
+
+  kept_only_host =
+    tx.keeps_rule("only the host changes the pool, the link or who else plays", only_host)
+  proved require kept_only_host
+
+  only_host_deletes = after.bracelets.all_changes(before.bracelets, (_, was, now) => {
+    now is not none or was?.host == tx.user_id
+  })
+
+  kept_only_host_deletes = tx.keeps_rule("only the host deletes a bracelet", only_host_deletes)
+  proved require kept_only_host_deletes
+}
+
+pub fn guard_charms(before: State, after: State, edit tx: Tx) {
+  charms_stay = each_change(before, after, rules.keeps_charms)
+  kept_charms = tx.keeps_rule("a charm is never changed or taken off", charms_stay)
+  proved require kept_charms
+
+  one_a_year = after.bracelets.all_changes(before.bracelets, (_, old_row, new_row) => {
+    now = new_row else return true
+    was = old_row else return now.charms.size == 3
+    rules.gains_a_charm_with_each_clue(was, now)
+  })
+
+  kept_one_a_year = tx.keeps_rule("there are three charms, and one for each clue", one_a_year)
+  proved require kept_one_a_year
+
+  charms_are_free = each_change(before, after, rules.new_charms_are_free)
+  kept_charms_free =
+    tx.keeps_rule("a new charm matches no charm, and no word in the pool", charms_are_free)
+  proved require kept_charms_free
+
+  things_are_free = each_change(before, after, rules.new_things_are_free)
+  kept_things_free = tx.keeps_rule("no word of a new thing matches a charm", things_are_free)
+  proved require kept_things_free
+}
+
+pub fn guard_years(before: State, after: State, edit tx: Tx) {
+  clue_is_fair =
+    each_change(before, after, (was, now) => rules.new_clue_is_fair(tx.user_id, was, now))
+  kept_clue_fair =
+    tx.keeps_rule("a clue is the giver's, and has up to three of the charms", clue_is_fair)
+  proved require kept_clue_fair
+
+  clue_stays = each_change(before, after, rules.keeps_clue)
+  kept_clue = tx.keeps_rule("a clue stays as it was given", clue_stays)
+  proved require kept_clue
+
+  past_stays = each_change(before, after, rules.keeps_past_years)
+  kept_past = tx.keeps_rule("a finished year never changes", past_stays)
+  proved require kept_past
+
+  closed_fairly =
+    each_change(before, after, (was, now) => rules.is_closed_fairly(tx.user_id, tx.now, was, now))
+  kept_closed_fairly =
+    tx.keeps_rule("guessing closes early only for someone who may hurry it", closed_fairly)
+  proved require kept_closed_fairly
+}
+
+pub fn guard_secrets(before: State, after: State, edit tx: Tx) {
+  givers_target = after.targets.all_changes(before.targets, (id, _, new_row) => {
+    target = new_row else return true
+    open_year(after, id)?.giver == target.owner
+  })
+
+  kept_givers_target = tx.keeps_rule("a target belongs to its year's giver", givers_target)
+  proved require kept_givers_target
+
+  // This is only guarded, since a proof doesn't know that a new id differs from the last.
+  target_stays = after.targets.all_changes(before.targets, (id, _, _) => {
+    open_year(before, id)?.id != open_year(after, id)?.id
+  })
+
+  tx.guard_rule("a target stays for as long as its year is open", target_stays)
+
+  own_guess = after.guesses.all_changes(before.guesses, ((id, player), _, new_row) => {
+    guess = new_row else return true
+    open = open_year(before, id) else return false
+    player == tx.user_id and guess.owner == player and player != open.giver and open.has_clue()
+  })
+
+  kept_own_guess = tx.keeps_rule("a guess is one's own, at someone else's clue", own_guess)
+  proved require kept_own_guess
+}
+
+// Whether `rule` holds for each bracelet that has been added or edited since `before`.
+fn each_change(before: State, after: State, rule: fn(Bracelet, Bracelet) -> Bool) -> Bool {
+  after.bracelets.all_changes(before.bracelets, (_, old_row, new_row) => {
+    now = new_row else return true
+    rule(old_row else Bracelet { title: now.title, host: now.host, players: [] }, now)
+  })
+}
+
+fn open_year(db: State, id: Str) -> Year? { db.bracelets.get(id)?.this_year }
