@@ -8,6 +8,7 @@ import ./giving
 import ./guessing
 import ./people
 import ./players
+import ./pools
 import ./reset
 import ./state { database }
 import ./years
@@ -27,6 +28,7 @@ pub fn add(edit router: backend.Router) {
   guessing.add_routes(edit router)
   people.add_routes(edit router)
   players.add_routes(edit router)
+  pools.add_routes(edit router)
   reset.add_routes(edit router)
   years.add_routes(edit router)
   backend.add_sign_out(edit router, database)

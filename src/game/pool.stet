@@ -1,7 +1,7 @@
 // The things to guess.
 import calls
 import unicode
-import /share/limits { max_pool_size }
+import /share/limits { candidate_count, max_pool_size }
 import /share/words { Thing, mentions, spelling }
 import ./bracelet { Bracelet }
 
@@ -21,6 +21,21 @@ pub fn add(edit bracelet: Bracelet, lines: Str) -> Int {
   }
 
   bracelet.pool.size - size_before
+}
+
+pub fn remove(edit bracelet: Bracelet, thing: Str) {
+  position = bracelet.pool.find_where(other => other == thing) else return
+
+  // Otherwise the target's own name could become a charm, and be its clue.
+  if bracelet.this_year is some(open) and open.candidates.any(other => other == thing) {
+    fail calls.invalid("“{thing}” is a candidate this year, so it has to stay for now.")
+  }
+
+  if bracelet.pool.size <= candidate_count {
+    fail calls.invalid("A pool needs at least {candidate_count} things. Add another first.")
+  }
+
+  _ = bracelet.pool.remove(position)
 }
 
 // Returns none for a blank line.
