@@ -37,6 +37,12 @@ pub fn invited_to(db: State, code: Str) -> (Text, Bracelet) {
     else fail calls.not_found("This link no longer works. Ask the host for a new one.")
 }
 
+pub fn check_past_giver(user: User, bracelet: Bracelet, number: Int) {
+  if bracelet.past_year(number)?.giver != user.id {
+    fail calls.forbidden("Only a year's giver can tell its story, once the year is over.")
+  }
+}
+
 // ## The open year
 // `year_id` is the year that the user's screen showed, which may be over by now.
 

@@ -71,6 +71,7 @@ pub fn check_room_for_another(db: State, user: User) {
 export mutation delete(user: User, edit db: State, id: Text) {
   saved = access.hosted(db, user, id)
   for player in saved.players { db.guesses.remove((id, player)) }
+  for number in 1..=saved.past_years.size { db.stories.remove((id, number)) }
   db.targets.remove(id)
   db.bracelets.remove(id)
 }

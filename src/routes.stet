@@ -11,6 +11,7 @@ import ./players
 import ./pools
 import ./reset
 import ./state { database }
+import ./stories
 import ./years
 
 // To keep one user from filling the server, add `calls_per_tenant` (`stet doc OVERLOAD`).
@@ -30,6 +31,7 @@ pub fn add(edit router: backend.Router) {
   players.add_routes(edit router)
   pools.add_routes(edit router)
   reset.add_routes(edit router)
+  stories.add_routes(edit router)
   years.add_routes(edit router)
   backend.add_sign_out(edit router, database)
   router.background(() => account_mail.send_codes(database))

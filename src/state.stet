@@ -14,6 +14,8 @@ import ./state_rules
 pub type UserName = Text
   where not it.is_blank() and it.char_count() <= 100, "Enter a name of up to 100 characters."
 
+pub type Story = Text where it.char_count() <= 280, "Keep the story to 280 characters."
+
 pub data BraceletIndexes { player: store.Index<Text>, invitation_code: store.Index<Text> }
 
 pub BraceletIndexes is store.Indexes<Text, Bracelet> {
@@ -33,6 +35,9 @@ pub type State {
 
   // Each open year's guesses, by bracelet and player. Each belongs to that player.
   pub guesses: store.Table<(Text, Text), Private<Place>> = store.Table(),
+
+  // What each giver has said about their clue, by bracelet and year.
+  pub stories: store.Table<(Text, Int), Story> = store.Table(),
 }
 
 pub State is store.Tables
@@ -59,7 +64,7 @@ pub State is saved_state.Stored {
   // nothing is saved. To add a rule, copy one of these, and test it in state.tests.
   fn rules(before: State, after: State, edit tx: saved_state.Tx) {
     // A new table won't compile until it's listed here. Give it a rule, or write `name: _`.
-    State { names, bracelets, targets: _, guesses: _ } = after
+    State { names, bracelets, targets: _, guesses: _, stories: _ } = after
 
     only_own_name = names.all_changes(before.names, (member_id, _, _) => member_id == tx.user_id)
     tx.guard_rule(

@@ -154,3 +154,11 @@ test "a guess is one's own, at someone else's clue" {
   expect broken_by(who, current => current.guesses.put((id, player), Private(player, 1)))
     .contains("one's own")
 }
+
+test "only its giver tells a finished year's story" {
+  var closed = sample_state()
+  _ = closed.bracelets.update("clued", it => year.close(edit it, 2, []))
+  (who, id) = (each("ann", "bo"), each("clued", "dealt"))
+  broken = broken_by(who, before: closed, it => it.stories.put((id, 1), "Well…"))
+  expect (broken == "") == (who == "bo" and id == "clued")
+}

@@ -75,6 +75,13 @@ pub fn guard_years(before: State, after: State, edit tx: Tx) {
   kept_closed_fairly =
     tx.keeps_rule("guessing closes early only for someone who may hurry it", closed_fairly)
   proved require kept_closed_fairly
+
+  own_story = after.stories.all_changes(before.stories, ((id, number), _, story) => {
+    story is none or before.bracelets.get(id)?.past_year(number)?.giver == tx.user_id
+  })
+
+  kept_own_story = tx.keeps_rule("only its giver tells a finished year's story", own_story)
+  proved require kept_own_story
 }
 
 pub fn guard_secrets(before: State, after: State, edit tx: Tx) {

@@ -6,7 +6,7 @@ import ./access
 import ./account { name_of }
 import ./game/year { Candidates, Place }
 import ./secrets
-import ./state { State }
+import ./state { State, Story }
 
 pub data Guesser { key id: Text, name: Text, has_guessed: Bool }
 
@@ -54,6 +54,8 @@ pub data Memory {
   clue: List<Word>,
   target: Place,
   guesses: List<NamedGuess>,
+  story: Story,
+  is_own: Bool,  // The user was its giver.
 }
 
 // The finished years, oldest first.
@@ -69,6 +71,8 @@ export query past(user: User, db: State, id: Text) -> List<Memory> {
       clue: over.clue,
       target: over.target,
       guesses: over.guesses.map(it => NamedGuess { name: name_of(db, it.player), place: it.place }),
+      story: db.stories.get((id, i + 1)) else "",
+      is_own: over.giver == user.id,
     }
   })
 }

@@ -41,6 +41,8 @@ test "a year is played, and its secrets come out with the last guess" {
     expect cy.send(Server.years.past(id)) == [
       Memory {
         number: 1,
+        story: "",
+        is_own: false,
         giver: "Ann",
         new_charm: "soft",
         candidates: open.candidates,

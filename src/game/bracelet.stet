@@ -83,3 +83,8 @@ pub fn Bracelet.add_charm(edit self, word: Word) {
   if words.clash(word, @charms, @pool) is some(reason) { fail calls.invalid(reason) }
   @charms.push(word)
 }
+
+// Years are numbered from 1.
+pub fn Bracelet.past_year(self, number: Int) -> PastYear? {
+  if number >= 1 { @past_years.get(number - 1) } else { none }
+}
