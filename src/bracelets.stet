@@ -1,17 +1,49 @@
 // Listing, opening, starting and deleting bracelets.
 import calls
 import server/backend { Tx, User }
-import ../share/limits { max_bracelets }
+import ../share/limits { max_bracelets, max_years }
 import ../share/words { Thing, Word }
 import ./access
 import ./account
-import ./game/bracelet { Title }
+import ./game/bracelet { Bracelet, Title }
 import ./state { State }
 
-pub data Summary { key id: Text, title: Text }
+// What a bracelet is waiting for, from one player's side.
+pub type Status =
+  | needs_players
+  | between_years
+  | your_clue
+  | their_clue
+  | your_guess
+  | their_guesses
+  | full
+
+pub data Summary {
+  key id: Text,
+  title: Text,
+  players: List<Text>,
+  charms: List<Word>,
+  status: Status,
+}
 
 export query mine(user: User, db: State) -> List<Summary> {
-  access.own_bracelets(db, user).map(((id, saved)) => Summary { id, title: saved.title })
+  access.own_bracelets(db, user).map(((id, saved)) => Summary {
+    id,
+    title: saved.title,
+    players: saved.players.map(player => account.name_of(db, player)),
+    charms: saved.charms,
+    status: status_for(user.id, saved, has_guessed: db.guesses.has((id, user.id))),
+  })
+}
+
+fn status_for(player: Str, saved: Bracelet, has_guessed: Bool) -> Status {
+  match saved.this_year {
+    none if saved.past_years.size >= max_years => :full
+    none if saved.players.size < 2 => :needs_players
+    none => :between_years
+    some(open) if not open.has_clue() => if open.giver == player { :your_clue } else { :their_clue }
+    some(open) => if open.giver == player or has_guessed { :their_guesses } else { :your_guess }
+  }
 }
 
 pub data Player { key id: Text, name: Text, is_host: Bool, is_you: Bool }
