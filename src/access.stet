@@ -46,18 +46,18 @@ pub fn check_past_giver(user: User, bracelet: Bracelet, number: Int) {
 // ## The open year
 // `year_id` is the year that the user's screen showed, which may be over by now.
 
-fn open_year(bracelet: Bracelet, year_id: Str) -> Year {
+fn open_year(bracelet: Bracelet, year_id: Int) -> Year {
   if bracelet.this_year is some(open) and open.id == year_id { return open }
   fail calls.invalid("Too late: the game has moved on.")
 }
 
-pub fn check_giver(user: User, bracelet: Bracelet, year_id: Str) {
+pub fn check_giver(user: User, bracelet: Bracelet, year_id: Int) {
   if open_year(bracelet, year_id).giver != user.id {
     fail calls.forbidden("Only this year's giver can give the clue.")
   }
 }
 
-pub fn year_to_guess(user: User, bracelet: Bracelet, year_id: Str) -> Year {
+pub fn year_to_guess(user: User, bracelet: Bracelet, year_id: Int) -> Year {
   open = open_year(bracelet, year_id)
   if open.giver == user.id {
     fail calls.forbidden("You're the giver, so you can't guess.")
@@ -70,7 +70,7 @@ pub fn may_hurry(user: User, bracelet: Bracelet, open: Year, now: Moment) -> Boo
   open.may_be_hurried(user.id, bracelet.host, now)
 }
 
-pub fn year_to_hurry(user: User, bracelet: Bracelet, year_id: Str, now: Moment) -> Year {
+pub fn year_to_hurry(user: User, bracelet: Bracelet, year_id: Int, now: Moment) -> Year {
   open = open_year(bracelet, year_id)
   if not may_hurry(user, bracelet, open, now) {
     fail calls.forbidden("Until a day has passed, only the giver or the host can do that.")

@@ -1,16 +1,20 @@
 import server/access_test { Customer }
-import server/scenarios { anonymous }
+import server/scenarios { TestClient, anonymous }
 import server/two_worlds
 import ./account { joined, signed_in }
 import ./bracelets { start_bracelet }
 import ./game/bracelet { Title }
 import ./main { play }
-import ./people { invited }
-import ./players { player_id, seat }
+import ./people { id_of, invited }
+import ./players { link_code, player_id, seat }
+import ./years { give, this_year }
+import ./pools
+import ./guessing
+import ./stories
+import ./giving
 
 // This fails if a user can see or change what's another's, or use what's only for staff. It finds
-// each export by itself, so keep it when you replace the example. If the app is meant to share
-// something, list that here.
+// each export by itself. If the app is meant to share something, list that here.
 test "each route keeps users apart" with scenarios {
   set_time_limit(5m)
   access_test.run(play, set_up_users, [
@@ -21,8 +25,8 @@ test "each route keeps users apart" with scenarios {
 }
 
 // The test above lets a `:shared` route send anything. This one plays a scene twice, changing only
-// a secret, and fails if any route then sends an outsider something different. Copy it for each
-// thing that your app hides, such as a private title or a bid.
+// a secret, and fails if any route then sends an outsider something different. The game's own
+// secrets are tested in secrecy.tests.
 test "only staff can tell what a member's email address is" with scenarios {
   set_time_limit(5m)
   two_worlds.run(play, worlds => {
@@ -50,11 +54,16 @@ fn set_up_users(name: Str) -> Customer {
   ((clerk, _), (leaver, leaver_id)) =
     (invited("clerk-{name}", :staff), invited("left-{name}", :staff))
   id = start_bracelet(user, Title.of(name) else panic("a name fits in a title"))
-  (_, removed) = (seat(user, id, "friend-{name}"), seat(user, id, "removed-{name}"))
+  friend = seat(user, id, "friend-{name}")
+  removed = seat(user, id, "removed-{name}")
+  _ = leaver.send(Server.players.join(link_code(user, id)))
   removal = Server.players.remove(id, player_id(removed, id))
+  try_each_move(id, name, user, friend)
+  admin.send(Server.people.invite("Someone", "pending-{name}@example.com", :member))
+  admin.send(Server.people.withdraw(id_of(admin, "pending-{name}")))
   Customer {
-    people: [user],
-    staff: [copy admin, copy clerk],  // They may see every user's data.
+    people: [user, friend],
+    staff: [copy admin, copy clerk],  // They look after every user's account.
     staff_only: ["/_calls/people/*"],
     refused: [(signed_out, "/_calls/account/my_name"), (clerk, only_for_admins)],
     leavers: [
@@ -62,4 +71,19 @@ fn set_up_users(name: Str) -> Customer {
       (removed, user.new_call(removal)),
     ],
   }
+}
+
+// Shows the test a request that works for each move. It leaves a year open.
+fn try_each_move(id: Str, name: Str, host: TestClient, friend: TestClient) {
+  _ = host.send(Server.pools.add(id, "Nest of the {name}\nKite"))
+  host.send(Server.pools.remove(id, "Kite"))
+  host.send(Server.players.make_host(id, player_id(host, id)))
+  (year_id, _) = give(host, id, "soft", ["warm", "tall"])
+  friend.send(Server.guessing.guess(id, year_id, 0))
+  host.send(Server.guessing.close(id, year_id))
+  friend.send(Server.players.leave(id))
+  _ = friend.send(Server.players.join(link_code(host, id)))
+  _ = host.send(Server.stories.tell(id, 1, calls.Edit.of("", "A story by {name}")))
+  host.send(Server.giving.begin(id))
+  host.send(Server.giving.pass(id, this_year(host, id).id))
 }

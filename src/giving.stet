@@ -14,13 +14,13 @@ export mutation begin(_user: User, id: Text) -> After<Deal, ()> {
 }
 
 // Hands the year to the next player. They get a new deal, since the last giver saw this target.
-export mutation pass(_user: User, id: Text, year_id: Text) -> After<Deal, ()> {
+export mutation pass(_user: User, id: Text, year_id: Int) -> After<Deal, ()> {
   After(Deal { id, passed_year: year_id, target: draw_target() })
 }
 
 fn draw_target() -> Place { Random.below(candidate_count) }
 
-data Deal { id: Text, passed_year: Text?, target: Place }
+data Deal { id: Text, passed_year: Int?, target: Place }
 
 Deal is backend.Change {
   fn save(self, user: User, edit db: State, edit tx: Tx) {
@@ -31,7 +31,7 @@ Deal is backend.Change {
       bracelet.this_year = none
     }
 
-    dealt = year.deal(edit bracelet, tx.new_id(), tx.now)
+    dealt = year.deal(edit bracelet, @id, tx.now)
     db.targets.put(@id, Private(dealt.giver, @target))
     db.bracelets.put(@id, bracelet)
   }
@@ -42,7 +42,7 @@ export mutation give_clue(
   edit db: State,
   edit tx: Tx,
   id: Text,
-  year_id: Text,
+  year_id: Int,
   new_charm: Text,
   clue: List<Word>,
 ) {

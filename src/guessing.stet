@@ -9,7 +9,7 @@ import ./secrets
 import ./state { State }
 
 // A player can change their guess for as long as the year is open.
-export mutation guess(user: User, edit db: State, id: Text, year_id: Text, place: Place) {
+export mutation guess(user: User, edit db: State, id: Text, year_id: Int, place: Place) {
   bracelet = access.played(db, user, id)
   open = access.year_to_guess(user, bracelet, year_id)
   if not open.has_clue() { fail calls.invalid("Wait for the clue before you guess.") }
@@ -17,7 +17,7 @@ export mutation guess(user: User, edit db: State, id: Text, year_id: Text, place
   close_if_complete(edit db, id, bracelet)
 }
 
-export mutation close(user: User, edit db: State, edit tx: Tx, id: Text, year_id: Text) {
+export mutation close(user: User, edit db: State, edit tx: Tx, id: Text, year_id: Int) {
   bracelet = access.played(db, user, id)
   open = access.year_to_hurry(user, bracelet, year_id, tx.now)
   if not open.has_clue() or db.guesses.count_under(id) == 0 {

@@ -14,6 +14,7 @@ import server/private_rows
 import server/saved_state
 import ./people
 import ./routes
+import ./secrecy  // so that its proofs are checked
 import ./secrets
 import ./state { database }
 

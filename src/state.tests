@@ -17,7 +17,7 @@ fn sample_state() -> State {
     }
 
     ours.this_year = Year {
-      id: "y",
+      id: 1,
       giver: "bo",
       candidates: ours.pool,
       waiting_since: Moment.epoch(),

@@ -93,7 +93,7 @@ pub fn guard_secrets(before: State, after: State, edit tx: Tx) {
   kept_givers_target = tx.keeps_rule("a target belongs to its year's giver", givers_target)
   proved require kept_givers_target
 
-  // This is only guarded, since a proof doesn't know that a new id differs from the last.
+  // This is only guarded, since a proof doesn't know that an open year's id is the latest.
   target_stays = after.targets.all_changes(before.targets, (id, _, _) => {
     open_year(before, id)?.id != open_year(after, id)?.id
   })

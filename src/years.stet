@@ -11,7 +11,7 @@ import ./state { State, Story }
 pub data Guesser { key id: Text, name: Text, has_guessed: Bool }
 
 pub data ThisYear {
-  id: Text,
+  id: Int,
   number: Int,
   giver: Text,
   candidates: Candidates,

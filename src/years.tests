@@ -16,7 +16,7 @@ pub fn give(
   id: Str,
   charm: Str = "soft",
   clue: List<Word> = ["warm"],
-) -> (Text, Place) {
+) -> (Int, Place) {
   giver.send(Server.giving.begin(id))
   open = this_year(giver, id)
   giver.send(Server.giving.give_clue(id, open.id, charm, clue))

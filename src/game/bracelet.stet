@@ -16,6 +16,7 @@ pub data Bracelet {
   invitation_code: Text = "",
   pool: List<Thing> = [],
   charms: List<Word> = [],  // The first three, and then one for each clue.
+  deal_count: Int = 0,      // This gives each year its id.
   this_year: Year? = none,
   past_years: List<PastYear> = [],
 }

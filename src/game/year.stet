@@ -13,7 +13,7 @@ pub type Candidates = List<Thing> where it.size == candidate_count
 pub type Place = Int where 0 <= it < candidate_count
 
 pub data Year {
-  id: Text,  // A year that's passed on gets a new id, so a screen that's behind can't play it.
+  id: Int,  // A year that's passed on gets a new id, so a screen that's behind can't play it.
   giver: Text,
   candidates: Candidates,
   clue: List<Word> = [],
@@ -39,14 +39,16 @@ pub fn Year.may_be_hurried(self, player: Str, host: Str, now: Moment) -> Bool {
 }
 
 // Opens a year for the first player in line, who goes to the back.
-pub fn deal(edit bracelet: Bracelet, id: Str, now: Moment) -> Year {
+pub fn deal(edit bracelet: Bracelet, seed: Str, now: Moment) -> Year {
   if bracelet.this_year is not none { fail calls.invalid("This year has already begun.") }
   if bracelet.past_years.size >= max_years { fail calls.invalid("This bracelet is full.") }
   if bracelet.players.size < 2 {
     fail calls.invalid("It takes two to play. Invite a friend first.")
   }
 
-  candidates = draw_candidates(bracelet, id)
+  bracelet.deal_count += 1
+  id = bracelet.deal_count
+  candidates = draw_candidates(bracelet, "{seed} {id}")
   giver = bracelet.players.remove(0)
   bracelet.players.push(giver)
   year = Year { id, giver, candidates, waiting_since: now }

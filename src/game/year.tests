@@ -10,13 +10,13 @@ fn three_players(things: Str = six_things) -> Bracelet {
 
 fn dealt() -> Bracelet {
   var ours = three_players()
-  _ = deal(edit ours, "y1", noon)
+  _ = deal(edit ours, "seed", noon)
   ours
 }
 
 fn play_year(edit ours: Bracelet, target: Place = 0) {
   number = ours.past_years.size + 1
-  _ = deal(edit ours, "y{number}", noon)
+  _ = deal(edit ours, "seed", noon)
   give_clue(edit ours, "word{number}", ["warm"], noon)
   close(edit ours, target, [])
 }
@@ -30,10 +30,10 @@ test "the players give in turn" {
 test "a year isn't dealt to someone alone, twice, or once the bracelet is full" {
   var alone = three_players(), begun = dealt(), full = three_players()
   alone.players.truncate(1)
-  expect deal(edit alone, "y", noon) fails e and e.message.starts_with("It takes two")
-  expect deal(edit begun, "y", noon) fails e and e.message == "This year has already begun."
+  expect deal(edit alone, "seed", noon) fails e and e.message.starts_with("It takes two")
+  expect deal(edit begun, "seed", noon) fails e and e.message == "This year has already begun."
   for _ in 0..100 { play_year(edit full) }
-  expect deal(edit full, "y", noon) fails e and e.message == "This bracelet is full."
+  expect deal(edit full, "seed", noon) fails e and e.message == "This bracelet is full."
 }
 
 test "the candidates are six different things from the pool" (seed: Text) {

@@ -1,0 +1,59 @@
+// The proofs cover the queries that they list. These tests find every route by themselves.
+import calls
+import server/scenarios { TestClient, anonymous }
+import server/two_worlds
+import ./account { signed_in }
+import ./main { play }
+import ./players { player_id, seat, three_friends }
+import ./years { give, this_year }
+import ./giving
+import ./guessing
+import ./pools
+
+with scenarios
+
+test "only the giver can tell which candidate is the target" {
+  set_time_limit(5m)
+  two_worlds.run(
+    play,
+    worlds => {
+      (id, ann, bo, cy) = three_friends()
+      (_, admin) = (seat(ann, id, "Di"), signed_in("admin"))
+      ann.send(Server.players.make_host(id, player_id(bo, id)))
+      _ = worlds.secretly_either(
+        owner: ann,
+        outsiders: [bo, cy, admin, anonymous()],
+        () => ann.post_call(Server.giving.begin(id)),
+        () => {
+          // A refused call uses up a random number, so the same year is dealt with another target.
+          expect ann.send(Server.giving.begin("unknown")) fails _
+          ann.post_call(Server.giving.begin(id))
+        },
+      )
+
+      year_id = this_year(bo, id).id
+      ann.send(Server.giving.give_clue(id, year_id, "soft", ["soft"]))
+      for place in 0..6 { cy.send(Server.guessing.guess(id, year_id, place)) }
+      for thing in this_year(bo, id).candidates { _ = bo.post_call(Server.pools.remove(id, thing)) }
+    },
+    except: ["POST /_calls/guessing/close"],
+  )
+}
+
+test "nobody else can tell what a player has guessed, not even the giver" {
+  set_time_limit(5m)
+  two_worlds.run(
+    play,
+    worlds => {
+      (id, ann, bo, cy) = three_friends()
+      (_, (year_id, _)) = (seat(ann, id, "Di"), give(ann, id))
+      _ = worlds.secretly_either(
+        owner: bo,
+        outsiders: [ann, cy],
+        () => bo.post_call(Server.guessing.guess(id, year_id, 1)),
+        () => bo.post_call(Server.guessing.guess(id, year_id, 4)),
+      )
+    },
+    except: ["POST /_calls/guessing/close"],
+  )
+}
