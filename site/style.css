@@ -24,7 +24,11 @@ h3 { font-size: 1.2rem }
   box-shadow: inset 0 0 0 1px #dcb86640;
   color: #f8ecdd;
   --muted-foreground: #d9c0ce;
+  --primary: var(--gold);
+  --primary-foreground: #2b1025;
 }
+
+.centered { justify-items: center; padding-block: 2.5rem; text-align: center }
 
 .sign-in { width: 100%; max-width: 24rem; margin-inline: auto }
 .signed-out { visibility: hidden }
