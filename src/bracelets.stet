@@ -5,8 +5,10 @@ import ../share/limits { max_bracelets, max_years }
 import ../share/words { Thing, Word }
 import ./access
 import ./account
-import ./game/bracelet { Bracelet, Title }
+import ./game/bracelet { Bracelet }
 import ./state { State }
+
+pub type Title = bracelet.Title
 
 // What a bracelet is waiting for, from one player's side.
 pub type Status =

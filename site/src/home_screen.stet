@@ -9,6 +9,7 @@ view HomeScreen() at "/" in Shell {
 
   <header>
     <h1>"Your bracelets"</h1>
+    <a class="button primary" href="/start">"Start a bracelet"</a>
   </header>
   if @mine.is_empty() {
     <p class="empty">"Start a bracelet and invite your friends, or ask a friend for their link."</p>

@@ -21,3 +21,37 @@ test "the home screen lists one's own bracelets, with those that are waiting for
     expect tab.texts(css(".charm"))[..3] == ["tall", "night", "soft"]
   })
 }
+
+test "a host starts a bracelet, after being told of a charm that's in the pool" {
+  play(() => {
+    ann = joined("Ann")
+    tab = ann.open_tab("/")
+    tab.click("Start a bracelet")
+    tab.type("Name", "Cousins")
+    tab.type("Things to guess", "Night train")
+    tab.click("+ Creatures")
+    tab.click("Start the bracelet")
+    expect tab.is_visible("“night” matches “Night train”, which is in the pool.")
+
+    tab.type("Charm 2", "dark")
+    tab.click("Start the bracelet")
+    expect tab.texts(css(".charm")) == ["warm", "dark", "loud"]
+    pool = ann.send(Server.bracelets.one(ann.send(Server.bracelets.mine())[0].id)).pool
+    expect pool.size == 21 and pool[..2] == ["Night train", "Owl"]
+  })
+}
+
+test "the packs go with one another, and with the suggested charms" {
+  play(() => {
+    tab = joined("Ann").open_tab("/start")
+    tab.type("Name", "Everything")
+    for pack in ["Places", "Creatures", "Food and drink", "Occasions", "The attic", "Places"] {
+      tab.click("+ {pack}")
+    }
+
+    expect tab.value("Things to guess").lines().size == 100
+    tab.click("Suggest three others")
+    tab.click("Start the bracelet")
+    expect tab.address().starts_with("/bracelets/")
+  })
+}
