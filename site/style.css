@@ -6,12 +6,16 @@
   --font-heading: "Iowan Old Style", "Palatino Linotype", Palatino, Georgia, "Liberation Serif", serif;
   --font-size: 1rem;
   --radius: 0.75rem;
+  --spacing: 4.5px;
   --gold: #dcb866;
 }
 
-h1 { font-size: 2.1rem; overflow-wrap: anywhere }
-h2 { font-size: 1.5rem; overflow-wrap: anywhere }
-h3 { font-size: 1.2rem }
+h1, h2, h3 { font-family: var(--font-heading); letter-spacing: -0.01em; overflow-wrap: anywhere }
+h1 { font-size: 2.2rem }
+h2 { font-size: 1.6rem }
+h3 { font-size: 1.25rem }
+.full-width { max-width: none }
+.columns { --column-width: 20rem; column-gap: 3rem }
 .brand { font-family: var(--font-heading); font-size: 1.2rem; white-space: nowrap }
 
 /* The lining of a jewelry box, which is dark in either theme. Use it with the class `dark`. */

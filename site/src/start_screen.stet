@@ -29,7 +29,7 @@ view StartScreen() at "/start" in Shell {
 
   <title>"Start a bracelet"</title>
   <h1>"Start a bracelet"</h1>
-  <form key={1} on.submit={start(form)}>
+  <form class="full-width" key={1} on.submit={start(form)}>
     <div class="columns">
       <div class="stack">
         <hgroup>

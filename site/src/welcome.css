@@ -7,7 +7,7 @@
   display: grid;
   grid-template-columns: repeat(auto-fit, minmax(14rem, 1fr));
   gap: 2rem;
-  margin-top: 1rem;
+  margin-top: 3rem;
   padding: 0;
   list-style: none;
   color: var(--muted-foreground);
