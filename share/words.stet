@@ -3,8 +3,10 @@
 import text_search
 import unicode
 
-pub type Word = Text where is_word(it), "A charm is one word, of up to 20 letters or digits."
-pub type Thing = Text where is_thing(it), "A thing needs a word, and can have up to 40 characters."
+pub type Word = Text where is_word(it)
+pub type Thing = Text where is_thing(it)
+
+pub const not_a_word = "A charm is one word, of up to 20 letters or digits."
 
 pub fn is_word(text: Str) -> Bool {
   text.char_count() <= 20 and has_letter(text) and parts_of(text) == [text]

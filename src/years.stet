@@ -14,6 +14,7 @@ pub data ThisYear {
   id: Int,
   number: Int,
   giver: Text,
+  is_giver: Bool,
   candidates: Candidates,
   clue: List<Word>,
   guessers: List<Guesser>,
@@ -31,6 +32,7 @@ export query current(user: User, db: State, now: Now, id: Text) -> ThisYear? {
     id: open.id,
     number: bracelet.past_years.size + 1,
     giver: name_of(db, open.giver),
+    is_giver: open.giver == user.id,
     candidates: open.candidates,
     clue: open.clue,
     guessers: guessers.map(player => Guesser {

@@ -1,8 +1,9 @@
 // One bracelet, with a tab for each side of the game.
 import widgets/tabs
 import ../../src/bracelets
-import ./charms { PlainChain }
+import ../../src/years
 import ./layout { Shell }
+import ./play_tab { PlayTab }
 import ./players_tab { PlayersTab }
 
 table Tab | label: Str {
@@ -12,6 +13,8 @@ table Tab | label: Str {
 
 view BraceletScreen(id: Text, edit show: Tab = :play) at "/bracelets/{id}" in Shell {
   live game = await Server.bracelets.one(id)
+  live this_year = await Server.years.current(id)
+  live memories = await Server.years.past(id)
 
   <title>{@game.title}</title>
   <header>
@@ -27,8 +30,12 @@ view BraceletScreen(id: Text, edit show: Tab = :play) at "/bracelets/{id}" in Sh
     view label(choice) { {choice.label} }
   </tabs.Tabs>
   <tabs.Panel id="game">
+    // This stays while it's hidden, so that a giver can look something up and keep their clue.
+    <div hidden={@show is not :play}>
+      <PlayTab game={@game} this_year={@this_year} memories={@memories}/>
+    </div>
     match @show {
-      :play => <div class="velvet dark"><PlainChain charms={@game.charms}/></div>
+      :play => {}
       :players => <PlayersTab game={@game}/>
     }
   </tabs.Panel>

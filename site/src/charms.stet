@@ -29,7 +29,7 @@ pub view PlainChain(charms: [Word]) {
 
 pub view Tags(charms: [Word]) {
   <span class="tags">
-    for word in charms {
+    for i, word in charms key i {
       <span class="tag enamel-{character_of(word) % 7}">{word}</span>
       " "
     }

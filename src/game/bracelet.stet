@@ -63,8 +63,7 @@ pub fn start(title: Title, host: Str, first_charms: [Text], things: Str) -> Brac
 }
 
 pub fn read_charm(typed: Str) -> Word {
-  Word.of(unicode.trim(typed))
-    else fail calls.invalid("A charm is one word, of up to 20 letters or digits.")
+  Word.of(unicode.trim(typed)) else fail calls.invalid(words.not_a_word)
 }
 
 pub fn Bracelet.add_charm(edit self, word: Word) {

@@ -1,0 +1,23 @@
+// A year's six cards.
+import ../../src/years { ThisYear }
+
+pub view Cards(children: view(), ...div) {<div class="candidates" ...>children()</div>}
+
+pub view Card(thing: Str, is_target: Bool, children: view()) {
+  <div class="candidate" class.target={is_target}>
+    <strong>{thing}</strong>
+    " "
+    children()
+  </div>
+}
+
+// The cards of the open year, for someone who isn't choosing among them.
+pub view DealtCards(year: ThisYear) {
+  <Cards role="group" aria-label="Candidates">
+    for place, thing in year.candidates key place {
+      <Card thing={thing} is_target={year.target == place}>
+        if year.target == place { <small>"Your secret target"</small> }
+      </Card>
+    }
+  </Cards>
+}

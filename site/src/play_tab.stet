@@ -1,0 +1,80 @@
+// The open year, or the pause between two.
+import icons { Icon }
+import widgets/dialog
+import ../../share/limits { max_years }
+import ../../src/bracelets { Game }
+import ../../src/giving
+import ../../src/years { Memory, ThisYear }
+import ./candidates { DealtCards }
+import ./clue_form { ClueForm }
+import ./invitations { InvitationLink }
+import ./whole_bracelet { WholeBracelet }
+
+pub view PlayTab(game: Game, this_year: ThisYear?, memories: [Memory]) {
+  <div class="stack" style.gap="1.5rem">
+    match this_year {
+      none => <NextYear game={game} number={memories.size + 1}/>
+      some(year) => <BeforeClue key={year.id} game={game} year={year}/>
+    }
+    if this_year is some(year) and year.is_giver and year.clue.is_empty() {
+      <ClueForm key={year.id} game={game} year={year} memories={memories}/>
+    } else {
+      <WholeBracelet charms={game.charms} memories={memories}/>
+    }
+  </div>
+}
+
+view NextYear(game: Game, number: Int) {
+  if number > max_years {
+    <hgroup>
+      <h2>"A whole century"</h2>
+      <p>"The bracelet is full, and its language is yours to keep."</p>
+    </hgroup>
+  } else if game.players.size < 2 and game.invitation_code is some(code) {
+    <hgroup>
+      <h2>"Invite your friends"</h2>
+      <p>"Send them this link. You can begin as soon as one of them has joined."</p>
+    </hgroup>
+    <InvitationLink code={code}/>
+  } else if game.players.first() is some(giver) {
+    <div class="row">
+      <hgroup>
+        <h2>"Ready for year {number}?"</h2>
+        <p>
+          if giver.is_you { "You'll be the giver." } else { "{giver.name} will be the giver." }
+        </p>
+      </hgroup>
+      <button class="primary end" on.click={await Server.giving.begin(game.id)}>
+        <Icon name={icons.sparkles}/>
+        "Begin year {number}"
+      </button>
+    </div>
+  }
+}
+
+view BeforeClue(game: Game, year: ThisYear) {
+  action pass() {
+    skip if running
+
+    detail = "The next player becomes the giver, with a new deal."
+    if await dialog.confirm("Pass this turn on?", detail: detail, accept: "Pass it on") {
+      await Server.giving.pass(game.id, year.id)
+    }
+  }
+
+  <div class="row">
+    <hgroup>
+      if year.is_giver {
+        <h2>"Year {year.number} is yours"</h2>
+        <p>"Lead your friends to the golden card, and away from the other five."</p>
+      } else {
+        <h2>"Year {year.number}: {year.giver} is choosing a charm"</h2>
+        <p>"One of these is the target. You can guess once the clue is in."</p>
+      }
+    </hgroup>
+    if year.may_hurry {
+      <button class="end" on.click={pass()}>"Pass the turn"</button>
+    }
+  </div>
+  <DealtCards year={year}/>
+}

@@ -1,0 +1,35 @@
+// Every charm, with what it has most recently helped to mean.
+import ../../share/words { Word }
+import ../../src/years { Memory }
+import ./charms { Chain, Charm, Link }
+import ./history { target_of, uses_of }
+
+pub view WholeBracelet(charms: [Word], memories: [Memory]) {
+  <div class="velvet dark">
+    <h2>"The bracelet"</h2>
+    <Chain aria-label="The bracelet">
+      for word in charms {
+        <Link>
+          <Charm word={word}/>
+          <LatestMeanings word={word} memories={memories}/>
+        </Link>
+      }
+    </Chain>
+  </div>
+}
+
+const meanings_shown = 3
+
+pub view LatestMeanings(word: Str, memories: [Memory]) {
+  live meanings = uses_of(word, memories).map(target_of)
+
+  <small class="muted latest-meanings">
+    if @meanings.is_empty() {
+      <i>"no meaning yet"</i>
+    } else if @meanings.size <= meanings_shown {
+      {@meanings.join(", ")}
+    } else {
+      "{@meanings[..meanings_shown].join(", ")} and {@meanings.size - meanings_shown} more"
+    }
+  </small>
+}
