@@ -4,9 +4,11 @@ import ../share/limits { first_charm_count }
 import ../share/words { Word }
 import ./access
 import ./account { name_of }
-import ./game/year { Candidates, Place }
+import ./game/year { Candidates }
 import ./secrets
 import ./state { State, Story }
+
+pub type Place = year.Place
 
 pub data Guesser { key id: Text, name: Text, has_guessed: Bool }
 

@@ -26,3 +26,13 @@
   color: #2b1025;
   --muted-foreground: #2b1025;
 }
+
+.choice { min-height: 5.5rem; cursor: pointer }
+.choice input { position: absolute; top: 0.5rem; inset-inline-start: 0.5rem; margin: 0 }
+.choice:hover { border-color: var(--primary) }
+
+.choice:has(:checked) {
+  border-color: var(--primary);
+  box-shadow: 0 0 0 1px var(--primary);
+  background: color-mix(in srgb, var(--primary) 10%, var(--card));
+}

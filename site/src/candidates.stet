@@ -21,3 +21,10 @@ pub view DealtCards(year: ThisYear) {
     }
   </Cards>
 }
+
+pub view ChoiceCard(thing: Str, is_chosen: Bool, on.choose) {
+  <label class="candidate choice">
+    <input type="radio" name="guess" checked={is_chosen} on.change={on.choose()}/>
+    <strong>{thing}</strong>
+  </label>
+}

@@ -7,6 +7,7 @@ import ../../src/giving
 import ../../src/years { Memory, ThisYear }
 import ./candidates { DealtCards }
 import ./clue_form { ClueForm }
+import ./guess_panel { GuessPanel }
 import ./invitations { InvitationLink }
 import ./whole_bracelet { WholeBracelet }
 
@@ -14,7 +15,8 @@ pub view PlayTab(game: Game, this_year: ThisYear?, memories: [Memory]) {
   <div class="stack" style.gap="1.5rem">
     match this_year {
       none => <NextYear game={game} number={memories.size + 1}/>
-      some(year) => <BeforeClue key={year.id} game={game} year={year}/>
+      some(year) if year.clue.is_empty() => <BeforeClue key={year.id} game={game} year={year}/>
+      some(year) => <GuessPanel key={year.id} id={game.id} year={year} memories={memories}/>
     }
     if this_year is some(year) and year.is_giver and year.clue.is_empty() {
       <ClueForm key={year.id} game={game} year={year} memories={memories}/>

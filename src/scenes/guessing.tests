@@ -1,0 +1,46 @@
+import test_tabs { css }
+import server/scenarios { becomes_true, wait }
+import ../guessing
+import ../main { play }
+import ../players { three_friends }
+import ../years { give, this_year }
+
+with scenarios, test_tabs
+
+test "a player guesses and changes their mind, and the others see only that they've guessed" {
+  play(() => {
+    (id, ann, bo, cy) = three_friends()
+    _ = give(ann, id, "salt", ["salt", "warm"])
+    (bos, cys) = (bo.open_tab("/bracelets/{id}"), cy.open_tab("/bracelets/{id}"))
+    expect bos.texts(css(".clue .charm")) == ["salt", "warm"] and bos.is_disabled("Make my guess")
+    things = this_year(bo, id).candidates
+    bos.click(things[1])
+    bos.click("Make my guess")
+    bos.click(things[4])
+    bos.click("Change my guess")
+    bos.reload()
+    expect bos.is_visible("You've guessed {things[4]}.") and bos.is_checked(things[4])
+
+    expect becomes_true(5s, () => cys.is_visible("Guesses in: 1 of 2"))
+    expect cys.texts(css(".guessers .badge")) == ["Bo has guessed", "Cy is thinking"]
+    expect not cys.is_checked(things[4]) and not cys.is_visible("Close the guessing")
+  })
+}
+
+test "a guess that arrives after the giver has closed the year is refused, and says so" {
+  play(() => {
+    (id, ann, bo, cy) = three_friends()
+    (year_id, _) = give(ann, id)
+    bo.send(Server.guessing.guess(id, year_id, 0))
+    (anns, cys) = (ann.open_tab("/bracelets/{id}"), cy.open_tab("/bracelets/{id}"))
+    expect not anns.is_visible("Make my guess")
+    cys.click("Owl")
+    cys.set_network(:late_request(5s))
+    cys.click("Make my guess")
+    anns.click("Close the guessing")
+    anns.click("Reveal the target")
+    expect becomes_true(15s, () => cys.has_text(css("body"), "Too late: the game has moved on."))
+    wait(10s)
+    expect ann.send(Server.years.past(id))[0].guesses.size == 1
+  })
+}
