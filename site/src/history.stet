@@ -7,3 +7,18 @@ pub fn target_of(memory: Memory) -> Text { memory.candidates[memory.target] }
 pub fn uses_of(word: Str, memories: [Memory]) -> List<Memory> {
   memories.filter(memory => memory.clue.any(jingled => jingled == word)).reversed()
 }
+
+pub fn right_guesses(memory: Memory) -> Int {
+  memory.guesses.count(it => it.place == memory.target)
+}
+
+pub table Medal | label: Str  | verdict: Str {
+  golden        | "Golden"    | "Every guess was right."
+  silver        | "Silver"    | "Some of you understood."
+  tarnished     | "Tarnished" | "Nobody understood, but now you all know."
+}
+
+pub fn medal_for(memory: Memory) -> Medal {
+  right = right_guesses(memory)
+  if right == 0 { :tarnished } else if right == memory.guesses.size { :golden } else { :silver }
+}

@@ -9,6 +9,7 @@ import ./candidates { DealtCards }
 import ./clue_form { ClueForm }
 import ./guess_panel { GuessPanel }
 import ./invitations { InvitationLink }
+import ./recap { Recap }
 import ./whole_bracelet { WholeBracelet }
 
 pub view PlayTab(game: Game, this_year: ThisYear?, memories: [Memory]) {
@@ -22,6 +23,14 @@ pub view PlayTab(game: Game, this_year: ThisYear?, memories: [Memory]) {
       <ClueForm key={year.id} game={game} year={year} memories={memories}/>
     } else {
       <WholeBracelet charms={game.charms} memories={memories}/>
+    }
+
+    // Between years this is the news, so it's shown first. Only its style changes when the next
+    // year begins, which leaves a half-written story where it is.
+    if memories.last() is some(last) {
+      <div class="card" style.order={if this_year is none { -1 } else { 0 }}>
+        <Recap id={game.id} memory={last}/>
+      </div>
     }
   </div>
 }

@@ -3,7 +3,7 @@ import server/scenarios { becomes_true, wait }
 import ../guessing
 import ../main { play }
 import ../players { three_friends }
-import ../years { give, this_year }
+import ../years { give, other_than, this_year }
 
 with scenarios, test_tabs
 
@@ -42,5 +42,32 @@ test "a guess that arrives after the giver has closed the year is refused, and s
     expect becomes_true(15s, () => cys.has_text(css("body"), "Too late: the game has moved on."))
     wait(10s)
     expect ann.send(Server.years.past(id))[0].guesses.size == 1
+  })
+}
+
+test "the reveal shows the target, who guessed what, and the giver's story" {
+  play(() => {
+    (id, ann, bo, cy) = three_friends()
+    (year_id, target) = give(ann, id, "salt", ["salt", "warm"])
+    things = this_year(ann, id).candidates
+    (right, wrong) = (things[target], things[other_than(target)])
+    bo.send(Server.guessing.guess(id, year_id, target))
+    cys = cy.open_tab("/bracelets/{id}")
+    cys.click(wrong)
+    cys.click("Make my guess")
+    expect cys.is_visible("Year 1 was {right}") and cys.is_visible("Silver")
+    expect cys.texts(css(".target")) == ["{right} guessed by Bo"]
+    expect cys.texts(css(".candidate")).has("{wrong} guessed by Cy")
+      and cys.texts(css(".recap .tag")) == ["salt", "warm"]
+    expect not cys.is_visible("Say what you were thinking")
+
+    // The next year begins while Ann is still writing.
+    anns = ann.open_tab("/bracelets/{id}")
+    anns.click("Say what you were thinking")
+    anns.type("What were you thinking?", "Sea air.")
+    cys.click("Begin year 2")
+    wait(3s)
+    anns.click("Save the story")
+    expect becomes_true(5s, () => cys.is_visible("“Sea air.” — Ann"))
   })
 }
