@@ -1,24 +1,32 @@
 // One bracelet, with a tab for each side of the game.
+import widgets/dialog
 import widgets/tabs
 import ../../src/bracelets
 import ../../src/years
+import ./dictionary_tab { DictionaryTab }
 import ./layout { Shell }
 import ./play_tab { PlayTab }
 import ./players_tab { PlayersTab }
+import ./recap { Recap }
+import ./years_tab { Score, YearsTab }
 
-table Tab | label: Str {
-  play    | "Play"
-  players | "Players"
+table Tab    | label: Str {
+  play       | "Play"
+  dictionary | "Dictionary"
+  years      | "Years"
+  players    | "Players"
 }
 
 view BraceletScreen(id: Text, edit show: Tab = :play) at "/bracelets/{id}" in Shell {
   live game = await Server.bracelets.one(id)
   live this_year = await Server.years.current(id)
   live memories = await Server.years.past(id)
+  var opened_year: Int? = none
 
   <title>{@game.title}</title>
   <header>
     <h1>{@game.title}</h1>
+    if not @memories.is_empty() { <Score memories={@memories}/> }
   </header>
   <tabs.Tabs
     id="game"
@@ -29,14 +37,26 @@ view BraceletScreen(id: Text, edit show: Tab = :play) at "/bracelets/{id}" in Sh
   >
     view label(choice) { {choice.label} }
   </tabs.Tabs>
-  <tabs.Panel id="game">
+  <tabs.Panel id="game" class="stack">
     // This stays while it's hidden, so that a giver can look something up and keep their clue.
     <div hidden={@show is not :play}>
       <PlayTab game={@game} this_year={@this_year} memories={@memories}/>
     </div>
     match @show {
       :play => {}
+      :dictionary => <DictionaryTab
+        charms={@game.charms}
+        memories={@memories}
+        on.open_year={@opened_year = value}
+      />
+      :years => <YearsTab memories={@memories} on.open_year={@opened_year = value}/>
       :players => <PlayersTab game={@game}/>
     }
   </tabs.Panel>
+  if @memories.first_where(memory => memory.number == @opened_year) is some(opened) {
+    <dialog.Dialog aria-label="A finished year" style.width="46rem" on.close={@opened_year = none}>
+      <Recap id={id} memory={opened}/>
+      <footer><button on.click={@opened_year = none}>"Close"</button></footer>
+    </dialog.Dialog>
+  }
 }

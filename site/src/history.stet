@@ -22,3 +22,8 @@ pub fn medal_for(memory: Memory) -> Medal {
   right = right_guesses(memory)
   if right == 0 { :tarnished } else if right == memory.guesses.size { :golden } else { :silver }
 }
+
+// How many of these years' guesses were right, as in "3 of 4".
+pub fn accuracy(memories: [Memory]) -> Text {
+  "{memories.sum(right_guesses)} of {memories.sum(memory => memory.guesses.size)}"
+}

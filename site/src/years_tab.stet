@@ -1,0 +1,71 @@
+// Every finished year, newest first, and the score that they add up to.
+import fields
+import extra/data_table
+import ../../src/years { Memory }
+import ./charms { Tags }
+import ./history { accuracy, medal_for, target_of }
+import ./recap { MedalBadge }
+
+pub view Score(memories: [Memory]) {
+  live golden_years = memories.count(memory => medal_for(memory) is :golden)
+
+  <p class="score">
+    "{@golden_years} of {memories.size.with_noun("year", "years")} golden · {accuracy(memories)} guesses right"
+  </p>
+}
+
+// The table searches and sorts these texts, though some cells draw more.
+data Line { number: Int, target: Text, clue: Text, giver: Text, new_charm: Text, result: Text }
+
+Line is fields.Fields
+
+fn line_for(memory: Memory) -> Line {
+  Line {
+    number: memory.number,
+    target: target_of(memory),
+    clue: memory.clue.join(" "),
+    giver: memory.giver,
+    new_charm: memory.new_charm,
+    result: medal_for(memory).label,
+  }
+}
+
+pub view YearsTab(memories: [Memory], on.open_year: Int) {
+  live lines = memories.map(line_for).reversed()
+  live columns = [
+    data_table.column("number", "Year"),
+    data_table.column("target", "Target"),
+    data_table.column("clue", "Clue", sortable: false),
+    data_table.column("giver", "Giver"),
+    data_table.column("new_charm", "New charm"),
+    data_table.column("result", "Result"),
+  ]
+  live table = data_table.table(@lines, line => "{line.number}", @columns)
+
+  <div class="row">
+    <h2>"The years so far"</h2>
+    <div class="end"><data_table.Search table={@table} label="Search the years"/></div>
+  </div>
+  <data_table.Table
+    table={@table}
+    label="Finished years"
+    empty="Each year is written here once its target is revealed."
+  >
+    view cell(line, field) {
+      memory = memories.get(line.number - 1) else return
+      match field {
+        "number" => <button class="link" on.click={on.open_year(line.number)}>
+          "Year {line.number}"
+        </button>
+        "clue" => <Tags charms={memory.clue}/>
+        "result" => <span>
+          <MedalBadge medal={medal_for(memory)}/> <small class="muted">
+            " {accuracy([memory])}"
+          </small>
+        </span>
+        else => "{@table.cell_text(line, field)}"
+      }
+    }
+  </data_table.Table>
+  <data_table.Footer table={@table}/>
+}

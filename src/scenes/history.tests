@@ -1,0 +1,110 @@
+import test_tabs { BrowserTab, css }
+import server/scenarios { TestClient }
+import /share/words { Word }
+import ../guessing
+import ../main { play }
+import ../players { three_friends }
+import ../pools
+import ../years { give, other_than, this_year }
+
+with scenarios, test_tabs
+
+// `decoy` is the candidate that any wrong guess chose.
+data Played { target: Text, decoy: Text }
+
+fn play_year(
+  id: Str,
+  giver: TestClient,
+  charm: Str,
+  clue: List<Word>,
+  right: [TestClient] = [],
+  wrong: [TestClient] = [],
+) -> Played {
+  (year_id, target) = give(giver, id, charm, clue)
+  things = this_year(giver, id).candidates
+  for player in right { player.send(Server.guessing.guess(id, year_id, target)) }
+  for player in wrong {
+    player.send(Server.guessing.guess(id, year_id, other_than(target)))
+  }
+
+  Played { target: things[target], decoy: things[other_than(target)] }
+}
+
+// Plays four years and gives the clue of a fifth. Returns Cy's page, and the four.
+fn four_years() -> (BrowserTab, List<Played>) {
+  (id, ann, bo, cy) = three_friends()
+  _ = ann.send(Server.pools.add(id, "Kite\nTent\nDrum\nFog"))  // so that no target comes twice
+  played = [
+    play_year(id, ann, "salt", ["warm", "salt"], right: [bo, cy]),
+    play_year(id, bo, "hush", ["warm"], right: [ann], wrong: [cy]),
+    play_year(id, cy, "glow", ["glow", "night", "warm"], wrong: [ann, bo]),
+    play_year(id, ann, "far", ["salt", "warm"], right: [bo, cy]),
+  ]
+  _ = give(bo, id, "soft", ["salt", "tall"])
+  (cy.open_tab("/bracelets/{id}"), played)
+}
+
+test "a charm shows the targets of its finished clues, newest first" {
+  play(() => {
+    (tab, played) = four_years()
+    [one, two, three, four] = played.map(it => it.target) else never
+    unused = "no meaning yet"
+    expect tab.texts(css(".latest-meanings")) == [
+      "{four}, {three}, {two} and 1 more",
+      unused,
+      three,
+      "{four}, {one}",
+      unused,
+      three,
+      unused,
+      unused,
+    ]
+    expect tab.texts(css(".meanings")) == ["has meant {four}, {one}", "its first jingle"]
+  })
+}
+
+test "the dictionary has each charm's meanings, mistakes and origin" {
+  play(() => {
+    (tab, played) = four_years()
+    [one, two, three, four] = played.map(it => it.target) else never
+    tab.click("Dictionary")
+    expect tab.texts(css(".entry-meanings div"))[..5] == [
+      "{four} with salt",
+      "{three} with glow and night",
+      "{two} on its own",
+      "{one} with salt",
+      "{three} with glow and warm",
+    ]
+    expect tab.texts(css("td.mistakes .muted"))[1..4] == ["", played[2].decoy, ""]
+    expect tab.texts(css("td.jingles .muted")).join(" ") == "4 0 1 2 0 1 0 0"
+    expect tab.texts(css("td.added .muted"))[2..].join("; ")
+      == "At the start; Year 1, by Ann; Year 2, by Bo; Year 3, by Cy; Year 4, by Ann; This year"
+
+    tab.type("Search the dictionary", "hush")
+    scenarios.wait(1s)
+    expect tab.texts(css("td .tag")) == ["hush"]
+  })
+}
+
+test "the years are listed with their results, which add up to the score" {
+  play(() => {
+    (tab, played) = four_years()
+    expect tab.is_visible("2 of 4 years golden · 5 of 8 guesses right")
+    tab.click("Years")
+    expect tab.texts(css("td .medal")) == ["Golden", "Tarnished", "Silver", "Golden"]
+    expect tab.texts(css("td"))[12..18]
+      == ["Year 2", played[1].target, "warm", "Bo", "hush", "Silver 1 of 2"]
+    tab.click("Year 3")
+    expect tab.texts(css("dialog h2")) == ["Year 3 was {played[2].target}"]
+    expect tab.texts(css("dialog .candidate")).has("{played[2].decoy} guessed by Ann, Bo")
+  })
+}
+
+test "a new bracelet has no score and no years" {
+  play(() => {
+    (id, ann, _, _) = three_friends()
+    tab = ann.open_tab("/bracelets/{id}?show=years")
+    expect tab.count(css(".score")) == 0
+    expect tab.is_visible("Each year is written here once its target is revealed.")
+  })
+}
