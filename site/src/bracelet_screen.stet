@@ -7,6 +7,7 @@ import ./dictionary_tab { DictionaryTab }
 import ./layout { Shell }
 import ./play_tab { PlayTab }
 import ./players_tab { PlayersTab }
+import ./pool_tab { PoolTab }
 import ./recap { Recap }
 import ./years_tab { Score, YearsTab }
 
@@ -14,6 +15,7 @@ table Tab    | label: Str {
   play       | "Play"
   dictionary | "Dictionary"
   years      | "Years"
+  pool       | "Pool"
   players    | "Players"
 }
 
@@ -50,6 +52,7 @@ view BraceletScreen(id: Text, edit show: Tab = :play) at "/bracelets/{id}" in Sh
         on.open_year={@opened_year = value}
       />
       :years => <YearsTab memories={@memories} on.open_year={@opened_year = value}/>
+      :pool => <PoolTab game={@game}/>
       :players => <PlayersTab game={@game}/>
     }
   </tabs.Panel>

@@ -1,0 +1,15 @@
+.things { display: flex; flex-wrap: wrap; gap: 0.5rem; padding: 0; list-style: none }
+
+.things li {
+  display: flex;
+  align-items: center;
+  min-height: 2.25rem;
+  margin: 0;
+  padding-inline: 0.75rem;
+  border: 1px solid var(--border);
+  border-radius: var(--radius);
+  background: var(--card);
+  overflow-wrap: anywhere;
+}
+
+.things button { margin-inline-end: -0.65rem; color: var(--muted-foreground) }
