@@ -32,6 +32,7 @@ h3 { font-size: 1.25rem }
   --primary-foreground: #2b1025;
 }
 
+.velvet > :is(h1, h2) { margin: 0 }
 .centered { justify-items: center; padding-block: 2.5rem; text-align: center }
 
 .sign-in { width: 100%; max-width: 24rem; margin-inline: auto }

@@ -1,4 +1,4 @@
-.candidates { display: grid; grid-template-columns: repeat(3, 1fr); grid-auto-rows: 1fr; gap: 0.75rem }
+.candidates { display: grid; grid-template-columns: repeat(3, 1fr); gap: 0.75rem }
 
 @media (max-width: 40rem) {
   .candidates { grid-template-columns: repeat(2, 1fr); gap: 0.5rem }
@@ -18,7 +18,7 @@
   overflow-wrap: anywhere;
 }
 
-.candidate strong { font: 700 1.25rem / 1.2 var(--font-heading) }
+.candidate strong { font: 700 clamp(1.05rem, 3.5vw, 1.25rem) / 1.2 var(--font-heading) }
 
 .target {
   border-color: #b08a3a;
@@ -27,12 +27,14 @@
   --muted-foreground: #2b1025;
 }
 
-.choice { min-height: 5.5rem; cursor: pointer }
-.choice input { position: absolute; top: 0.5rem; inset-inline-start: 0.5rem; margin: 0 }
+.choice { cursor: pointer }
+.choice input { position: absolute; inset: 0; width: 100%; height: 100%; margin: 0; opacity: 0 }
+.choice:has(:focus-visible) { outline: 2px solid var(--ring); outline-offset: 2px }
 .choice:hover { border-color: var(--primary) }
 
 .choice:has(:checked) {
   border-color: var(--primary);
-  box-shadow: 0 0 0 1px var(--primary);
-  background: color-mix(in srgb, var(--primary) 10%, var(--card));
+  border-width: 3px;
+  background: var(--primary);
+  color: var(--primary-foreground);
 }

@@ -2,15 +2,17 @@
 
 .chain-link {
   display: flex;
-  flex: 1 1 var(--link-width, 7.5rem);
+  flex: 1 1 var(--link-width, clamp(5.5rem, 20vw, 7.5rem));
   flex-direction: column;
   align-items: center;
-  gap: 0.4rem;
+  gap: 0.55rem;
   margin: 0;
   padding: 0.5rem 0.25rem 0;
   background: url(/chain.svg) top / 24px 14px round no-repeat;
   text-align: center;
 }
+
+.chain-link :global(small) { font-size: clamp(0.78rem, 2.5vw, 0.9rem); line-height: 1.3; overflow-wrap: anywhere }
 
 .charm {
   position: relative;

@@ -1,6 +1,16 @@
 .step { display: flex; flex-wrap: wrap; gap: 0.5rem 1rem; align-items: center }
+h3 { margin: 0 }
 .step label { font: inherit }
 .step input { width: 13rem; font: 700 1.2rem var(--font-heading) }
 .problem { color: #ffb8ad; font-weight: 600 }
 .blank { opacity: 0.35 }
-.summary { padding-top: 1rem; border-top: 1px solid #dcb86640 }
+
+/* This stays in view while the giver scrolls along a long bracelet. */
+.summary {
+  position: sticky;
+  bottom: 0.5rem;
+  padding: 0.6rem 0.9rem;
+  border: 1px solid #dcb86640;
+  border-radius: var(--radius);
+  background: #220c1d;
+}

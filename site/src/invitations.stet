@@ -29,7 +29,7 @@ pub view InvitationLink(code: Str) {
 
   <div class="row">
     <input aria-label="Invitation link" readonly value={@link} style.flex="1 1 12rem"/>
-    <button class="primary" on.click={copy_link()}><Icon name={icons.link}/>"Copy link"</button>
+    <button on.click={copy_link()}><Icon name={icons.link}/>"Copy link"</button>
   </div>
 }
 

@@ -41,13 +41,7 @@ view NextYear(game: Game, number: Int) {
       <h2>"A whole century"</h2>
       <p>"The bracelet is full, and its language is yours to keep."</p>
     </hgroup>
-  } else if game.players.size < 2 and game.invitation_code is some(code) {
-    <hgroup>
-      <h2>"Invite your friends"</h2>
-      <p>"Send them this link. You can begin as soon as one of them has joined."</p>
-    </hgroup>
-    <InvitationLink code={code}/>
-  } else if game.players.first() is some(giver) {
+  } else if game.players is [giver, _, ..] {
     <div class="row">
       <hgroup>
         <h2>"Ready for year {number}?"</h2>
@@ -61,6 +55,19 @@ view NextYear(game: Game, number: Int) {
       </button>
     </div>
   }
+  if number == 1 or (game.players.size < 2 and number <= max_years) { <Gathering game={game}/> }
+}
+
+view Gathering(game: Game) {
+  <div class="card stack">
+    <h3>"Here so far: {game.players.map(player => player.name).join(", ")}"</h3>
+    if game.invitation_code is some(code) {
+      <p class="muted">
+        "Send your friends this link. It takes two to begin, and more can join later."
+      </p>
+      <InvitationLink code={code}/>
+    }
+  </div>
 }
 
 view BeforeClue(game: Game, year: ThisYear) {

@@ -11,7 +11,7 @@ pub view Recap(id: Text, memory: Memory) {
 
   <div class="stack recap">
     <div class="row">
-      <h2>"Year {memory.number} was {target_of(memory)}"</h2>
+      <h2>"Year {memory.number} was “{target_of(memory)}”"</h2>
       <MedalBadge medal={@medal}/>
       <span class="muted">{@medal.verdict}</span>
     </div>

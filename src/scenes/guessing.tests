@@ -55,7 +55,7 @@ test "the reveal shows the target, who guessed what, and the giver's story" {
     cys = cy.open_tab("/bracelets/{id}")
     cys.click(wrong)
     cys.click("Make my guess")
-    expect cys.is_visible("Year 1 was {right}") and cys.is_visible("Silver")
+    expect cys.is_visible("Year 1 was “{right}”") and cys.is_visible("Silver")
     expect cys.texts(css(".target")) == ["{right} guessed by Bo"]
     expect cys.texts(css(".candidate")).has("{wrong} guessed by Cy")
       and cys.texts(css(".recap .tag")) == ["salt", "warm"]

@@ -95,7 +95,7 @@ test "the years are listed with their results, which add up to the score" {
     expect tab.texts(css("td"))[12..18]
       == ["Year 2", played[1].target, "warm", "Bo", "hush", "Silver 1 of 2"]
     tab.click("Year 3")
-    expect tab.texts(css("dialog h2")) == ["Year 3 was {played[2].target}"]
+    expect tab.texts(css("dialog h2")) == ["Year 3 was “{played[2].target}”"]
     expect tab.texts(css("dialog .candidate")).has("{played[2].decoy} guessed by Ann, Bo")
   })
 }

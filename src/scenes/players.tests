@@ -20,6 +20,7 @@ test "a friend with no account follows the link, joins, and appears on the host'
     expect friend.is_visible("Ann invites you to share a bracelet")
       and friend.is_visible("1 player so far")
     friend.click("Join the game")
+    expect friend.is_visible("Here so far: Ann, Bo")
     expect friend.texts(css(".charm")) == ["warm", "tall", "night"]
     expect becomes_true(5s, () => host.texts(css(".player-name")) == ["Ann (you)", "Bo"])
   })

@@ -1,0 +1,2 @@
+li { flex-wrap: nowrap; align-items: center; gap: 0.5rem }
+.player-name { flex: 1; min-width: 0; overflow-wrap: anywhere }
