@@ -2,7 +2,7 @@
 import widgets/dialog
 import widgets/tabs
 import ../../src/bracelets
-import ../../src/years
+import ../../src/years { ThisYear }
 import ./dictionary_tab { DictionaryTab }
 import ./layout { Shell }
 import ./play_tab { PlayTab }
@@ -25,7 +25,9 @@ view BraceletScreen(id: Text, edit show: Tab = :play) at "/bracelets/{id}" in Sh
   live memories = await Server.years.past(id)
   var opened_year: Int? = none
 
-  <title>{@game.title}</title>
+  <title>
+    {if is_your_turn(@this_year) { "Your turn · {@game.title}" } else { @game.title }}
+  </title>
   <header>
     <h1>{@game.title}</h1>
     if not @memories.is_empty() { <Score memories={@memories}/> }
@@ -62,4 +64,9 @@ view BraceletScreen(id: Text, edit show: Tab = :play) at "/bracelets/{id}" in Sh
       <footer><button on.click={@opened_year = none}>"Close"</button></footer>
     </dialog.Dialog>
   }
+}
+
+fn is_your_turn(this_year: ThisYear?) -> Bool {
+  year = this_year else return false
+  if year.clue.is_empty() { year.is_giver } else { not year.is_giver and year.own_guess is none }
 }

@@ -6,6 +6,7 @@ import ../../src/guessing
 import ../../src/years { Memory, Place, ThisYear }
 import ./candidates { Cards, ChoiceCard, DealtCards }
 import ./charms { Chain, Charm, Link }
+import ./chimes
 import ./history { target_of, uses_of }
 
 pub view GuessPanel(id: Text, year: ThisYear, memories: [Memory]) {
@@ -26,8 +27,16 @@ pub view GuessPanel(id: Text, year: ThisYear, memories: [Memory]) {
 }
 
 view Clue(clue: [Word], memories: [Memory]) {
+  var shakes = 0
+
+  fn shake() {
+    @shakes += 1
+    chimes.ring(clue)
+  }
+
   <div class="velvet dark clue">
-    <Chain aria-label="The clue">
+    // A new key draws the charms afresh, which sets them swinging again.
+    <Chain key={@shakes} aria-label="The clue">
       for word in clue {
         meanings = uses_of(word, memories).map(target_of)
         <Link>
@@ -42,6 +51,9 @@ view Clue(clue: [Word], memories: [Memory]) {
         </Link>
       }
     </Chain>
+    <button class="ghost small" on.click={shake()}>
+      <Icon name={icons.volume_2}/>"Hear it jingle"
+    </button>
   </div>
 }
 

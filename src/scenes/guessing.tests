@@ -13,12 +13,15 @@ test "a player guesses and changes their mind, and the others see only that they
     _ = give(ann, id, "salt", ["salt", "warm"])
     (bos, cys) = (bo.open_tab("/bracelets/{id}"), cy.open_tab("/bracelets/{id}"))
     expect bos.texts(css(".clue .charm")) == ["salt", "warm"] and bos.is_disabled("Make my guess")
+    bos.click("Hear it jingle")
+    expect bos.title() == "Your turn · Cousins"
     things = this_year(bo, id).candidates
     bos.click(things[1])
     bos.click("Make my guess")
     bos.click(things[4])
     bos.click("Change my guess")
     bos.reload()
+    expect bos.title() == "Cousins"
     expect bos.is_visible("You've guessed {things[4]}.") and bos.is_checked(things[4])
 
     expect becomes_true(5s, () => cys.is_visible("Guesses in: 1 of 2"))
