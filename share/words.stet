@@ -33,12 +33,33 @@ pub fn clash(word: Str, charms: [Word], pool: [Thing]) -> Text? {
 
 pub fn matches(word: Str, other: Str) -> Bool { are_alike(spelling(word), spelling(other)) }
 
-// Whether `word` matches a word in `thing`. A charm has no spaces or punctuation, so "yoyo" counts
-// as a word in "Red yo-yo", and so does "redyoyo".
-pub fn mentions(thing: Str, word: Str) -> Bool {
-  matches(thing, word)
-    or unicode.words(thing).any(spaced => matches(spaced, word))
-    or parts_of(thing).any(part => matches(part, word))
+// Whether `word` matches a word in `thing`.
+pub fn mentions(thing: Str, word: Str) -> Bool { has_match(spellings_in(thing), word) }
+
+// Returns the first of `charms` that `thing` mentions. This takes the thing apart only once, which
+// matters when a whole pool is checked against a long bracelet.
+pub fn first_mentioned(thing: Str, charms: [Word]) -> Word? {
+  claim (result is none) == (every charm in charms { not mentions(thing, charm) })
+
+  spellings = spellings_in(thing)
+  for charm in charms {
+    if has_match(spellings, charm) { return charm }
+  }
+
+  none
+}
+
+// A charm has no spaces or punctuation, so "yoyo" counts as a word in "Red yo-yo", and so does
+// "redyoyo".
+fn spellings_in(thing: Str) -> List<Text> {
+  var found = unicode.words(thing) + parts_of(thing)
+  found.push(thing)
+  found.map(spelling)
+}
+
+fn has_match(spellings: [Text], word: Str) -> Bool {
+  wanted = spelling(word)
+  spellings.any(other => are_alike(other, wanted))
 }
 
 // What's left of some text without its capitals, accents, fancy letters, spaces and punctuation.
@@ -66,8 +87,9 @@ fn are_alike(a: Str, b: Str) -> Bool { a == b or is_plural_of(a, b) or is_plural
 // This knows the regular English plurals. It leaves short words alone, so that "his" isn't "hi".
 fn is_plural_of(many: Str, one: Str) -> Bool {
   if one.size < 3 { return false }
-  if one.strip_suffix("y") is some(stem) and many == "{stem}ies" { return true }
-  many == "{one}s" or (many == "{one}es" and takes_es.any(ending => one.ends_with(ending)))
+  if many.strip_suffix("ies") is some(stem) and one.strip_suffix("y") == stem { return true }
+  added = many.strip_prefix(one) else return false
+  added == "s" or (added == "es" and takes_es.any(ending => one.ends_with(ending)))
 }
 
 const takes_es: [Str] = ["s", "x", "z", "ch", "sh", "o"]

@@ -33,6 +33,7 @@ test "a pool is refused if it's too small, too large or has a line that isn't a 
   expect start_with(["a", "b", "c"], things: numbers).pool.size == 300
   (things, reason) = each(
     (Text("1\n2\n3\n4\n5\n5"), "The pool needs 6 different things."),
+    ("Owl\n".repeat(20_000), "That's more text than a pool can hold."),
     ("{numbers}\nOwl", "A pool holds at most 300 things."),
     ("{six_things}\n???", "“???” needs a word, and at most 40 characters."),
   )

@@ -5,6 +5,9 @@ import /share/limits { candidate_count, max_pool_size }
 import /share/words { Thing, mentions, spelling }
 import ./bracelet { Bracelet }
 
+// This many bytes is more than a full pool of the longest things, in any script.
+const max_text_size = max_pool_size * 200
+
 // Adds a thing for each line, unless the pool already has it. Returns how many were new.
 pub fn add(edit bracelet: Bracelet, lines: Str) -> Int {
   claim identical(bracelet, Bracelet { ..old bracelet, pool: bracelet.pool })
@@ -12,6 +15,8 @@ pub fn add(edit bracelet: Bracelet, lines: Str) -> Int {
   claim every thing in bracelet.pool {
     (old bracelet.pool).has(thing) or every charm in bracelet.charms { not mentions(thing, charm) }
   }
+
+  if lines.size > max_text_size { fail refusal("That's more text than a pool can hold.") }
 
   size_before = bracelet.pool.size
   var known = Set.of(bracelet.pool.map(thing => spelling(thing)))
@@ -53,10 +58,8 @@ fn add_thing(edit bracelet: Bracelet, thing: Thing) {
 
   claim bracelet.pool == if succeeds { (old bracelet.pool) + [thing] } else { old bracelet.pool }
 
-  for charm in bracelet.charms {
-    if mentions(thing, charm) {
-      fail refusal("“{thing}” can't join the pool, since “{charm}” is a charm.")
-    }
+  if words.first_mentioned(thing, bracelet.charms) is some(charm) {
+    fail refusal("“{thing}” can't join the pool, since “{charm}” is a charm.")
   }
 
   if bracelet.pool.size >= max_pool_size {

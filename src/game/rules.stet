@@ -28,7 +28,7 @@ pub fn new_charms_are_free(was: Bracelet, now: Bracelet) -> Bool {
 
 pub fn new_things_are_free(was: Bracelet, now: Bracelet) -> Bool {
   now.pool.all(thing => {
-    was.pool.has(thing) or now.charms.all(charm => not mentions(thing, charm))
+    was.pool.has(thing) or words.first_mentioned(thing, now.charms) is none
   })
 }
 
