@@ -69,9 +69,27 @@ test "only its players change a bracelet" {
 }
 
 test "only the host deletes a bracelet" {
-  expect broken_by("ann", current => current.bracelets.remove("dealt")) == ""
+  broken = broken_by("ann", current => {
+    current.bracelets.remove("dealt")
+    current.targets.remove("dealt")
+  })
+
+  expect broken == ""
   expect broken_by("bo", current => current.bracelets.remove("dealt")).contains("only the host")
   expect broken_by("mal", current => current.bracelets.remove("dealt")) != ""
+}
+
+test "a deleted bracelet leaves nothing behind" {
+  expect broken_by("ann", current => current.bracelets.remove("dealt")).contains("nothing behind")
+}
+
+test "a year's six candidates differ, and stay in the pool" {
+  expect broken_in("dealt", "ann", it => it.pool.truncate(5)).contains("six candidates")
+  broken = broken_in("dealt", "ann", it => {
+    if edit it.this_year is some(open) { open.candidates[0] = "Owl" }
+  })
+
+  expect broken.contains("six candidates")
 }
 
 test "only the host changes the pool, the link or who else plays" {

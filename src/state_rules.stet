@@ -29,6 +29,15 @@ pub fn guard_players(before: State, after: State, edit tx: Tx) {
 
   kept_only_host_deletes = tx.keeps_rule("only the host deletes a bracelet", only_host_deletes)
   proved require kept_only_host_deletes
+
+  nothing_left = after.bracelets.all_changes(before.bracelets, (id, _, now) => {
+    now is not none
+      or not (after.targets.has(id)
+        or after.guesses.count_under(id) > 0
+        or after.stories.count_under(id) > 0)
+  })
+
+  tx.guard_rule("a deleted bracelet leaves nothing behind", nothing_left)
 }
 
 pub fn guard_charms(before: State, after: State, edit tx: Tx) {
@@ -56,6 +65,9 @@ pub fn guard_charms(before: State, after: State, edit tx: Tx) {
 }
 
 pub fn guard_years(before: State, after: State, edit tx: Tx) {
+  fair_candidates = each_change(before, after, (_, now) => rules.candidates_are_in_pool(now))
+  tx.guard_rule("a year's six candidates differ, and stay in the pool", fair_candidates)
+
   clue_is_fair =
     each_change(before, after, (was, now) => rules.new_clue_is_fair(tx.user_id, was, now))
   kept_clue_fair =

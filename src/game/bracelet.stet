@@ -72,7 +72,7 @@ pub fn Bracelet.add_charm(edit self, word: Word) {
     == ((any charm in old @charms { matches(charm, word) })
       or (any thing in old @pool { mentions(thing, word) }))
 
-  // This holds even if there's a mistake in what counts as a match.
+  // Whatever counts as a match, no charm comes twice, and none is the name of a thing to guess.
   claim if succeeds {
     not (old @charms).has(word) and every thing in @pool { thing != word }
   }

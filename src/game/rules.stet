@@ -1,6 +1,6 @@
 // How a saved bracelet may change, from `was` to `now`. `State.rules` holds every change to these,
 // whichever mutation made it. For a new bracelet, `was` is a blank one.
-import /share/words { Word, matches, mentions }
+import /share/words { matches, mentions }
 import ./bracelet { Bracelet }
 import ./year { PastYear }
 
@@ -22,7 +22,7 @@ fn clue_count(bracelet: Bracelet) -> i128 {
 pub fn new_charms_are_free(was: Bracelet, now: Bracelet) -> Bool {
   every i in was.charms.size..now.charms.size {
     (every earlier in 0..i { not matches(now.charms[earlier], now.charms[i]) })
-      and (now.pool.all(thing => not mentions(thing, now.charms[i])))
+      and now.pool.all(thing => not mentions(thing, now.charms[i]))
   }
 }
 
@@ -51,6 +51,11 @@ pub fn only_seats(newcomer: Str, was: Bracelet, now: Bracelet) -> Bool {
 }
 
 // ## Years
+
+pub fn candidates_are_in_pool(now: Bracelet) -> Bool {
+  open = now.this_year else return true
+  Set.of(open.candidates).size == 6 and open.candidates.all(thing => now.pool.has(thing))
+}
 
 pub fn new_clue_is_fair(player: Str, was: Bracelet, now: Bracelet) -> Bool {
   open = now.this_year else return true
