@@ -13,7 +13,6 @@ test "a player guesses and changes their mind, and the others see only that they
     _ = give(ann, id, "salt", ["salt", "warm"])
     (bos, cys) = (bo.open_tab("/bracelets/{id}"), cy.open_tab("/bracelets/{id}"))
     expect bos.texts(css(".clue .charm")) == ["salt", "warm"] and bos.is_disabled("Make my guess")
-    bos.click("Hear it jingle")
     expect bos.title() == "Your turn · Cousins"
     things = this_year(bo, id).candidates
     bos.click(things[1])
@@ -72,5 +71,16 @@ test "the reveal shows the target, who guessed what, and the giver's story" {
     wait(3s)
     anns.click("Save the story")
     expect becomes_true(5s, () => cys.is_visible("“Sea air.” — Ann"))
+  })
+}
+
+// Sound needs Chromium, so this is apart from the other scenes.
+test "a clue can be heard, and stays on the screen" {
+  play(() => {
+    (id, ann, bo, _) = three_friends()
+    _ = give(ann, id, "salt", ["salt", "warm"])
+    tab = bo.open_tab("/bracelets/{id}")
+    tab.click("Hear it jingle")
+    expect tab.texts(css(".clue .charm")) == ["salt", "warm"]
   })
 }
