@@ -5,10 +5,10 @@ h3 { margin: 0 }
 .problem { color: #ffb8ad; font-weight: 600 }
 .blank { opacity: 0.35 }
 
-/* This stays in view while the giver scrolls along a long bracelet. */
+/* A clue that's been begun stays in view while the giver scrolls along a long bracelet. */
+.begun { position: sticky; bottom: 0.5rem }
+
 .summary {
-  position: sticky;
-  bottom: 0.5rem;
   padding: 0.6rem 0.9rem;
   border: 1px solid #dcb86640;
   border-radius: var(--radius);

@@ -68,7 +68,7 @@ pub view ClueForm(game: Game, year: ThisYear, memories: [Memory]) {
         <small class="muted">"your new charm"</small>
       </Link>
     </Chain>
-    <div class="row summary">
+    <div class="row summary" class.begun={not @picked.is_empty()}>
       <p>
         "Your clue: "
         if @clue.is_empty() { <i class="muted">"nothing yet"</i> } else { <Tags charms={@clue}/> }
