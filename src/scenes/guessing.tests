@@ -14,6 +14,7 @@ test "a player guesses and changes their mind, and the others see only that they
     (bos, cys) = (bo.open_tab("/bracelets/{id}"), cy.open_tab("/bracelets/{id}"))
     expect bos.texts(css(".clue .charm")) == ["salt", "warm"] and bos.is_disabled("Make my guess")
     expect bos.title() == "Your turn · Cousins"
+    expect cys.is_visible("Guesses in: 0 of 2")
     things = this_year(bo, id).candidates
     bos.click(things[1])
     bos.click("Make my guess")
