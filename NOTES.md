@@ -3,7 +3,7 @@
 ## Open questions
 The brief leaves these open. Each has the answer that the app gives today.
 
-- **When does one word match another?** When they differ only in capitals, accents or a regular English plural, so "Cafés" matches "cafe". That also makes "news" match "new", and doesn't make "mice" match "mouse".
+- **When does one word match another?** When they differ only in capitals, accents or a regular English plural, so "Cafés" matches "cafe". That also makes "news" match "new", and doesn't make "mice" match "mouse". Letters that look alike in different scripts, such as Latin and Cyrillic "o", count as different.
 - **What's a word in the pool, if a thing has several?** Each of them, and also the whole thing run together. "Ice cream" rules out "ice", "cream" and "icecream".
 - **Does the clue have to use the new charm?** No. It has one to three charms, and any may be the new one.
 - **When does guessing close?** When everyone but the giver has guessed, or sooner if someone who may hurry the year closes it.
@@ -35,3 +35,17 @@ The brief leaves these open. Each has the answer that the app gives today.
 - A finished year's clue, target and guesses never change.
 
 ## Other rules that a player would notice
+- A charm is one word of up to 20 letters or digits, in any script. The first three follow the same rules as later ones.
+- A pool has 6 to 300 things, of up to 40 characters each. One that the pool already has is skipped. If any line is refused, none is added.
+- A bracelet has up to 12 players, and takes two to begin a year. A person plays up to 50 bracelets.
+- Any player may begin the next year. The host gives first, and a newcomer joins the end of the line.
+- The candidates are drawn from the things that have been the target least often. The target is any of the six, with equal chance.
+- A turn can only be passed before its clue. The next player gets the same year with a new deal.
+- A guess can be changed until guessing closes. Everyone sees who has guessed.
+- Guessing can't close before somebody has guessed.
+- Someone who joins during a year may guess in it. Someone who leaves takes their open guess along, but their charms and past guesses stay.
+- If the giver leaves before the clue, the year has to be begun again.
+- Removing a player replaces the invitation link. The host can only leave after naming another.
+- A year is golden if every guess was right, silver if some were, and tarnished if none was. The score is the group's, and nobody has their own.
+- A charm has helped to mean the target of each finished year whose clue it was in, whether or not anyone guessed it.
+- A giver's story has up to 280 characters, and can only be told once the year is over. They can edit it later.
