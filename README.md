@@ -13,7 +13,7 @@ NOTES.md has all the rules, and the questions that the brief leaves open.
 ## What's proved
 For every mutation, including any that's added later:
 - A bracelet starts with three charms and gains exactly one with each clue. None is changed or taken off.
-- A new charm matches no other charm and no word in the pool, and a new thing has no word that matches a charm. Which words count as a match is only tested, except that an exact repeat is proved to be refused.
+- A new charm matches no other charm and no word in the pool, and a new thing has no word that matches a charm. Which words count as a match is only tested, except that a charm is proved never to repeat a charm or a thing exactly.
 - A clue comes from the year's giver, has at most three charms, uses only those on the bracelet, and then stays as it is.
 - A player guesses only for themselves, only once there's a clue, and never as its giver.
 - Guessing closes before everyone has guessed only for a player who may hurry the year. Who that is, and when, is only tested.

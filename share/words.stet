@@ -31,7 +31,11 @@ pub fn clash(word: Str, charms: [Word], pool: [Thing]) -> Text? {
   none
 }
 
-pub fn matches(word: Str, other: Str) -> Bool { are_alike(spelling(word), spelling(other)) }
+pub fn matches(word: Str, other: Str) -> Bool {
+  claim if word == other { result }
+
+  are_alike(spelling(word), spelling(other))
+}
 
 // Whether `word` matches a word in `thing`.
 pub fn mentions(thing: Str, word: Str) -> Bool { has_match(spellings_in(thing), word) }

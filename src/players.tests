@@ -106,6 +106,17 @@ test "someone who plays fifty bracelets can't start or join another" {
 
 // ## In the middle of a year
 
+test "someone who's removed can't pass the turn, however long it has waited" {
+  play(() => {
+    (id, ann, bo, _) = three_friends()
+    ann.send(Server.giving.begin(id))
+    year_id = this_year(bo, id).id
+    ann.send(Server.players.remove(id, player_id(bo, id)))
+    scenarios.wait(25h)
+    expect bo.send(Server.giving.pass(id, year_id)) fails e and e.kind is :not_found
+  })
+}
+
 test "a giver who leaves takes the year along, unless it has its clue" {
   play(() => {
     (id, ann, bo, cy) = three_friends()
