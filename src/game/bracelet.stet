@@ -81,6 +81,7 @@ pub fn Bracelet.add_charm(edit self, word: Word) {
   claim identical(self, Bracelet { ..old self, charms: @charms })
 
   if words.clash(word, @charms, @pool) is some(reason) { fail calls.invalid(reason) }
+  prove every charm in @charms { charm != word }
   @charms.push(word)
 }
 
