@@ -1,7 +1,8 @@
 // These tests break each rule in `State.rules` on purpose. The mutations never do, so nothing else
 // would notice if a rule were weakened or removed.
 import /share/words { Word }
-import ./game/year { Guess, Year }
+import ./game/year { Guess, PastYear, Year }
+import ./secrets
 
 // Ann hosts two bracelets, and Bo is the giver in each. Only "clued" has its clue.
 fn sample_state() -> State {
@@ -55,6 +56,29 @@ fn broken_by(
 
 fn broken_in(id: Str, user_id: Str, make_edit: fn(edit Bracelet)) -> Text {
   broken_by(user_id, current => { _ = current.bracelets.update(id, make_edit) })
+}
+
+// Each of these players has guessed the first candidate in "clued".
+fn guessed_by(players: [Str]) -> State {
+  var sample = sample_state()
+  for player in players { sample.guesses.put(("clued", player), Private(player, 0)) }
+  sample
+}
+
+fn close_year(edit db: State) {
+  secrets.reveal_year(edit db, "clued", db.bracelets.get("clued") else panic("it's in the sample"))
+}
+
+// Closes the year in "clued" as a mutation would, and tampers with it in the same change.
+fn broken_by_closing(
+  user_id: Str = "bo",
+  before: State = guessed_by(["cy"]),
+  tamper: fn(edit PastYear),
+) -> Text {
+  broken_by(user_id, before: before, current => {
+    close_year(edit current)
+    _ = current.bracelets.update("clued", it => tamper(edit it.past_years[0]))
+  })
 }
 
 test "only staff can set someone else's name" {
@@ -140,6 +164,16 @@ test "a clue is the giver's, and has up to three of the charms" {
 
 test "a clue stays as it was given" {
   expect broken_in("clued", "bo", it => set_clue(edit it, ["warm"])).contains("a clue stays")
+}
+
+test "a year finishes with its giver, and its candidates in their order" {
+  broken = each(
+    broken_by_closing(past => { past.giver = "ann" }),
+    broken_by_closing(past => past.candidates.swap(2, 3)),
+    broken_by_closing(past => { past.candidates[0] = "Tent" }),
+  )
+  expect broken == "a year finishes with its giver, candidates and clue"
+  expect broken_by_closing(_ => {}) == ""
 }
 
 test "guessing closes early only for someone who may hurry it" {

@@ -78,6 +78,10 @@ pub fn guard_years(before: State, after: State, edit tx: Tx) {
   kept_clue = tx.keeps_rule("a clue stays as it was given", clue_stays)
   proved require kept_clue
 
+  same_year = each_change(before, after, rules.closes_the_open_year)
+  kept_same_year = tx.keeps_rule("a year finishes with its giver, candidates and clue", same_year)
+  proved require kept_same_year
+
   past_stays = each_change(before, after, rules.keeps_past_years)
   kept_past = tx.keeps_rule("a finished year never changes", past_stays)
   proved require kept_past

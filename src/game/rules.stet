@@ -71,6 +71,16 @@ pub fn keeps_clue(was: Bracelet, now: Bracelet) -> Bool {
   not open.has_clue() or now.this_year == open or just_closed(was, now)?.clue == open.clue
 }
 
+// A target and a guess are only positions, so the candidates have to keep their order.
+pub fn closes_the_open_year(was: Bracelet, now: Bracelet) -> Bool {
+  closed = just_closed(was, now) else return true
+  open = was.this_year else return false
+  closed.giver == open.giver
+    and closed.candidates == open.candidates
+    and closed.clue == open.clue
+    and now.this_year?.id != open.id
+}
+
 pub fn keeps_past_years(was: Bracelet, now: Bracelet) -> Bool {
   was.past_years.size <= now.past_years.size <= was.past_years.size + 1
     and every i in 0..was.past_years.size { now.past_years[i] == was.past_years[i] }
