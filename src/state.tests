@@ -151,11 +151,13 @@ test "no word of a new thing matches a charm" {
   expect broken_in("dealt", "ann", it => it.pool.push("Night train")).contains("a new thing")
 }
 
-test "a clue is the giver's, and has up to three of the charms" {
+test "a clue is the giver's, and has up to three different charms" {
   attempts: List<(Text, List<Word>)> = [
     ("ann", ["warm"]),
     ("bo", ["hoot"]),
     ("bo", ["warm", "tall", "night", "soft"]),
+    ("bo", ["warm", "warm"]),
+    ("bo", ["soft", "tall", "soft"]),
   ]
   for (who, clue) in attempts {
     expect broken_in("dealt", who, it => force_clue(edit it, "soft", clue)).contains("the giver's")

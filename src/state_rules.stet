@@ -71,7 +71,7 @@ pub fn guard_years(before: State, after: State, edit tx: Tx) {
   clue_is_fair =
     each_change(before, after, (was, now) => rules.new_clue_is_fair(tx.user_id, was, now))
   kept_clue_fair =
-    tx.keeps_rule("a clue is the giver's, and has up to three of the charms", clue_is_fair)
+    tx.keeps_rule("a clue is the giver's, and has up to three different charms", clue_is_fair)
   proved require kept_clue_fair
 
   clue_stays = each_change(before, after, rules.keeps_clue)

@@ -63,6 +63,7 @@ pub fn new_clue_is_fair(player: Str, was: Bracelet, now: Bracelet) -> Bool {
   was.this_year?.giver == player
     and open.clue.size <= 3
     and open.clue.all(word => now.charms.has(word))
+    and every i in 0..open.clue.size { not open.clue[..i].has(open.clue[i]) }
 }
 
 // Once a year has its clue, it either stays as it is or is closed with that clue.
