@@ -13,6 +13,7 @@ fn sample_state() -> State {
       host: "ann",
       players: ["cy", "ann", "bo"],
       invitation_code: id,
+      deal_count: 1,
       pool: ["Lighthouse", "Ice cream", "Volcano", "Owl", "Full moon", "Library"],
       charms: ["warm", "tall", "night"],
     }
@@ -38,7 +39,11 @@ fn force_clue(edit ours: Bracelet, charm: Word, clue: List<Word>) {
 }
 
 fn set_clue(edit ours: Bracelet, clue: List<Word>) {
-  if edit ours.this_year is some(open) { open.clue = clue }
+  edit_year(edit ours, open => { open.clue = clue })
+}
+
+fn edit_year(edit ours: Bracelet, make_edit: fn(edit Year)) {
+  if edit ours.this_year is some(open) { make_edit(edit open) }
 }
 
 // Returns the name of the rule that `user_id` breaks by this edit, or "".
@@ -56,6 +61,18 @@ fn broken_by(
 
 fn broken_in(id: Str, user_id: Str, make_edit: fn(edit Bracelet)) -> Text {
   broken_by(user_id, current => { _ = current.bracelets.update(id, make_edit) })
+}
+
+// Passes the year in "dealt" on to Cy, and tampers with the new one in the same change.
+fn broken_by_passing(user_id: Str, tamper: fn(edit Year)) -> Text {
+  broken_by(user_id, current => {
+    current.targets.put("dealt", Private("cy", 4))
+    _ = current.bracelets.update("dealt", it => {
+      it.this_year = none
+      _ = year.deal(edit it, "seed", Moment.epoch())
+      edit_year(edit it, tamper)
+    })
+  })
 }
 
 // Each of these players has guessed the first candidate in "clued".
@@ -149,6 +166,45 @@ test "a new charm matches no charm, and no word in the pool" {
 
 test "no word of a new thing matches a charm" {
   expect broken_in("dealt", "ann", it => it.pool.push("Night train")).contains("a new thing")
+}
+
+test "a year is dealt in turn, and passed on only by someone who may" {
+  expect broken_by_passing(each("ann", "bo"), _ => {}) == ""
+  broken = each(
+    broken_by_passing("cy", _ => {}),
+    broken_by_passing("bo", open => { open.giver = "ann" }),
+    broken_by_passing("bo", open => { open.id = 1 }),
+    broken_by_passing("bo", open => { open.waiting_since += 1h }),
+  )
+  expect broken.contains("dealt in turn")
+}
+
+test "a year stays as it was dealt, even in the change that gives its clue" {
+  broken = broken_in("dealt", "bo", it => {
+    if each(false, true) { force_clue(edit it, "soft", ["soft"]) }
+    edit_year(edit it, open => {
+      open = each(
+        Year { ..open, giver: "ann" },
+        Year { ..open, candidates: open.candidates.reversed() },
+        Year { ..open, id: 2 },
+        Year { ..open, waiting_since: open.waiting_since + 1h },
+      )
+    })
+  })
+
+  expect broken == "a year stays as it was dealt"
+}
+
+test "a year only begins with a deal, and only vanishes with its giver" {
+  expect broken_in("dealt", "ann", it => { it.this_year = none }).contains("as it was dealt")
+  var closed = guessed_by(["cy"])
+  close_year(edit closed)
+  broken = broken_by("bo", before: closed, current => {
+    open = current.bracelets.get("dealt")?.this_year
+    _ = current.bracelets.update("clued", it => { it.this_year = open })
+  })
+
+  expect broken.contains("as it was dealt")
 }
 
 test "a clue is the giver's, and has up to three different charms" {

@@ -68,6 +68,16 @@ pub fn guard_years(before: State, after: State, edit tx: Tx) {
   fair_candidates = each_change(before, after, (_, now) => rules.candidates_are_in_pool(now))
   tx.guard_rule("a year's six candidates differ, and stay in the pool", fair_candidates)
 
+  fair_deal =
+    each_change(before, after, (was, now) => rules.is_dealt_fairly(tx.user_id, tx.now, was, now))
+  kept_fair_deal =
+    tx.keeps_rule("a year is dealt in turn, and passed on only by someone who may", fair_deal)
+  proved require kept_fair_deal
+
+  deal_stays = each_change(before, after, (was, now) => rules.keeps_deal(tx.now, was, now))
+  kept_deal = tx.keeps_rule("a year stays as it was dealt", deal_stays)
+  proved require kept_deal
+
   clue_is_fair =
     each_change(before, after, (was, now) => rules.new_clue_is_fair(tx.user_id, was, now))
   kept_clue_fair =

@@ -57,6 +57,35 @@ pub fn candidates_are_in_pool(now: Bracelet) -> Bool {
   Set.of(open.candidates).size == 6 and open.candidates.all(thing => now.pool.has(thing))
 }
 
+pub fn is_new_deal(was: Bracelet, now: Bracelet) -> Bool { now.deal_count != was.deal_count }
+
+// A deal goes to the first player in line. It only replaces a year that may be passed on.
+pub fn is_dealt_fairly(player: Str, time: Moment, was: Bracelet, now: Bracelet) -> Bool {
+  if not is_new_deal(was, now) { return true }
+  dealt = now.this_year else return false
+  if was.this_year is some(passed) and not passed.may_be_hurried(player, was.host, time) {
+    return false
+  }
+
+  was.deal_count < dealt.id
+    and dealt.id == now.deal_count
+    and was.players.first() == dealt.giver
+    and not dealt.has_clue()
+    and dealt.waiting_since == time
+}
+
+// Between deals, a year can only gain its clue, which starts its wait again.
+pub fn keeps_deal(time: Moment, was: Bracelet, now: Bracelet) -> Bool {
+  if is_new_deal(was, now) { return true }
+  dealt = was.this_year else return now.this_year is none
+  open = now.this_year
+    else return just_closed(was, now) is not none or not now.players.has(dealt.giver)
+  open.id == dealt.id
+    and open.giver == dealt.giver
+    and open.candidates == dealt.candidates
+    and open.waiting_since == if open.clue == dealt.clue { dealt.waiting_since } else { time }
+}
+
 pub fn new_clue_is_fair(player: Str, was: Bracelet, now: Bracelet) -> Bool {
   open = now.this_year else return true
   if not open.has_clue() or was.this_year == open { return true }
