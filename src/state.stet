@@ -9,6 +9,7 @@ import ./game/rules as game_rules
 import ./game/year { Place }
 import ./roles { Role }
 import ./state_rules
+import ./valid_state { is_valid }
 
 // A form shows the message that follows each `where`.
 pub type UserName = Text
@@ -88,5 +89,31 @@ pub State is saved_state.Stored {
     kept_true_target =
       tx.keeps_rule("the target that's revealed is the one that was dealt", true_target)
     proved require kept_true_target
+
+    if not tx.skips_proof {
+      proved require if is_valid(before) { is_valid(after) }
+    }
+  }
+
+  // This also runs on all the saved rows when a new build starts. A change to either of two tables
+  // can set them at odds, so each fact takes two rules.
+  fn invariants(before: State, after: State, edit checks: saved_state.Checks) {
+    State { bracelets, targets, .. } = after
+
+    has_year = targets.all_changes(before.targets, (id, _, target) => {
+      target?.owner == bracelets.get(id)?.this_year?.giver
+    })
+
+    checks.guard_rule("a target comes and goes with its giver's year", has_year)
+
+    has_target = bracelets.all_changes(before.bracelets, (id, _, bracelet) => {
+      targets.get(id)?.owner == bracelet?.this_year?.giver
+    })
+
+    checks.guard_rule("a year comes and goes with its giver's target", has_target)
+
+    // Without this step, the proof for a start gets lost.
+    prove if checks.have_passed() { has_year and has_target }
+    proved require if is_valid(before) and checks.have_passed() { is_valid(after) }
   }
 }

@@ -235,10 +235,9 @@ test "a year finishes with its giver, and its candidates in their order" {
 }
 
 test "guessing closes early only for someone who may hurry it" {
-  (cys, anns) = (Guess { player: "cy", place: 0 }, Guess { player: "ann", place: 1 })
-  expect broken_in("clued", "cy", it => year.close(edit it, 2, [cys, anns])) == ""
-  expect broken_in("clued", each("ann", "bo"), it => year.close(edit it, 2, [cys])) == ""
-  expect broken_in("clued", "cy", it => year.close(edit it, 2, [cys])).contains("closes early")
+  expect broken_by("cy", before: guessed_by(["cy", "ann"]), close_year) == ""
+  expect broken_by(each("ann", "bo"), before: guessed_by(["cy"]), close_year) == ""
+  expect broken_by("cy", before: guessed_by(["cy"]), close_year).contains("closes early")
 }
 
 test "the target that's revealed is the one that was dealt, and then never changes" {
@@ -256,6 +255,20 @@ test "a target belongs to its year's giver, and stays for as long as that year i
   expect broken_by("bo", it => it.targets.put("clued", Private("ann", 2))).contains("belongs to")
   expect broken_by("bo", it => it.targets.put("clued", Private("bo", 3))).contains("a target stays")
   expect broken_by("bo", it => it.targets.remove("clued")).contains("a target stays")
+}
+
+test "a year's target is checked when only its bracelet changes" {
+  passed_on = broken_in("dealt", "bo", it => {
+    it.this_year = none
+    _ = year.deal(edit it, "seed", Moment.epoch())
+  })
+
+  left_behind = broken_in("dealt", "bo", it => {
+    it.this_year = none
+    it.players.retain(player => player != "bo")
+  })
+
+  expect each(passed_on, left_behind).contains("its giver's target")
 }
 
 test "a guess is one's own, at someone else's clue" {

@@ -119,12 +119,13 @@ pub fn guard_secrets(before: State, after: State, edit tx: Tx) {
   kept_givers_target = tx.keeps_rule("a target belongs to its year's giver", givers_target)
   proved require kept_givers_target
 
-  // This is only guarded, since a proof doesn't know that an open year's id is the latest.
   target_stays = after.targets.all_changes(before.targets, (id, _, _) => {
-    open_year(before, id)?.id != open_year(after, id)?.id
+    open_year(after, id) is none
+      or before.bracelets.get(id)?.deal_count != after.bracelets.get(id)?.deal_count
   })
 
-  tx.guard_rule("a target stays for as long as its year is open", target_stays)
+  kept_target = tx.keeps_rule("a target stays for as long as its year is open", target_stays)
+  proved require kept_target
 
   own_guess = after.guesses.all_changes(before.guesses, ((id, player), _, new_row) => {
     guess = new_row else return true

@@ -78,8 +78,8 @@ pub fn is_dealt_fairly(player: Str, time: Moment, was: Bracelet, now: Bracelet) 
 pub fn keeps_deal(time: Moment, was: Bracelet, now: Bracelet) -> Bool {
   if is_new_deal(was, now) { return true }
   dealt = was.this_year else return now.this_year is none
-  open = now.this_year
-    else return just_closed(was, now) is not none or not now.players.has(dealt.giver)
+  open =
+    now.this_year else return just_closed(was, now) is not none or not now.players.has(dealt.giver)
   open.id == dealt.id
     and open.giver == dealt.giver
     and open.candidates == dealt.candidates

@@ -1,0 +1,19 @@
+// How the tables agree with one another. `State.invariants` guards this at each change and tests it
+// of the saved rows at a start, and `State.rules` proves that no mutation breaks it.
+import ./state { State }
+
+pub spec fn is_valid(db: State) -> Bool { targets_have_years(db) and years_have_targets(db) }
+
+pub proof fn new_state_is_valid() { claim is_valid(State {}) }
+
+spec fn targets_have_years(db: State) -> Bool {
+  every id: Text {
+    if db.targets.row(id) is some(target) { db.bracelets.row(id)?.this_year?.giver == target.owner }
+  }
+}
+
+spec fn years_have_targets(db: State) -> Bool {
+  every id: Text {
+    if db.bracelets.row(id) is some(saved) { db.targets.row(id)?.owner == saved.this_year?.giver }
+  }
+}
