@@ -7,6 +7,7 @@ import ./game/bracelet { Bracelet }
 import ./game/seating
 import ./guessing
 import ./state { State }
+import ./valid_state { is_valid }
 
 // `joined_id` is the bracelet's id, for someone who already plays it.
 pub data Invitation { title: Text, host: Text, player_count: Int, joined_id: Text? }
@@ -43,6 +44,9 @@ export mutation remove(user: User, edit db: State, edit tx: Tx, id: Text, player
 }
 
 fn unseat(edit db: State, id: Str, take bracelet: Bracelet, player: Str) {
+  spec was_saved = db.bracelets.row(id) is some(saved)
+    and saved.this_year == bracelet.this_year
+    and saved.players == bracelet.players
   seating.remove(edit bracelet, player)
 
   // A year can go on without its giver, but only once it has a clue.
@@ -53,6 +57,7 @@ fn unseat(edit db: State, id: Str, take bracelet: Bracelet, player: Str) {
 
   db.guesses.remove((id, player))
   db.bracelets.put(id, bracelet)
+  prove if is_valid(old db) and was_saved { is_valid(db) }
   guessing.close_if_complete(edit db, id, bracelet)
 }
 

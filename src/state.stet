@@ -5,7 +5,7 @@ import server/private_rows { Private }
 import server/saved_state
 import server/store
 import ./game/bracelet { Bracelet }
-import ./game/rules as game_rules
+import ./game/rules as game_rules { is_guesser }
 import ./game/year { Place }
 import ./roles { Role }
 import ./state_rules
@@ -98,7 +98,7 @@ pub State is saved_state.Stored {
   // This also runs on all the saved rows when a new build starts. A change to either of two tables
   // can set them at odds, so each fact takes two rules.
   fn invariants(before: State, after: State, edit checks: saved_state.Checks) {
-    State { bracelets, targets, .. } = after
+    State { bracelets, targets, guesses, .. } = after
 
     has_year = targets.all_changes(before.targets, (id, _, target) => {
       target?.owner == bracelets.get(id)?.this_year?.giver
@@ -112,8 +112,21 @@ pub State is saved_state.Stored {
 
     checks.guard_rule("a year comes and goes with its giver's target", has_target)
 
+    has_guesser = guesses.all_changes(before.guesses, ((id, player), _, new_row) => {
+      guess = new_row else return true
+      guess.owner == player and bracelets.get(id) is some(saved) and is_guesser(player, saved)
+    })
+
+    checks.guard_rule("an open guess belongs to one of its year's guessers", has_guesser)
+
+    none_left = bracelets.all_changes(before.bracelets, (id, _, bracelet) => {
+      guesses.keys_in(:under(id)).all(key => bracelet is some(saved) and is_guesser(key.1, saved))
+    })
+
+    checks.guard_rule("a guess doesn't outlast its year, or its player's seat", none_left)
+
     // Without this step, the proof for a start gets lost.
-    prove if checks.have_passed() { has_year and has_target }
+    prove if checks.have_passed() { has_year and has_target and has_guesser and none_left }
     proved require if is_valid(before) and checks.have_passed() { is_valid(after) }
   }
 }

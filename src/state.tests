@@ -278,6 +278,19 @@ test "a guess is one's own, at someone else's clue" {
     .contains("one's own")
 }
 
+test "a guess doesn't outlast its year, or its player's seat" {
+  after_its_year = broken_by("cy", before: guessed_by(["cy", "ann"]), current => {
+    close_year(edit current)
+    current.guesses.put(("clued", "cy"), Private("cy", 0))
+  })
+
+  after_its_player = broken_by("cy", before: guessed_by(["cy"]), current => {
+    _ = current.bracelets.update("clued", it => it.players.retain(player => player != "cy"))
+  })
+
+  expect each(after_its_year, after_its_player).contains("doesn't outlast")
+}
+
 test "only its giver tells a finished year's story" {
   var closed = sample_state()
   _ = closed.bracelets.update("clued", it => year.close(edit it, 2, []))

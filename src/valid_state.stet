@@ -1,8 +1,11 @@
 // How the tables agree with one another. `State.invariants` guards this at each change and tests it
 // of the saved rows at a start, and `State.rules` proves that no mutation breaks it.
+import ./game/rules { is_guesser }
 import ./state { State }
 
-pub spec fn is_valid(db: State) -> Bool { targets_have_years(db) and years_have_targets(db) }
+pub spec fn is_valid(db: State) -> Bool {
+  targets_have_years(db) and years_have_targets(db) and guesses_have_guessers(db)
+}
 
 pub proof fn new_state_is_valid() { claim is_valid(State {}) }
 
@@ -15,5 +18,13 @@ spec fn targets_have_years(db: State) -> Bool {
 spec fn years_have_targets(db: State) -> Bool {
   every id: Text {
     if db.bracelets.row(id) is some(saved) { db.targets.row(id)?.owner == saved.this_year?.giver }
+  }
+}
+
+spec fn guesses_have_guessers(db: State) -> Bool {
+  every key: (Text, Text) {
+    if db.guesses.row(key) is some(guess) {
+      guess.owner == key.1 and db.bracelets.row(key.0) is some(saved) and is_guesser(key.1, saved)
+    }
   }
 }

@@ -116,6 +116,11 @@ pub fn keeps_past_years(was: Bracelet, now: Bracelet) -> Bool {
     and every i in 0..was.past_years.size { now.past_years[i] == was.past_years[i] }
 }
 
+pub fn is_guesser(player: Str, bracelet: Bracelet) -> Bool {
+  open = bracelet.this_year else return false
+  open.has_clue() and player != open.giver and bracelet.players.has(player)
+}
+
 // A year is closed by everyone's guesses, or by a player who may hurry it.
 pub fn is_closed_fairly(player: Str, time: Moment, was: Bracelet, now: Bracelet) -> Bool {
   closed = just_closed(was, now) else return true

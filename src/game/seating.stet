@@ -13,6 +13,8 @@ pub fn add(edit bracelet: Bracelet, player: Str) {
 }
 
 pub fn remove(edit bracelet: Bracelet, player: Str) {
+  claim every other in old bracelet.players { other == player or bracelet.players.has(other) }
+
   if player == bracelet.host {
     fail calls.invalid("Make someone else the host before you leave.")
   }
