@@ -10,6 +10,15 @@ import ./state { State }
 
 // A player can change their guess for as long as the year is open.
 export mutation guess(user: User, edit db: State, id: Text, year_id: Int, place: Place) {
+  // What they chose is saved, or else it has closed the year and is in the reveal.
+  claim if succeeds {
+    secrets.holds(db.guesses.row((id, user.id)), place)
+      or (db.bracelets.row(id) is some(saved)
+        and saved.this_year is none
+        and saved.past_years.last() is some(closed)
+        and closed.guesses.any(it => it.player == user.id and it.place == place))
+  }
+
   bracelet = access.played(db, user, id)
   open = access.year_to_guess(user, bracelet, year_id)
   if not open.has_clue() { fail calls.invalid("Wait for the clue before you guess.") }
@@ -18,6 +27,10 @@ export mutation guess(user: User, edit db: State, id: Text, year_id: Int, place:
 }
 
 export mutation close(user: User, edit db: State, edit tx: Tx, id: Text, year_id: Int) {
+  claim if succeeds {
+    (old db).bracelets.row(id) is some(was) and secrets.reveals_guesses(old db, db, id, was.players)
+  }
+
   bracelet = access.played(db, user, id)
   open = access.year_to_hurry(user, bracelet, year_id, tx.now)
   if not open.has_clue() or db.guesses.count_under(id) == 0 {
@@ -29,6 +42,8 @@ export mutation close(user: User, edit db: State, edit tx: Tx, id: Text, year_id
 
 // If all the guessers have left, the year waits for a new one.
 pub fn close_if_complete(edit db: State, id: Str, bracelet: Bracelet) {
+  claim identical(db, old db) or secrets.reveals_guesses(old db, db, id, bracelet.players)
+
   open = bracelet.this_year else return
   if not open.has_clue() or db.guesses.count_under(id) == 0 { return }
   for player in bracelet.players {

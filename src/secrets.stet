@@ -14,8 +14,27 @@ pub fn own(user: User, stored: Private<Place>?) -> Place? {
   secret.read(private_rows.read_as(user.id))
 }
 
+pub spec fn holds(stored: Private<Place>?, place: Place) -> Bool {
+  stored is some(secret) and secret.read(private_rows.read_as(secret.owner)) == place
+}
+
+// The year is over, and has just the guesses that these players had saved.
+pub spec fn reveals_guesses(before: State, after: State, id: Str, players: [Text]) -> Bool {
+  saved = after.bracelets.row(id) else return false
+  closed = saved.past_years.last() else return false
+  saved.this_year is none
+    and (every guess in closed.guesses {
+      holds(before.guesses.row((id, guess.player)), guess.place)
+    })
+    and (every player in players {
+      if before.guesses.has((id, player)) { closed.guesses.any(it => it.player == player) }
+    })
+}
+
 // Closes the year, and moves its secrets onto the bracelet, where every player sees them.
 pub fn reveal_year(edit db: State, id: Str, take bracelet: Bracelet) {
+  claim reveals_guesses(old db, db, id, bracelet.players)
+
   var guesses = List<Guess>()
   for done, player in bracelet.players {
     invariant every earlier in bracelet.players[..done] {

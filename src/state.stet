@@ -78,7 +78,7 @@ pub State is saved_state.Stored {
     state_rules.guard_years(before, after, edit tx)
     state_rules.guard_secrets(before, after, edit tx)
 
-    // This one is here because it reads a target, which only this function may do.
+    // These two are here because they read secrets, which only this function may do.
     true_target = bracelets.all_changes(before.bracelets, (id, old_row, new_row) => {
       (some(was), some(now)) = (old_row, new_row) else return true
       closed = game_rules.just_closed(was, now) else return true
@@ -89,6 +89,21 @@ pub State is saved_state.Stored {
     kept_true_target =
       tx.keeps_rule("the target that's revealed is the one that was dealt", true_target)
     proved require kept_true_target
+
+    // A last guess closes the year without ever being saved, so a rule can't see it. The claims on
+    // `guessing.guess` and `secrets.reveal_year` cover the caller's own.
+    true_guesses = bracelets.all_changes(before.bracelets, (id, old_row, new_row) => {
+      (some(was), some(now)) = (old_row, new_row) else return true
+      closed = game_rules.just_closed(was, now) else return true
+      closed.guesses.all(guess => {
+        guess.player == tx.user_id
+          or (before.guesses.get((id, guess.player)) is some(saved)
+            and saved.read(private_rows.read_as(saved.owner)) == guess.place)
+      })
+    })
+
+    kept_true_guesses = tx.keeps_rule("a guess that's revealed is one that was made", true_guesses)
+    proved require kept_true_guesses
 
     if not tx.skips_proof {
       proved require if is_valid(before) { is_valid(after) }
@@ -126,7 +141,10 @@ pub State is saved_state.Stored {
     checks.guard_rule("a guess doesn't outlast its year, or its player's seat", none_left)
 
     // Without this step, the proof for a start gets lost.
-    prove if checks.have_passed() { has_year and has_target and has_guesser and none_left }
+    prove if before.bracelets.size() == 0 and checks.have_passed() {
+      has_year and has_target and has_guesser and none_left
+    }
+
     proved require if is_valid(before) and checks.have_passed() { is_valid(after) }
   }
 }

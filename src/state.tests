@@ -241,9 +241,9 @@ test "guessing closes early only for someone who may hurry it" {
 }
 
 test "the target that's revealed is the one that was dealt, and then never changes" {
-  expect broken_in("clued", "bo", it => year.close(edit it, 3, [])).contains("that was dealt")
-  var closed = sample_state()
-  _ = closed.bracelets.update("clued", it => year.close(edit it, 2, []))
+  expect broken_by_closing(past => { past.target = 3 }).contains("that was dealt")
+  var closed = guessed_by(["cy"])
+  close_year(edit closed)
   broken = broken_by("bo", before: closed, current => {
     _ = current.bracelets.update("clued", it => { it.past_years[0].target = 3 })
   })
@@ -278,6 +278,36 @@ test "a guess is one's own, at someone else's clue" {
     .contains("one's own")
 }
 
+test "a guess that's revealed is one that was made" {
+  changed = broken_by_closing(past => { past.guesses[0].place = 2 })
+
+  // Cy may not hurry the year, and so makes it look as if Ann has guessed too.
+  made_up = broken_by_closing("cy", past => past.guesses.push(Guess { player: "ann", place: 0 }))
+  expect each(changed, made_up) == "a guess that's revealed is one that was made"
+}
+
+test "a year closes with a guess, and counts each guesser once" {
+  broken = each(
+    broken_by("bo", close_year),
+    broken_by_closing(past => past.guesses.push(Guess { player: "cy", place: 0 })),
+    broken_by_closing(past => past.guesses.push(Guess { player: "bo", place: 2 })),
+  )
+  expect broken.contains("counts each guesser once")
+}
+
+test "a guess stays until it's revealed, or its player goes" {
+  both = guessed_by(["cy", "ann"])
+  deleted = broken_by(each("ann", "bo"), before: both, it => it.guesses.remove(("clued", "cy")))
+  left_out = broken_by_closing(before: both, past => past.guesses.truncate(1))
+  expect each(deleted, left_out).contains("a guess stays")
+  removed = broken_by("ann", before: both, current => {
+    current.guesses.remove(("clued", "cy"))
+    _ = current.bracelets.update("clued", it => it.players.retain(player => player != "cy"))
+  })
+
+  expect removed == ""
+}
+
 test "a guess doesn't outlast its year, or its player's seat" {
   after_its_year = broken_by("cy", before: guessed_by(["cy", "ann"]), current => {
     close_year(edit current)
@@ -292,8 +322,8 @@ test "a guess doesn't outlast its year, or its player's seat" {
 }
 
 test "only its giver tells a finished year's story" {
-  var closed = sample_state()
-  _ = closed.bracelets.update("clued", it => year.close(edit it, 2, []))
+  var closed = guessed_by(["cy"])
+  close_year(edit closed)
   (who, id) = (each("ann", "bo"), each("clued", "dealt"))
   broken = broken_by(who, before: closed, it => it.stories.put((id, 1), "Well…"))
   expect (broken == "") == (who == "bo" and id == "clued")

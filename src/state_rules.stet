@@ -102,6 +102,9 @@ pub fn guard_years(before: State, after: State, edit tx: Tx) {
     tx.keeps_rule("guessing closes early only for someone who may hurry it", closed_fairly)
   proved require kept_closed_fairly
 
+  counted_once = each_change(before, after, rules.counts_guesses_once)
+  tx.guard_rule("a year closes with a guess, and counts each guesser once", counted_once)
+
   own_story = after.stories.all_changes(before.stories, ((id, number), _, story) => {
     story is none or before.bracelets.get(id)?.past_year(number)?.giver == tx.user_id
   })
@@ -135,6 +138,15 @@ pub fn guard_secrets(before: State, after: State, edit tx: Tx) {
 
   kept_own_guess = tx.keeps_rule("a guess is one's own, at someone else's clue", own_guess)
   proved require kept_own_guess
+
+  guess_stays = after.guesses.all_changes(before.guesses, ((id, player), _, new_row) => {
+    if new_row is not none { return true }
+    (some(was), some(now)) = (before.bracelets.get(id), after.bracelets.get(id)) else return true
+    not now.players.has(player) or rules.reveals_guess_of(player, was, now)
+  })
+
+  kept_guess = tx.keeps_rule("a guess stays until it's revealed, or its player goes", guess_stays)
+  proved require kept_guess
 }
 
 // Whether `rule` holds for each bracelet that has been added or edited since `before`.

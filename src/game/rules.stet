@@ -121,6 +121,17 @@ pub fn is_guesser(player: Str, bracelet: Bracelet) -> Bool {
   open.has_clue() and player != open.giver and bracelet.players.has(player)
 }
 
+pub fn reveals_guess_of(player: Str, was: Bracelet, now: Bracelet) -> Bool {
+  just_closed(was, now) is some(closed) and closed.guesses.any(guess => guess.player == player)
+}
+
+// A year closes with at least one guess, and with at most one from each of its guessers.
+pub fn counts_guesses_once(was: Bracelet, now: Bracelet) -> Bool {
+  closed = just_closed(was, now) else return true
+  guessers = closed.guesses.map(guess => guess.player)
+  0 < guessers.size == Set.of(guessers).size and guessers.all(player => is_guesser(player, was))
+}
+
 // A year is closed by everyone's guesses, or by a player who may hurry it.
 pub fn is_closed_fairly(player: Str, time: Moment, was: Bracelet, now: Bracelet) -> Bool {
   closed = just_closed(was, now) else return true
