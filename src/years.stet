@@ -4,7 +4,7 @@ import ../share/limits { first_charm_count }
 import ../share/words { Word }
 import ./access
 import ./account { name_of }
-import ./game/year { Candidates }
+import ./game/year { Candidates, PastYear }
 import ./secrets
 import ./state { State, Story }
 
@@ -62,8 +62,25 @@ pub data Memory {
   is_own: Bool,  // The user was its giver.
 }
 
+// What the page works out a charm's meanings and the score from.
+spec fn recalls(memory: Memory, over: PastYear) -> Bool {
+  memory.clue == over.clue
+    and memory.candidates == over.candidates
+    and memory.target == over.target
+    and memory.guesses.size == over.guesses.size
+    and every i in 0..over.guesses.size { memory.guesses[i].place == over.guesses[i].place }
+}
+
 // The finished years, oldest first.
 export query past(user: User, db: State, id: Text) -> List<Memory> {
+  claim if succeeds {
+    db.bracelets.row(id) is some(saved)
+      and result.size == saved.past_years.size
+      and every i in 0..result.size {
+        result[i].number == i + 1 and recalls(result[i], saved.past_years[i])
+      }
+  }
+
   bracelet = access.played(db, user, id)
   List.filled_by(bracelet.past_years.size, i => {
     over = bracelet.past_years[i]

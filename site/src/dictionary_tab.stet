@@ -5,7 +5,7 @@ import ../../share/limits { first_charm_count }
 import ../../share/words { Word }
 import ../../src/years { Memory }
 import ./charms { Tags }
-import ./history { accuracy, target_of, uses_of }
+import ./history { meanings_of, target_of, uses_of }
 
 // The table searches and sorts these texts, though some cells draw more.
 data Entry { word: Word, meanings: Text, mistaken_for: Text, jingles: Int, added: Int }
@@ -16,7 +16,7 @@ fn entry_for(word: Word, position: Int, memories: [Memory]) -> Entry {
   uses = uses_of(word, memories)
   Entry {
     word,
-    meanings: uses.map(target_of).join(", "),
+    meanings: meanings_of(word, memories).join(", "),
     mistaken_for: wrong_guesses(uses).join(", "),
     jingles: uses.size,
     added: max(0, position + 1 - first_charm_count),

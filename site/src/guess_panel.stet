@@ -7,7 +7,7 @@ import ../../src/years { Memory, Place, ThisYear }
 import ./candidates { Cards, ChoiceCard, DealtCards }
 import ./charms { Chain, Charm, Link }
 import ./chimes
-import ./history { target_of, uses_of }
+import ./history { meanings_of }
 
 pub view GuessPanel(id: Text, year: ThisYear, memories: [Memory]) {
   <hgroup>
@@ -38,7 +38,7 @@ view Clue(clue: [Word], memories: [Memory]) {
     // A new key draws the charms afresh, which sets them swinging again.
     <Chain key={@shakes} aria-label="The clue">
       for word in clue {
-        meanings = uses_of(word, memories).map(target_of)
+        meanings = meanings_of(word, memories)
         <Link>
           <Charm word={word} is_jingling={true}/>
           <small class="meanings">

@@ -5,7 +5,36 @@ pub fn target_of(memory: Memory) -> Text { memory.candidates[memory.target] }
 
 // The years whose clue had this charm in it, newest first.
 pub fn uses_of(word: Str, memories: [Memory]) -> List<Memory> {
+  claim every memory in result { memories.has(memory) and jingles(memory, word) }
+  claim every memory in memories {
+    if jingles(memory, word) { result.has(memory) }
+  }
+
+  claim result.size == memories.count(memory => jingles(memory, word))
+
   memories.filter(memory => memory.clue.any(jingled => jingled == word)).reversed()
+}
+
+// What this charm has helped to mean, newest first.
+pub fn meanings_of(word: Str, memories: [Memory]) -> List<Text> {
+  // It has meant the target of each clue that it was in, whatever was guessed, and nothing else.
+  claim every memory in memories {
+    if jingles(memory, word) { result.has(memory.candidates[memory.target]) }
+  }
+
+  claim every thing in result {
+    any memory in memories {
+      jingles(memory, word) and memory.candidates[memory.target] == thing
+    }
+  }
+
+  claim result.size == memories.count(memory => jingles(memory, word))
+
+  uses_of(word, memories).map(target_of)
+}
+
+spec fn jingles(memory: Memory, word: Str) -> Bool {
+  any charm in memory.clue { charm == word }
 }
 
 pub fn right_guesses(memory: Memory) -> Int {

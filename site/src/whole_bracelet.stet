@@ -2,7 +2,7 @@
 import ../../share/words { Word }
 import ../../src/years { Memory }
 import ./charms { Chain, Charm, Link }
-import ./history { target_of, uses_of }
+import ./history { meanings_of }
 
 pub view WholeBracelet(charms: [Word], memories: [Memory]) {
   <div class="velvet dark">
@@ -21,7 +21,7 @@ pub view WholeBracelet(charms: [Word], memories: [Memory]) {
 const meanings_shown = 3
 
 pub view LatestMeanings(word: Str, memories: [Memory]) {
-  live meanings = uses_of(word, memories).map(target_of)
+  live meanings = meanings_of(word, memories)
 
   <small class="muted latest-meanings">
     if @meanings.is_empty() {
