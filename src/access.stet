@@ -6,8 +6,16 @@ import ./game/bracelet { Bracelet }
 import ./game/year { Year }
 import ./state { State }
 
+pub spec fn is_seated(db: State, user: User, id: Str) -> Bool {
+  db.bracelets.row(id) is some(saved) and saved.players.has(user.id)
+}
+
 // The bracelets that the user plays, with their ids, newest first.
 pub fn own_bracelets(db: State, user: User) -> List<(Text, Bracelet)> {
+  claim every (id, bracelet) in result {
+    identical(db.bracelets.row(id), some(bracelet)) and bracelet.players.has(user.id)
+  }
+
   db.bracelets.all_with_key(it => it.player, user.id).reversed().to_list()
 }
 

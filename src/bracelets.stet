@@ -29,6 +29,13 @@ pub data Summary {
 }
 
 export query mine(user: User, db: State) -> List<Summary> {
+  claim succeeds and every summary in result {
+    db.bracelets.row(summary.id) is some(saved)
+      and saved.players.has(user.id)
+      and summary.title == saved.title
+      and summary.charms == saved.charms
+  }
+
   access.own_bracelets(db, user).map(((id, saved)) => Summary {
     id,
     title: saved.title,
@@ -62,6 +69,8 @@ pub data Game {
 }
 
 export query one(user: User, db: State, id: Text) -> Game {
+  claim succeeds == access.is_seated(db, user, id)
+
   saved = access.played(db, user, id)
   Game {
     id,

@@ -24,6 +24,8 @@ data Deal { id: Text, passed_year: Int?, target: Place }
 
 Deal is backend.Change {
   fn save(self, user: User, edit db: State, edit tx: Tx) {
+    claim if succeeds { access.is_seated(old db, user, @id) }
+
     var bracelet = access.played(db, user, @id)
     if @passed_year is some(year_id) {
       passed = access.year_to_hurry(user, bracelet, year_id, tx.now)

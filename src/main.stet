@@ -17,6 +17,7 @@ import ./routes
 import ./secrecy  // so that its proofs are checked
 import ./secrets
 import ./state { database }
+import ./strangers  // so that its proofs are checked
 
 // Nothing else can look at an open year's target, or at a guess.
 claim never uses private_rows.read_as except [secrets.own, secrets.reveal_year, state.State.rules]

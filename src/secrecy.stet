@@ -62,8 +62,8 @@ fn look_alike(a: State, b: State, user: User, now: Now, asked: Text) -> ProofOnl
 }
 
 // A refusal could give a secret away too.
-type Reply<T, E> = given(T) | refused(E)
+pub type Reply<T, E> = given(T) | refused(E)
 
-fn reply<T, E>(ask: fn() -> T fails E) -> Reply<T, E> {
+pub fn reply<T, E>(ask: fn() -> T fails E) -> Reply<T, E> {
   :given(ask() catch refusal { return :refused(refusal) })
 }

@@ -57,3 +57,23 @@ test "nobody else can tell what a player has guessed, not even the giver" {
     except: ["POST /_calls/guessing/close"],
   )
 }
+
+// Outsiders are handed every code that the host sees, so `join` would let them in by the new link.
+test "someone who's removed can't tell that the game has gone on" {
+  set_time_limit(5m)
+  two_worlds.run(
+    play,
+    worlds => {
+      (id, ann, _, cy) = three_friends()
+      ann.send(Server.players.remove(id, player_id(cy, id)))
+      ann.send(Server.giving.begin(id))
+      year_id = this_year(ann, id).id
+      _ = worlds.secretly(
+        owner: ann,
+        outsiders: [cy, signed_in("admin")],
+        () => ann.post_call(Server.giving.give_clue(id, year_id, "soft", ["soft"])),
+      )
+    },
+    except: ["POST /_calls/players/join"],
+  )
+}

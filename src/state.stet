@@ -21,6 +21,15 @@ pub data BraceletIndexes { player: store.Index<Text>, invitation_code: store.Ind
 
 pub BraceletIndexes is store.Indexes<Text, Bracelet> {
   fn add_keys(edit self, _id: Text, bracelet: Bracelet) {
+    claim every key: Text {
+      @player.has(key) == ((old @player).has(key) or bracelet.players.has(key))
+    }
+
+    claim every key: Text {
+      @invitation_code.has(key)
+        == ((old @invitation_code).has(key) or key == bracelet.invitation_code)
+    }
+
     for player in bracelet.players { @player.add(player) }
     @invitation_code.add_unique(bracelet.invitation_code)
   }

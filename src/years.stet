@@ -27,6 +27,8 @@ pub data ThisYear {
 
 // Returns none between years.
 export query current(user: User, db: State, now: Now, id: Text) -> ThisYear? {
+  claim succeeds == access.is_seated(db, user, id)
+
   bracelet = access.played(db, user, id)
   open = try bracelet.this_year
   guessers = bracelet.players.filter(player => player != open.giver)
@@ -73,6 +75,7 @@ spec fn recalls(memory: Memory, over: PastYear) -> Bool {
 
 // The finished years, oldest first.
 export query past(user: User, db: State, id: Text) -> List<Memory> {
+  claim succeeds == access.is_seated(db, user, id)
   claim if succeeds {
     db.bracelets.row(id) is some(saved)
       and result.size == saved.past_years.size
