@@ -70,6 +70,7 @@ pub data Game {
 
 export query one(user: User, db: State, id: Text) -> Game {
   claim succeeds == access.is_seated(db, user, id)
+  claim if succeeds and result.invitation_code is not none { db.bracelets.row(id)?.host == user.id }
 
   saved = access.played(db, user, id)
   Game {

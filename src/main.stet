@@ -12,7 +12,9 @@ import server/earlier_pages
 import server/http
 import server/private_rows
 import server/saved_state
+import ./game/seating
 import ./people
+import ./players
 import ./routes
 import ./secrecy  // so that its proofs are checked
 import ./secrets
@@ -21,6 +23,9 @@ import ./strangers  // so that its proofs are checked
 
 // Nothing else can look at an open year's target, or at a guess.
 claim never uses private_rows.read_as except [secrets.own, secrets.reveal_year, state.State.rules]
+
+// The way to a seat is through `join`, which takes the link.
+claim never uses seating.add except [players.join]
 
 fn main() {
   system.private_file_modes()  // so that this machine's other users can't read what it saves

@@ -13,6 +13,19 @@ import ./valid_state { is_valid }
 pub data Invitation { title: Text, host: Text, player_count: Int, joined_id: Text? }
 
 export query invitation(user: User, db: State, code: Text) -> Invitation {
+  claim if succeeds {
+    any id: Text {
+      db.bracelets.row(id) is some(saved)
+        and saved.invitation_code == code
+        and result == Invitation {
+          title: saved.title,
+          host: account.name_of(db, saved.host),
+          player_count: saved.players.size,
+          joined_id: if saved.players.has(user.id) { id } else { none },
+        }
+    }
+  }
+
   (id, bracelet) = access.invited_to(db, code)
   Invitation {
     title: bracelet.title,
@@ -24,6 +37,15 @@ export query invitation(user: User, db: State, code: Text) -> Invitation {
 
 // Returns the bracelet's id.
 export mutation join(user: User, edit db: State, code: Text) -> Text {
+  claim if succeeds {
+    (old db).bracelets.row(result)?.invitation_code == code and access.is_seated(db, user, result)
+  }
+
+  claim every id: Text {
+    (old db).bracelets.row(id)?.invitation_code == code
+      or identical(db.bracelets.row(id), (old db).bracelets.row(id))
+  }
+
   var (id, bracelet) = access.invited_to(db, code)
   if access.plays(user, bracelet) { return id }
   bracelets.check_room_for_another(db, user)

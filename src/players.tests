@@ -56,6 +56,23 @@ test "someone who's removed can't look, or come back by the old link" {
   })
 }
 
+test "only the whole of the current link shows a bracelet or gives a seat" {
+  play(() => {
+    ((id, ann, _, _), di) = (three_friends(), joined("Di"))
+    replaced = link_code(ann, id)
+    ann.send(Server.players.replace_link(id))
+    code = link_code(ann, id)
+    for wrong in [replaced, id, "", code.first_bytes(code.size - 1), "{code}0"] {
+      expect di.send(Server.players.invitation(wrong)) fails e and e.kind is :not_found
+      expect di.send(Server.players.join(wrong)) fails e and e.kind is :not_found
+    }
+
+    expect di.send(Server.players.invitation(code))
+      == Invitation { title: "Cousins", host: "Ann", player_count: 3, joined_id: none }
+    expect di.send(Server.players.join(code)) == id
+  })
+}
+
 test "a player can't do what's for the host" {
   play(() => {
     (id, _, bo, cy) = three_friends()

@@ -140,10 +140,22 @@ test "only the host changes the pool, the link or who else plays" {
     broken_in("dealt", who, it => { it.host = "bo" }),
     broken_in("dealt", who, it => { it.title = "Mine" }),
     broken_in("dealt", who, it => { it.invitation_code = "new" }),
-    broken_in("dealt", who, it => it.players.retain(player => player != "cy")),
-    broken_in("dealt", who, it => it.players.push("di")),
+    broken_in("dealt", who, it => {
+      it.players.retain(player => player != "cy")
+      if who == "ann" { it.invitation_code = "new" }
+    }),
   )
   expect if who == "ann" { broken == "" } else { broken.contains("only the host") }
+}
+
+test "nobody is seated by someone else, not even by the host" {
+  expect broken_in("dealt", "bo", it => it.players.push("di")).contains("only the host")
+  expect broken_in("dealt", "ann", it => it.players.push("di")).contains("nobody is seated")
+}
+
+test "removing a player replaces the link" {
+  broken = broken_in("dealt", "ann", it => it.players.retain(player => player != "cy"))
+  expect broken == "removing a player replaces the link"
 }
 
 test "a charm is never changed or taken off" {
@@ -302,7 +314,10 @@ test "a guess stays until it's revealed, or its player goes" {
   expect each(deleted, left_out).contains("a guess stays")
   removed = broken_by("ann", before: both, current => {
     current.guesses.remove(("clued", "cy"))
-    _ = current.bracelets.update("clued", it => it.players.retain(player => player != "cy"))
+    _ = current.bracelets.update("clued", it => {
+      it.players.retain(player => player != "cy")
+      it.invitation_code = "new"
+    })
   })
 
   expect removed == ""

@@ -23,6 +23,15 @@ pub fn guard_players(before: State, after: State, edit tx: Tx) {
     tx.keeps_rule("only the host changes the pool, the link or who else plays", only_host)
   proved require kept_only_host
 
+  own_seat = each_change(before, after, (was, now) => rules.seats_nobody_else(tx.user_id, was, now))
+  kept_own_seat = tx.keeps_rule("nobody is seated by someone else", own_seat)
+  proved require kept_own_seat
+
+  // This is only guarded, since a proof doesn't know that a new id differs from the last.
+  new_link =
+    each_change(before, after, (was, now) => rules.removal_replaces_link(tx.user_id, was, now))
+  tx.guard_rule("removing a player replaces the link", new_link)
+
   only_host_deletes = after.bracelets.all_changes(before.bracelets, (_, was, now) => {
     now is not none or was?.host == tx.user_id
   })

@@ -50,6 +50,16 @@ pub fn only_seats(newcomer: Str, was: Bracelet, now: Bracelet) -> Bool {
   now == seated
 }
 
+pub fn seats_nobody_else(player: Str, was: Bracelet, now: Bracelet) -> Bool {
+  now.players.all(other => other == player or was.players.has(other))
+}
+
+// Otherwise someone who's removed could come straight back.
+pub fn removal_replaces_link(player: Str, was: Bracelet, now: Bracelet) -> Bool {
+  now.invitation_code != was.invitation_code
+    or was.players.all(other => other == player or now.players.has(other))
+}
+
 // ## Years
 
 pub fn candidates_are_in_pool(now: Bracelet) -> Bool {
