@@ -7,6 +7,7 @@ import ./account { name_of }
 import ./game/year { Candidates, PastYear }
 import ./secrets
 import ./state { State, Story }
+import ./valid_state { is_valid }
 
 pub type Place = year.Place
 
@@ -28,6 +29,18 @@ pub data ThisYear {
 // Returns none between years.
 export query current(user: User, db: State, now: Now, id: Text) -> ThisYear? {
   claim succeeds == access.is_seated(db, user, id)
+  claim if succeeds and db.bracelets.row(id)?.this_year is some(dealt) {
+    result is some(shown) and shown.candidates == dealt.candidates and shown.clue == dealt.clue
+  }
+
+  // The giver sees the target that was dealt, and nobody else sees any.
+  claim if succeeds and is_valid(db) and result is some(shown) {
+    if db.bracelets.row(id)?.this_year?.giver == user.id {
+      shown.target is some(place) and secrets.holds(db.targets.row(id), place)
+    } else {
+      shown.target is none
+    }
+  }
 
   bracelet = access.played(db, user, id)
   open = try bracelet.this_year

@@ -35,6 +35,9 @@ pub fn Year.has_clue(self) -> Bool { not @clue.is_empty() }
 // Whether `player` may pass the turn on or close the guessing. In the end anyone may, so that
 // nobody's absence can stop a game.
 pub fn Year.may_be_hurried(self, player: Str, host: Str, now: Moment) -> Bool {
+  // The rules call this too, so they wouldn't notice a slip in it.
+  claim if now < @waiting_since + 24h { result == (player == @giver or player == host) } else { result }
+
   player == @giver or player == host or now >= @waiting_since + patience
 }
 
@@ -73,6 +76,7 @@ pub fn give_clue(edit bracelet: Bracelet, new_charm: Str, clue: [Word], now: Mom
   }
 
   claim if succeeds { bracelet.charms.size == old bracelet.charms.size + 1 }
+  claim if succeeds { bracelet.this_year is some(open) and open.clue == clue }
 
   var year = copy bracelet.this_year else fail calls.invalid("This year hasn't begun.")
   if year.has_clue() {
