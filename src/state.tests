@@ -343,3 +343,10 @@ test "only its giver tells a finished year's story" {
   broken = broken_by(who, before: closed, it => it.stories.put((id, 1), "Well…"))
   expect (broken == "") == (who == "bo" and id == "clued")
 }
+
+test "a story only goes with its bracelet" {
+  var told = guessed_by(["cy"])
+  close_year(edit told)
+  told.stories.put(("clued", 1), "Well…")
+  expect broken_by("ann", before: told, it => it.stories.remove(("clued", 1))).contains("story")
+}

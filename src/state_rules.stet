@@ -115,7 +115,8 @@ pub fn guard_years(before: State, after: State, edit tx: Tx) {
   tx.guard_rule("a year closes with a guess, and counts each guesser once", counted_once)
 
   own_story = after.stories.all_changes(before.stories, ((id, number), _, story) => {
-    story is none or before.bracelets.get(id)?.past_year(number)?.giver == tx.user_id
+    if story is none { return not after.bracelets.has(id) }
+    before.bracelets.get(id)?.past_year(number)?.giver == tx.user_id
   })
 
   kept_own_story = tx.keeps_rule("only its giver tells a finished year's story", own_story)
