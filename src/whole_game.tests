@@ -1,0 +1,189 @@
+// Plays generated moves on the server and on a plain model of NOTES.md. A server that refused
+// everything would keep every rule, so this checks that just the fair moves are accepted.
+import server/scenarios { TestClient, wait }
+import ./account { signed_in }
+import ./main { play }
+import ./players { link_code, player_id, three_friends }
+import ./years { Place }
+import ./bracelets
+import ./giving
+import ./guessing
+
+with scenarios
+
+table Friend | shown: Str {
+  ann        | "Ann"
+  bo         | "Bo"
+  cy         | "Cy"
+}
+
+type Move =
+  | begin
+  | pass
+  | clue
+  | guess(Place)
+  | close
+  | leave
+  | join
+  | remove(Friend)
+  | crown(Friend)
+
+// Most moves at random would be refused, so `play_on` makes one that the game is waiting for.
+type Step = attempt(Friend, Move) | play_on(Place) | wait_a_day
+type Steps = List<Step> where it.size <= 40
+
+data Round { giver: Friend, has_clue: Bool = false, is_overdue: Bool = false }
+
+data Model {
+  host: Friend = :ann,
+  line: List<Friend> = [:ann, :bo, :cy],
+  round: Round? = none,
+  guesses: Map<Friend, Place> = Map(),
+  finished: List<(Text, List<(Text, Place)>)> = [],  // Each year's giver and guesses.
+}
+
+fn Model.allows(self, who: Friend, move: Move) -> Bool {
+  if not @line.has(who) { return move is :join }
+  (gives, has_clue) = (@round?.giver == who, @round?.has_clue)
+  may_hurry = gives or who == @host or @round?.is_overdue == true
+  match move {
+    :begin => @round is none and @line.size > 1
+    :pass => has_clue == false and may_hurry and @line.size > 1
+    :clue => has_clue == false and gives
+    :guess(_) => has_clue == true and not gives
+    :close => @guesses.size > 0 and may_hurry
+    :leave => who != @host
+    :join => true
+    :remove(other) => who == @host and other != who
+    :crown(other) => who == @host and @line.has(other)
+  }
+}
+
+fn Model.make(edit self, who: Friend, move: Move) {
+  match move {
+    :begin | :pass => {
+      giver = @line.remove(0)
+      @line.push(giver)
+      @round = Round { giver }
+    }
+    :clue => @round = Round { giver: who, has_clue: true }
+    :guess(place) => @guesses[who] = place
+    :close => {}
+    :leave => @unseat(who)
+    :join => if not @line.has(who) { @line.push(who) }
+    :remove(other) => @unseat(other)
+    :crown(other) => @host = other
+  }
+
+  giver = @round?.giver else return
+  all_guessed = @line.all(friend => friend == giver or @guesses.has(friend))
+  if @guesses.size > 0 and (all_guessed or move is :close) {
+    @finished.push((giver.shown, @guesses.map((by, place) => (Text(by.shown), place)).sorted()))
+    @round = none
+    @guesses = Map()
+  }
+}
+
+fn Model.unseat(edit self, who: Friend) {
+  @line.retain(friend => friend != who)
+  _ = @guesses.swap_remove(who)
+  if @round?.giver == who and @round?.has_clue == false { @round = none }
+}
+
+fn Model.awaited(self, place: Place) -> (Friend, Move) {
+  round = @round else return (@host, :begin)
+  if not round.has_clue { return (round.giver, :clue) }
+  guesser = @line.first_where(friend => friend != round.giver and not @guesses.has(friend))
+  (guesser else @host, :guess(place))
+}
+
+data Party { id: Text, clients: List<TestClient>, accounts: List<Text> }
+
+fn Party.is_accepted(self, model: Model, who: Friend, move: Move) -> Bool {
+  (client, host) = (@clients[Int(who)], @clients[Int(model.host)])
+  year_id = host.send(Server.years.current(@id))?.id else 0
+  call = match move {
+    :begin => Server.giving.begin(@id)
+    :pass => Server.giving.pass(@id, year_id)
+    :clue => Server.giving.give_clue(@id, year_id, "charm{year_id}", ["warm"])
+    :guess(place) => Server.guessing.guess(@id, year_id, place)
+    :close => Server.guessing.close(@id, year_id)
+    :leave => Server.players.leave(@id)
+    :join => return client.send(Server.players.join(link_code(host, @id))) == @id
+    :remove(other) => Server.players.remove(@id, @accounts[Int(other)])
+    :crown(other) => Server.players.make_host(@id, @accounts[Int(other)])
+  }
+
+  status = client.post_call(call).status()
+  expect status < 500  // A move that breaks a rule gets 500.
+  status == 200
+}
+
+fn Party.expect_to_show(self, model: Model, who: Friend) {
+  client = @clients[Int(who)]
+  game = client.send(Server.bracelets.one(@id))
+  expect game.players.map(it => it.name) == model.line.map(it => Text(it.shown))
+  expect game.is_host == (who == model.host)
+
+  open = client.send(Server.years.current(@id))
+  expect open?.giver == model.round?.giver.shown
+  expect (open?.target is not none) == (model.round?.giver == who)
+  expect open?.own_guess == model.guesses.get(who)
+
+  past = client.send(Server.years.past(@id))
+  expect past.map(year => (year.giver, year.guesses.map(it => (it.name, it.place)).sorted()))
+    == model.finished
+}
+
+fn compare_with_model(steps: [Step]) {
+  play(() => {
+    (id, ann, bo, cy) = three_friends()
+    clients: List<TestClient> = [ann, bo, cy]
+    var party = Party { id, clients, accounts: clients.map(client => player_id(client, id)) }
+    var model = Model {}
+    for step in steps {
+      (who, move) = match step {
+        :attempt(friend, attempted) => (friend, attempted)
+        :play_on(place) => model.awaited(place)
+        :wait_a_day => {
+          wait(24h)
+          party.clients = Friend.all.map(friend => signed_in(friend.name))  // Sessions expire.
+          if edit model.round is some(round) { round.is_overdue = true }
+          continue
+        }
+      }
+
+      is_fair = model.allows(who, move)
+      expect party.is_accepted(model, who, move) == is_fair
+      if is_fair { model.make(who, move) }
+      for friend in model.line { party.expect_to_show(model, friend) }
+    }
+  })
+}
+
+test "the server accepts just the moves that a plain model does, to the same end" (steps: Steps) {
+  set_time_limit(5m)
+  compare_with_model(steps)
+}
+
+test "it agrees when guessers come and go, and the giver does too" {
+  compare_with_model([
+    :play_on(0),
+    :play_on(0),
+    :attempt(:bo, :guess(1)),
+    :attempt(:bo, :leave),
+    :attempt(:bo, :join),
+    :attempt(:cy, :guess(2)),
+    :attempt(:ann, :remove(:bo)),  // This closes the first year.
+    :attempt(:bo, :join),
+    :play_on(0),
+    :play_on(0),
+    :attempt(:cy, :leave),
+    :attempt(:bo, :guess(3)),
+    :attempt(:bo, :close),
+    :wait_a_day,
+    :attempt(:cy, :close),
+    :attempt(:bo, :guess(4)),
+    :attempt(:bo, :close),
+  ])
+}
