@@ -45,7 +45,9 @@ pub fn invited_to(db: State, code: Str) -> (Text, Bracelet) {
     identical(db.bracelets.row(result.0), some(result.1)) and result.1.invitation_code == code
   }
 
-  claim if fails { every id: Text { db.bracelets.row(id)?.invitation_code != code } }
+  claim if fails {
+    every id: Text { db.bracelets.row(id)?.invitation_code != code }
+  }
 
   db.bracelets.find(it => it.invitation_code, code)
     else fail calls.not_found("This link no longer works. Ask the host for a new one.")

@@ -79,6 +79,8 @@ fn unseat(edit db: State, id: Str, take bracelet: Bracelet, player: Str) {
 
   db.guesses.remove((id, player))
   db.bracelets.put(id, bracelet)
+
+  // This splits the proof that the tables agree in two: the leaving, and then the closing.
   prove if is_valid(old db) and was_saved { is_valid(db) }
   guessing.close_if_complete(edit db, id, bracelet)
 }

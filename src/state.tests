@@ -323,6 +323,11 @@ test "a guess stays until it's revealed, or its player goes" {
   expect removed == ""
 }
 
+test "someone who doesn't play can't have a guess" {
+  broken = broken_by("di", it => it.guesses.put(("clued", "di"), Private("di", 1)))
+  expect broken == "an open guess belongs to one of its year's guessers"
+}
+
 test "a guess doesn't outlast its year, or its player's seat" {
   after_its_year = broken_by("cy", before: guessed_by(["cy", "ann"]), current => {
     close_year(edit current)

@@ -1,5 +1,4 @@
-// Proofs that a bracelet's id is no use to someone who doesn't play it. Nothing calls these. Each
-// compares their replies with those of a server that has no bracelets at all.
+// Proofs that someone who doesn't play a bracelet sees nothing of it. Nothing calls these.
 import calls { Edit }
 import server/backend { Now, Tx, User }
 import ../share/words { Word }
@@ -31,6 +30,7 @@ pub type Call =
   | remove_thing(Text)
   | tell(Int, Edit<Story>)
 
+// They get the same refusal as from a server that has no bracelets at all.
 pub fn id_tells_nothing(
   edit db: State,
   edit tx: Tx,
@@ -43,6 +43,7 @@ pub fn id_tells_nothing(
 
   if db.bracelets.get(id) is some(saved) and saved.players.has(user.id) { return proof_only(true) }
   var empty = State {}
+
   // allow(lost-edit): only the reply matters
   expected = reply(() => send(edit empty, edit tx, user, now, id, call))
   actual = reply(() => send(edit db, edit tx, user, now, id, call))
@@ -67,4 +68,35 @@ fn send(edit db: State, edit tx: Tx, user: User, now: Now, id: Text, call: Call)
     :remove_thing(thing) => pools.remove(user, edit db, id, thing)
     :tell(number, story) => _ = stories.tell(user, edit db, id, number, story)
   }
+}
+
+// Nor does any of its rows show through a bracelet that they do play.
+pub fn bracelets_stay_apart(
+  edit db: State,
+  user: User,
+  now: Now,
+  asked: Text,
+  other: Text,
+  player: Text,
+  number: Int,
+) -> ProofOnly<Bool> fails nothing {
+  claim result
+
+  if other == asked { return proof_only(true) }
+  before = copy db
+  db.bracelets.remove(other)
+  db.targets.remove(other)
+  db.guesses.remove((other, player))
+  db.stories.remove((other, number))
+  with_it = (
+    reply(() => bracelets.one(user, before, asked)),
+    reply(() => years.current(user, before, now, asked)),
+    reply(() => years.past(user, before, asked)),
+  )
+  without_it = (
+    reply(() => bracelets.one(user, db, asked)),
+    reply(() => years.current(user, db, now, asked)),
+    reply(() => years.past(user, db, asked)),
+  )
+  proof_only(identical(with_it, without_it))
 }

@@ -36,7 +36,11 @@ pub fn Year.has_clue(self) -> Bool { not @clue.is_empty() }
 // nobody's absence can stop a game.
 pub fn Year.may_be_hurried(self, player: Str, host: Str, now: Moment) -> Bool {
   // The rules call this too, so they wouldn't notice a slip in it.
-  claim if now < @waiting_since + 24h { result == (player == @giver or player == host) } else { result }
+  claim if now < @waiting_since + 24h {
+    result == (player == @giver or player == host)
+  } else {
+    result
+  }
 
   player == @giver or player == host or now >= @waiting_since + patience
 }
