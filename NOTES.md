@@ -13,7 +13,7 @@ The brief leaves these open. Each has the answer that the app gives today.
 ### Who may see and do what
 - A visitor can only create an account, sign in or reset a password.
 - Anyone who is signed in can start a bracelet, and is then its host.
-- Whoever has a bracelet's invitation link can see its name, its host and how many play, and can join it.
+- Whoever has a bracelet's invitation link can see its name, its host and how many play, and can join it. There's no other way to a seat.
 - Only its players see anything else of a bracelet, or change it. The site's staff and admins look after accounts, and are no exception.
 - Only the host changes the pool, sees or replaces the link, removes a player, names a new host or deletes the bracelet.
 - Only the year's giver adds its charm, gives its clue and tells the story behind it.
@@ -31,8 +31,10 @@ The brief leaves these open. Each has the answer that the app gives today.
 - Nothing joins the pool if a word in it matches a charm.
 - A clue is one to three different charms, all of them on the bracelet. Once given, it stays as it is.
 - A year has six different candidates, which stay in the pool until it's over.
-- The target that's revealed is the one that was dealt.
-- A finished year's clue, target and guesses never change.
+- A year keeps the giver and the candidates that it was dealt, in their order.
+- The target that's revealed is the one that was dealt, and the guesses are the ones that were made.
+- An open guess is only taken away with its player or its bracelet.
+- A finished year never changes, apart from its story.
 
 ## Other rules that a player would notice
 - A charm is one word of up to 20 letters or digits, in any script. The first three follow the same rules as later ones.

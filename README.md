@@ -13,31 +13,54 @@ NOTES.md has all the rules, and the questions that the brief leaves open.
 ## What's proved
 For every mutation, including any that's added later:
 - A bracelet starts with three charms and gains exactly one with each clue. None is changed or taken off.
-- A new charm matches no other charm and no word in the pool, and a new thing has no word that matches a charm. Which words count as a match is only tested, except that a charm is proved never to repeat a charm or a thing exactly.
-- A clue comes from the year's giver, has at most three charms, uses only those on the bracelet, and then stays as it is.
-- A player guesses only for themselves, only once there's a clue, and never as its giver.
-- Guessing closes before everyone has guessed only for a player who may hurry the year. Who that is, and when, is only tested.
-- The target that's revealed is the one that was saved for that year, and a finished year's clue, target and guesses never change. Only its giver writes its story.
-- Only the host changes the pool, the link or who else plays, or deletes the bracelet. The only change that an outsider can make to one is to join it. That joining takes the link is only tested.
+- A new charm matches no other charm and no word in the pool, and a new thing has no word that matches a charm. Which words count as a match is only tested, except that today's way of adding a charm is proved never to repeat a charm or a thing exactly.
+- A year is dealt to the first player in line, and then keeps its giver and its candidates, in their order, into the reveal. It can only end sooner before its clue, by being passed on or by losing its giver. How the line moves is only tested.
+- An open year always has a target, which belongs to its giver, isn't swapped, and is the one that's revealed.
+- A clue comes from the year's giver, has up to three different charms, uses only those on the bracelet, and then stays as it is.
+- A guess is saved only by its own player, only once there's a clue, and never by the giver. It stays until it's revealed, or until its player or the bracelet goes.
+- Whoever closes a year can't change, make up or leave out the guess of anyone else who still plays.
+- A turn is passed on, or guessing closes before everyone has guessed, only for the giver or the host, or once the year has waited 24 hours.
+- A finished year never changes. Only its giver writes its story, which stays until the bracelet is deleted.
+- Only the host changes the pool or the link, removes a player or deletes the bracelet. Nobody is seated by someone else, and the only change that an outsider can make to a bracelet is to join it.
+
+For a player's own guess, `guess` saves or reveals the candidate that they chose, and closing a year reveals it as it was saved. That's proved of today's functions and not of every mutation, since a year's last guess is never saved for a rule to see.
+
+For what a charm has helped to mean:
+- The server sends every finished year, in order, with the clue, the candidates, the target and the guessed candidates that were saved.
+- From those, the page works out one meaning for each clue that the charm was in. They include each such year's target, and nothing else (site/src/history.stet). That the newest comes first, and how they're drawn, are only tested.
 
 For the secrets:
-- An open year's target is saved as its giver's, and each guess as its guesser's. None of the game's five queries answers anyone else differently if one of those changes (src/secrecy.stet).
+- The giver is sent the target that was dealt, and nobody else is sent any. Every player is sent the year's candidates and clue.
+- None of the game's five queries answers anyone but its owner differently if an open target or guess changes (src/secrecy.stet).
 - Only three functions can read a saved target or guess: the one that shows it to its owner, the one that closes the year, and the rules. The compiler checks that.
 
-The proofs assume that Stet's store works as it says.
+For strangers, in today's exports. One that's added later is only tested, until it's added to these proofs:
+- Someone who doesn't play a bracelet is refused by each call that takes its id, just as if it didn't exist (src/strangers.stet). Beginning a year and passing a turn are proved to refuse them, but not in which words. A player is never refused a look.
+- Opening a bracelet or its years shows nothing of any other bracelet.
+- A person's list has only bracelets that they play. That it has all of those is only tested.
+- Joining a bracelet takes its current link, and so does seeing its invitation, which has just its name, its host and how many play. Of those who open a bracelet, only the host is sent the link.
+
+The proofs assume that Stet's store works as it says, and say nothing of a call that panics or of how long a reply takes. Keeping strangers out also relies on Stet's ids being unguessable.
 
 ## What's checked on every change
-A year's six candidates differ and stay in the pool, its target isn't swapped while it's open, and a deleted bracelet leaves no rows behind.
+These aren't proved, but a change that breaks one isn't saved:
+- A year's six candidates differ and stay in the pool.
+- A year closes with at least one guess, at most one from each guesser, and none from anyone else.
+- Removing a player replaces the link, and a deleted bracelet leaves no rows behind.
+- Only staff set someone else's name.
+
+A new build also checks that the saved targets and guesses fit their open years, and doesn't start if they don't.
 
 ## What's only tested
-- That fair moves are accepted, whose turn it is, how a year is dealt, and that the reveal has the guesses that were made.
-- That strangers see nothing of a bracelet, and that no mutation's reply gives away a secret.
+- That fair moves are accepted, whose turn it is, and that the last guess closes the year. src/whole_game.tests plays generated games against a plain model.
+- How the candidates and the target are drawn, and the limits on players, pools and years.
+- That no mutation's reply gives away a secret, and that none copies one to where others can see it.
 - Races, screens that are out of date, lost replies, crashes and restarts.
-- Accounts, and all of the page, including the dictionary and the score. The chimes are only tested not to break it.
+- Accounts, and the rest of the page, including the names that it shows, what a charm was mistaken for, and the score. The chimes are only tested not to break it.
 
 ## Where things are
 - src/game/ is the game, as plain functions on a bracelet. share/words.stet says when two words match.
-- src/state.stet has the saved tables, and src/state_rules.stet the rules for changing them. After changing a saved type, run `stet accept`.
+- src/state.stet has the saved tables, src/state_rules.stet the rules for changing them, and src/valid_state.stet how they agree. After changing a saved type, run `stet accept`.
 - src/access.stet and src/secrets.stet say who may see and do what. Most other files in src/ export the calls that the page makes.
 - site/ is the page, which starts in site/src/app.stet. Its tests are in src/scenes/.
 
