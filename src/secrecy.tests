@@ -65,14 +65,17 @@ test "someone who's removed can't tell that the game has gone on" {
     play,
     worlds => {
       (id, ann, _, cy) = three_friends()
+      admin = signed_in("admin")
       ann.send(Server.players.remove(id, player_id(cy, id)))
       ann.send(Server.giving.begin(id))
       year_id = this_year(ann, id).id
       _ = worlds.secretly(
         owner: ann,
-        outsiders: [cy, signed_in("admin")],
+        outsiders: [cy, admin],
         () => ann.post_call(Server.giving.give_clue(id, year_id, "soft", ["soft"])),
       )
+      _ = cy.post_call(Server.players.leave(id))
+      _ = admin.post_call(Server.players.leave(id))
     },
     except: ["POST /_calls/players/join"],
   )
