@@ -43,10 +43,13 @@ pub fn id_tells_nothing(
 
   if db.bracelets.get(id) is some(saved) and saved.players.has(user.id) { return proof_only(true) }
   var empty = State {}
+  prove empty.bracelets.row(id) is none
 
   // allow(lost-edit): only the reply matters
   expected = reply(() => send(edit empty, edit tx, user, now, id, call))
   actual = reply(() => send(edit db, edit tx, user, now, id, call))
+  prove expected is :refused(_)
+  prove actual is :refused(_)
   proof_only(actual is :refused(_) and identical(actual, expected))
 }
 
