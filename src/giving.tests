@@ -1,9 +1,10 @@
 import tasks
 import server/scenarios { kill, start }
+import ./account { joined }
 import ./main { play }
-import ./players { three_friends }
+import ./players { seat, three_friends }
 import ./years { give, this_year }
-import ./bracelets
+import ./bracelets { start_bracelet }
 
 with scenarios
 
@@ -42,6 +43,19 @@ test "a turn that's passed on gets a new deal, which the last giver can't see or
     for late in [Server.giving.pass(id, passed), Server.giving.give_clue(id, passed, "a", ["a"])] {
       expect ann.send(late) fails e and e.message == "Too late: the game has moved on."
     }
+  })
+}
+
+test "a turn isn't passed back to its giver, though only a newcomer is behind them" {
+  play(() => {
+    ann = joined("Ann")
+    id = start_bracelet(ann)
+    bo = seat(ann, id, "Bo")
+    ann.send(Server.giving.begin(id))
+    cy = seat(ann, id, "Cy")
+    bo.send(Server.players.leave(id))
+    ann.send(Server.giving.pass(id, this_year(ann, id).id))
+    expect this_year(cy, id).giver == "Cy"
   })
 }
 
