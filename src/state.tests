@@ -191,6 +191,11 @@ test "a year is dealt in turn, and passed on only by someone who may" {
   expect broken.contains("dealt in turn")
 }
 
+test "a turn is passed to someone else" {
+  expect broken_by_passing("bo", open => { open.giver = "bo" })
+    == "a turn is passed to someone else"
+}
+
 test "a year stays as it was dealt, even in the change that gives its clue" {
   broken = broken_in("dealt", "bo", it => {
     if each(false, true) { force_clue(edit it, "soft", ["soft"]) }

@@ -77,6 +77,10 @@ pub fn guard_years(before: State, after: State, edit tx: Tx) {
   fair_candidates = each_change(before, after, (_, now) => rules.candidates_are_in_pool(now))
   tx.guard_rule("a year's six candidates differ, and stay in the pool", fair_candidates)
 
+  moves_on = each_change(before, after, rules.passes_to_another)
+  kept_moves_on = tx.keeps_rule("a turn is passed to someone else", moves_on)
+  proved require kept_moves_on
+
   fair_deal =
     each_change(before, after, (was, now) => rules.is_dealt_fairly(tx.user_id, tx.now, was, now))
   kept_fair_deal =

@@ -84,6 +84,12 @@ pub fn is_dealt_fairly(player: Str, time: Moment, was: Bracelet, now: Bracelet) 
     and dealt.waiting_since == time
 }
 
+// However the line has changed, passing a turn takes it away from whoever had it.
+pub fn passes_to_another(was: Bracelet, now: Bracelet) -> Bool {
+  passed = was.this_year else return true
+  not is_new_deal(was, now) or now.this_year?.giver != passed.giver
+}
+
 // Between deals, a year can only gain its clue, which starts its wait again.
 pub fn keeps_deal(time: Moment, was: Bracelet, now: Bracelet) -> Bool {
   if is_new_deal(was, now) { return true }
