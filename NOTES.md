@@ -42,7 +42,7 @@ The brief leaves these open. Each has the answer that the app gives today.
 - A bracelet has up to 12 players, and takes two to begin a year. A person plays up to 50 bracelets.
 - Any player may begin the next year. The host gives first, and a newcomer joins the end of the line.
 - The candidates are drawn from the things that have been the target least often. The target is any of the six, with equal chance.
-- A turn can only be passed before its clue. The next player gets the same year with a new deal.
+- A turn can only be passed before its clue. The next player in line, who's never the same one, gets the same year with a new deal.
 - A guess can be changed until guessing closes. Everyone sees who has guessed.
 - Guessing can't close before somebody has guessed.
 - Someone who joins during a year may guess in it. Someone who leaves takes their open guess along, but their charms and past guesses stay.

@@ -14,7 +14,7 @@ NOTES.md has all the rules, and the questions that the brief leaves open.
 For every mutation, including any that's added later:
 - A bracelet starts with three charms and gains exactly one with each clue. None is changed or taken off.
 - A new charm matches no other charm and no word in the pool, and a new thing has no word that matches a charm. Which words count as a match is only tested, except that today's way of adding a charm is proved never to repeat a charm or a thing exactly.
-- A year is dealt to the first player in line, and then keeps its giver and its candidates, in their order, into the reveal. It can only end sooner before its clue, by being passed on or by losing its giver. How the line moves is only tested.
+- A year is dealt to the first player in line, and a turn that's passed on goes to the first who isn't its giver. A year then keeps its giver and its candidates, in their order, into the reveal. It can only end sooner before its clue, by being passed on or by losing its giver. How the line moves is only tested.
 - An open year always has a target, which belongs to its giver, isn't swapped, and is the one that's revealed.
 - A clue comes from the year's giver, has up to three different charms, uses only those on the bracelet, and then stays as it is.
 - A guess is saved only by its own player, only once there's a clue, and never by the giver. It stays until it's revealed, or until its player or the bracelet goes.

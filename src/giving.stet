@@ -26,14 +26,15 @@ Deal is backend.Change {
   fn save(self, user: User, edit db: State, edit tx: Tx) {
     claim if succeeds { access.is_seated(old db, user, @id) }
 
-    var bracelet = access.played(db, user, @id)
+    var bracelet = access.played(db, user, @id), passed_giver: Text? = none
     if @passed_year is some(year_id) {
       passed = access.year_to_hurry(user, bracelet, year_id, tx.now)
       if passed.has_clue() { fail calls.invalid("The clue has just been given.") }
+      passed_giver = passed.giver
       bracelet.this_year = none
     }
 
-    dealt = year.deal(edit bracelet, @id, tx.now)
+    dealt = year.deal(edit bracelet, @id, tx.now, passed_giver: passed_giver)
     db.targets.put(@id, Private(dealt.giver, @target))
     db.bracelets.put(@id, bracelet)
   }

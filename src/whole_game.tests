@@ -62,7 +62,7 @@ fn Model.allows(self, who: Friend, move: Move) -> Bool {
 fn Model.make(edit self, who: Friend, move: Move) {
   match move {
     :begin | :pass => {
-      giver = @line.remove(0)
+      giver = @line.remove(if @line[0] == @round?.giver { 1 } else { 0 })
       @line.push(giver)
       @round = Round { giver }
     }
@@ -185,5 +185,17 @@ test "it agrees when guessers come and go, and the giver does too" {
     :attempt(:cy, :close),
     :attempt(:bo, :guess(4)),
     :attempt(:bo, :close),
+  ])
+}
+
+test "it agrees when a turn is passed on by a giver who's first in line again" {
+  compare_with_model([
+    :play_on(0),
+    :attempt(:bo, :leave),
+    :attempt(:cy, :leave),
+    :attempt(:cy, :join),
+    :attempt(:bo, :join),
+    :attempt(:ann, :pass),
+    :attempt(:cy, :pass),
   ])
 }

@@ -69,7 +69,8 @@ pub fn candidates_are_in_pool(now: Bracelet) -> Bool {
 
 pub fn is_new_deal(was: Bracelet, now: Bracelet) -> Bool { now.deal_count != was.deal_count }
 
-// A deal goes to the first player in line. It only replaces a year that may be passed on.
+// A deal goes to the first player in line who isn't the giver already. It only replaces a year that
+// may be passed on.
 pub fn is_dealt_fairly(player: Str, time: Moment, was: Bracelet, now: Bracelet) -> Bool {
   if not is_new_deal(was, now) { return true }
   dealt = now.this_year else return false
@@ -79,7 +80,7 @@ pub fn is_dealt_fairly(player: Str, time: Moment, was: Bracelet, now: Bracelet) 
 
   was.deal_count < dealt.id
     and dealt.id == now.deal_count
-    and was.players.first() == dealt.giver
+    and was.players.first_where(other => other != was.this_year?.giver) == dealt.giver
     and not dealt.has_clue()
     and dealt.waiting_since == time
 }

@@ -45,18 +45,21 @@ pub fn Year.may_be_hurried(self, player: Str, host: Str, now: Moment) -> Bool {
   player == @giver or player == host or now >= @waiting_since + patience
 }
 
-// Opens a year for the first player in line, who goes to the back.
-pub fn deal(edit bracelet: Bracelet, seed: Str, now: Moment) -> Year {
+// Opens a year for the first player in line, who goes to the back. A giver whose turn is being
+// passed on is skipped, since they're first again if everyone ahead of them has left.
+pub fn deal(edit bracelet: Bracelet, seed: Str, now: Moment, passed_giver: Text? = none) -> Year {
   if bracelet.this_year is not none { fail calls.invalid("This year has already begun.") }
   if bracelet.past_years.size >= max_years { fail calls.invalid("This bracelet is full.") }
   if bracelet.players.size < 2 {
     fail calls.invalid("It takes two to play. Invite a friend first.")
   }
 
+  next =
+    bracelet.players.find_where(player => player != passed_giver) else panic("nobody has two seats")
   bracelet.deal_count += 1
   id = bracelet.deal_count
   candidates = draw_candidates(bracelet, "{seed} {id}")
-  giver = bracelet.players.remove(0)
+  giver = bracelet.players.remove(next)
   bracelet.players.push(giver)
   year = Year { id, giver, candidates, waiting_since: now }
   bracelet.this_year = year
