@@ -20,6 +20,12 @@ test "capitals, accents and fancy letters don't make a new word" {
   expect matches("Луна", "луна") and matches("Straße", "STRASSE")
 }
 
+test "nor do rare accents, or rare capitals" {
+  expect matches("owl", each("ow\u{1dc0}l", "owl\u{20d2}", "owl\u{5c4}"))
+  expect mentions("Lucky 7\u{fe0f}\u{20e3}", "7")
+  expect matches("ᏣᎳᎩ", "ꮳꮃꭹ") and matches("Ɫa", "ɫa")
+}
+
 test "nor does a regular plural" {
   (one, many) = each(
     ("cat", "cats"),
