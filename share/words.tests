@@ -26,7 +26,49 @@ test "nor do rare accents, or rare capitals" {
   expect matches("ᏣᎳᎩ", "ꮳꮃꭹ") and matches("Ɫa", "ɫa")
 }
 
-test "nor does a regular plural" {
+fn every_char_where(is_wanted: fn(Char) -> Bool) -> List<Char> {
+  var found = List<Char>()
+  for code in 0..0x110000 {
+    if Char.of(code) is some(c) and is_wanted(c) { found.push(c) }
+  }
+
+  found
+}
+
+test "no mark in Unicode makes a new word of a Latin, Greek or Cyrillic one, or of a number" {
+  for mark in every_char_where(c => unicode.mark_category(c) is not none) {
+    for (first, rest) in [("o", "wl"), ("λ", "υκος"), ("л", "уна"), ("4", "2")] {
+      for marked in ["{mark}{first}{rest}", "{first}{mark}{rest}", "{first}{rest}{mark}"] {
+        expect matches("{first}{rest}", marked)
+      }
+    }
+  }
+}
+
+test "every letter in Unicode matches its capital and its small form" {
+  for letter in every_char_where(c => unicode.is_upper(c) or unicode.is_lower(c)) {
+    word = "a{letter}a"
+    if not is_word(word) { continue }
+    expect matches(word, "A{unicode.upper_char(letter)}A")
+    expect matches(word, "a{unicode.lower_char(letter)}a")
+  }
+}
+
+test "every accented Latin or Greek letter matches its plain one" {
+  for letter in every_char_where(c => unicode.script(c) is :latin | :greek) {
+    parts = unicode.nfd("{letter}")
+    plain = unicode.trim_where(parts, c => unicode.mark_category(c) is not none)
+    expect matches("a{letter}a", "a{plain}a")
+  }
+}
+
+test "a mark that's part of a script's spelling does make a new word" {
+  (word, other) =
+    each(("कल", "कुल"), ("कम", "काम"), ("ขาว", "ข้าว"), ("かき", "かぎ"), ("мои", "мой"))
+  expect not matches(word, other)
+}
+
+test "a regular plural doesn't make a new word" {
   (one, many) = each(
     ("cat", "cats"),
     ("box", "boxes"),
