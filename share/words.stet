@@ -67,7 +67,27 @@ fn has_match(spellings: [Text], word: Str) -> Bool {
 }
 
 // What's left of some text without its capitals, accents, fancy letters, spaces and punctuation.
-pub fn spelling(text: Str) -> Text { parts_of(text_search.fold(unicode.nfkc(text))).join("") }
+pub fn spelling(text: Str) -> Text {
+  // A search's folding only knows the common capitals and accents.
+  folded = unicode.fold_simple(text_search.fold(unicode.nfkc(text)))
+  without_accents(parts_of(folded).join(""))
+}
+
+// A mark stays if it's how its letter's own script spells words, as Hindi's vowels are.
+fn without_accents(text: Str) -> Text {
+  var kept = "", script = unicode.Script.unknown
+  for c in text.chars {
+    if unicode.mark_category(c) is none {
+      script = unicode.script(c)
+    } else if unicode.script(c) != script or script is :greek | :cyrillic | :common {
+      continue
+    }
+
+    kept.push_char(c)
+  }
+
+  kept
+}
 
 // The runs of letters and digits. A few letters are invisible, and could disguise a word.
 fn parts_of(text: Str) -> List<Str> {

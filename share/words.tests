@@ -46,9 +46,8 @@ test "no mark in Unicode makes a new word of a Latin, Greek or Cyrillic one, or 
 }
 
 test "every letter in Unicode matches its capital and its small form" {
-  for letter in every_char_where(c => unicode.is_upper(c) or unicode.is_lower(c)) {
+  for letter in every_char_where(unicode.is_letter) {
     word = "a{letter}a"
-    if not is_word(word) { continue }
     expect matches(word, "A{unicode.upper_char(letter)}A")
     expect matches(word, "a{unicode.lower_char(letter)}a")
   }
