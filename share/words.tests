@@ -89,6 +89,9 @@ test "a regular plural doesn't make a new word" {
     ("gas", "gases"),
     ("waltz", "waltzes"),
     ("maze", "mazes"),
+    ("TV", "TVs"),
+    ("ax", "axes"),
+    ("quiz", "quizzes"),
   )
   expect matches(one, many)
 }
@@ -104,6 +107,8 @@ test "words that only look alike don't match" {
     ("tease", "tea"),
     ("please", "plea"),
     ("tense", "ten"),
+    ("princess", "princes"),
+    ("brass", "bras"),
   )
   expect not matches(word, other)
 }
