@@ -96,6 +96,28 @@ test "a regular plural doesn't make a new word" {
   expect matches(one, many)
 }
 
+// As a grammar book has it.
+fn plural_of(one: Str) -> Text {
+  if ["s", "x", "z", "ch", "sh"].any(ending => one.ends_with(ending)) { return "{one}es" }
+  if one.strip_suffix("y") is some(stem) and not "aeiou".has(stem[stem.size - 1]) {
+    return "{stem}ies"
+  }
+
+  "{one}s"
+}
+
+test "whatever its last two letters, a word matches its plural, and not a doubled last s" {
+  for before in 'a'..='z' {
+    for last in 'a'..='z' {
+      ending = "{before}{last}"
+      long = "gr{ending}"
+      expect matches(long, plural_of(long))
+      expect matches(ending, plural_of(ending)) == not "aeiouy".chars.has(last)
+      expect not matches("{long}s", "{long}ss")
+    }
+  }
+}
+
 test "words that only look alike don't match" {
   (word, other) = each(
     ("his", "hi"),
