@@ -3,7 +3,7 @@
 ## Open questions
 The brief leaves these open. Each has the answer that the app gives today.
 
-- **When does one word match another?** When they differ only in capitals, accents or a regular English plural, so "Cafés" matches "cafe". That also makes "news" match "new", and doesn't make "mice" match "mouse". The marks that a script spells with, such as Hindi's vowels, aren't accents. Letters that look alike in different scripts, such as Latin and Cyrillic "o", count as different.
+- **When does one word match another?** When they differ only in capitals, accents or a regular English plural, so "Cafés" matches "cafe". That also makes "news" match "new", and doesn't make "mice" match "mouse" or "wolves" match "wolf". A single letter has no plural, and nor do two that end in a vowel, so "his" isn't "hi". The marks that a script spells with, such as Hindi's vowels, aren't accents. Letters that look alike in different scripts, such as Latin and Cyrillic "o", count as different.
 - **What's a word in the pool, if a thing has several?** Each of them, and also the whole thing run together. "Ice cream" rules out "ice", "cream" and "icecream".
 - **Does the clue have to use the new charm?** No. It has one to three charms, and any may be the new one.
 - **When does guessing close?** When everyone but the giver has guessed, or sooner if someone who may hurry the year closes it.

@@ -108,12 +108,22 @@ fn has_letter(text: Str) -> Bool {
 
 fn are_alike(a: Str, b: Str) -> Bool { a == b or is_plural_of(a, b) or is_plural_of(b, a) }
 
-// This knows the regular English plurals. It leaves short words alone, so that "his" isn't "hi".
+// This knows the regular English plurals.
 fn is_plural_of(many: Str, one: Str) -> Bool {
-  if one.size < 3 { return false }
+  if is_too_short_for_a_plural(one) { return false }
   if many.strip_suffix("ies") is some(stem) and one.strip_suffix("y") == stem { return true }
   added = many.strip_prefix(one) else return false
-  added == "s" or (added == "es" and takes_es.any(ending => one.ends_with(ending)))
+  match added {
+    "s" => not one.ends_with("s")
+    "es" => takes_es.any(ending => one.ends_with(ending))
+    "zes" => one.ends_with("z")
+    else => false
+  }
+}
+
+// "TV" and "ax" have plurals, but "his" isn't more than one "hi".
+fn is_too_short_for_a_plural(word: Str) -> Bool {
+  word.size < 2 or (word.size == 2 and "aeiouy".has(word[1]))
 }
 
 const takes_es: [Str] = ["s", "x", "z", "ch", "sh", "o"]
