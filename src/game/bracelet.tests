@@ -13,6 +13,11 @@ test "a bracelet starts with its three charms, and a tidied pool" {
   expect started.pool.join("\n") == "Big wave\n{six_things}"
 }
 
+test "things that differ by an accent, a sign or a picture are all kept" {
+  things = "C\nC++\nC#\nRose\nRosé\nBò\nBơ\nBố\n1.5\n15\n-15\n🐈 food\n🐕 food"
+  expect start_with(["warm", "tall", "night"], things: things).pool.join("\n") == things
+}
+
 test "it doesn't start with more charms, or fewer" {
   expect start_with(["a", "b"]) fails e and e.message == "A bracelet starts with 3 charms."
   expect start_with(["a", "b", "c", "d"]) fails e
