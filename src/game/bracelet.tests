@@ -18,6 +18,23 @@ test "things that differ by an accent, a sign or a picture are all kept" {
   expect start_with(["warm", "tall", "night"], things: things).pool.join("\n") == things
 }
 
+fn is_added(thing: Str, beside: Thing) -> Bool {
+  var ours = Bracelet { title: "Ours", host: "ann", players: ["ann"], pool: [beside] }
+  pool.add(edit ours, thing) == 1
+}
+
+test "any character that shows makes a different thing" (word: Word, extra: Char) {
+  shows = unicode.is_word_char(extra) or unicode.is_punctuation_or_symbol(extra)
+  if not shows or unicode.is_default_ignorable(extra) { return }
+  expect is_added(each("{extra}{word}", "{word}{extra}"), beside: word)
+}
+
+test "capitals, hyphens and the way that a letter is typed don't" {
+  repeat =
+    each("CAFÉ AU LAIT", "cafe\u{301}-au-lait", " Café  au\u{a0}lait\u{200b}", "Ｃａｆé au lait")
+  expect not is_added(repeat, beside: "Café au lait")
+}
+
 test "it doesn't start with more charms, or fewer" {
   expect start_with(["a", "b"]) fails e and e.message == "A bracelet starts with 3 charms."
   expect start_with(["a", "b", "c", "d"]) fails e
