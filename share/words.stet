@@ -67,7 +67,7 @@ fn has_match(spellings: [Text], word: Str) -> Bool {
 }
 
 // What's left of some text without its capitals, accents, fancy letters, spaces and punctuation.
-pub fn spelling(text: Str) -> Text {
+fn spelling(text: Str) -> Text {
   // A search's folding only knows the common capitals and accents.
   folded = unicode.fold_simple(text_search.fold(unicode.nfkc(text)))
   without_accents(parts_of(folded).join(""))

@@ -2,7 +2,7 @@
 import calls
 import unicode
 import /share/limits { candidate_count, max_pool_size }
-import /share/words { Thing, mentions, spelling }
+import /share/words { Thing, mentions }
 import ./bracelet { Bracelet }
 
 // This many bytes is more than a full pool of the longest things, in any script.
@@ -19,10 +19,10 @@ pub fn add(edit bracelet: Bracelet, lines: Str) -> Int {
   if lines.size > max_text_size { fail refusal("That's more text than a pool can hold.") }
 
   size_before = bracelet.pool.size
-  var known = Set.of(bracelet.pool.map(thing => spelling(thing)))
+  var known = Set.of(bracelet.pool.map(thing => repeat_key(thing)))
   for line in lines.lines() {
     thing = read_thing(line) else continue
-    if known.add(spelling(thing)) { add_thing(edit bracelet, thing) }
+    if known.add(repeat_key(thing)) { add_thing(edit bracelet, thing) }
   }
 
   bracelet.pool.size - size_before
@@ -41,6 +41,13 @@ pub fn remove(edit bracelet: Bracelet, thing: Str) {
   }
 
   _ = bracelet.pool.remove(position)
+}
+
+// Two lines are the same thing if they differ only in capitals, a hyphen for a space, or what can't
+// be seen. That's stricter than a charm's match, since "C++" isn't "C", and "Rosé" isn't "Rose".
+fn repeat_key(thing: Str) -> Text {
+  visible = unicode.split_where(thing, unicode.is_default_ignorable).join("")
+  unicode.fold_full(unicode.nfkc(visible)).replace("-", " ")
 }
 
 // Returns none for a blank line.
