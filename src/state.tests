@@ -1,6 +1,8 @@
 // These tests break each rule in `State.rules` on purpose. The mutations never do, so nothing else
 // would notice if a rule were weakened or removed.
+import sim
 import /share/words { Word }
+import ./game/pool { dear_charms, numbers }
 import ./game/year { Guess, PastYear, Year }
 import ./secrets
 
@@ -178,6 +180,33 @@ test "a new charm matches no charm, and no word in the pool" {
 
 test "no word of a new thing matches a charm" {
   expect broken_in("dealt", "ann", it => it.pool.push("Night train")).contains("a new thing")
+}
+
+// Changes are made one at a time, so a slow one holds up every bracelet.
+test "a change and its rules don't spell each charm again for each thing" {
+  (old_things, new_things) = each((290, 1), (0, 290))
+  expect work_to_grow_pool(old_things, new_things, charms: 103)
+    < 2 * (
+      work_to_grow_pool(old_things, new_things, charms: 1) + work_to_grow_pool(0, 1, charms: 103)
+    )
+}
+
+fn work_to_grow_pool(old_things: Size, new_things: Size, charms: Size) -> Int {
+  var before = sample_state()
+  _ = before.bracelets.update("dealt", it => {
+    _ = pool.add(edit it, numbers(old_things))
+    it.charms = dear_charms(charms)
+  })
+
+  sim.bytes_allocated(() => {
+    broken = broken_by("ann", before: before, current => {
+      _ = current.bracelets.update("dealt", it => {
+        _ = pool.add(edit it, numbers(old_things + new_things))
+      })
+    })
+
+    expect broken == ""
+  })
 }
 
 test "a year is dealt in turn, and passed on only by someone who may" {
