@@ -38,16 +38,24 @@ pub fn matches(word: Str, other: Str) -> Bool {
 }
 
 // Whether `word` matches a word in `thing`.
-pub fn mentions(thing: Str, word: Str) -> Bool { has_match(spellings_in(thing), word) }
+pub fn mentions(thing: Str, word: Str) -> Bool { has_match(spellings_in(thing), spelling(word)) }
 
-// Returns the first of `charms` that `thing` mentions. This takes the thing apart only once, which
-// matters when a whole pool is checked against a long bracelet.
-pub fn first_mentioned(thing: Str, charms: [Word]) -> Word? {
-  claim (result is none) == (every charm in charms { not mentions(thing, charm) })
+// Spelling is slow, so to check a whole pool against a long bracelet, each charm is spelled once.
+pub type SpelledCharms { pub readonly charms: [Word], spellings: List<Text> }
+  claim @spellings.size == @charms.size
+  claim every i in 0..@charms.size { @spellings[i] == spelling(@charms[i]) }
 
-  spellings = spellings_in(thing)
-  for charm in charms {
-    if has_match(spellings, charm) { return charm }
+pub fn SpelledCharms.new(charms: [Word]) -> SpelledCharms {
+  SpelledCharms { charms, spellings: charms.map(charm => spelling(charm)) }
+}
+
+// Returns the first charm that `thing` mentions.
+pub fn SpelledCharms.first_in(self, thing: Str) -> Word? {
+  claim (result is none) == (every charm in @charms { not mentions(thing, charm) })
+
+  in_thing = spellings_in(thing)
+  for i, charm in @charms {
+    if has_match(in_thing, @spellings[i]) { return charm }
   }
 
   none
@@ -61,8 +69,7 @@ fn spellings_in(thing: Str) -> List<Text> {
   found.map(spelling)
 }
 
-fn has_match(spellings: [Text], word: Str) -> Bool {
-  wanted = spelling(word)
+fn has_match(spellings: [Text], wanted: Str) -> Bool {
   spellings.any(other => are_alike(other, wanted))
 }
 

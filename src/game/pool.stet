@@ -2,7 +2,7 @@
 import calls
 import unicode
 import /share/limits { candidate_count, max_pool_size }
-import /share/words { Thing, mentions }
+import /share/words { SpelledCharms, Thing, mentions }
 import ./bracelet { Bracelet }
 
 // This many bytes is more than a full pool of the longest things, in any script.
@@ -18,11 +18,12 @@ pub fn add(edit bracelet: Bracelet, lines: Str) -> Int {
 
   if lines.size > max_text_size { fail refusal("That's more text than a pool can hold.") }
 
+  spelled = SpelledCharms(bracelet.charms)
   size_before = bracelet.pool.size
   var known = Set.of(bracelet.pool.map(thing => repeat_key(thing)))
   for line in lines.lines() {
     thing = read_thing(line) else continue
-    if known.add(repeat_key(thing)) { add_thing(edit bracelet, thing) }
+    if known.add(repeat_key(thing)) { add_thing(edit bracelet.pool, thing, spelled) }
   }
 
   bracelet.pool.size - size_before
@@ -58,22 +59,19 @@ fn read_thing(line: Str) -> Thing? {
     else fail refusal("“{unicode.truncate(text, 45)}” needs a word, and at most 40 characters.")
 }
 
-fn add_thing(edit bracelet: Bracelet, thing: Thing) {
+fn add_thing(edit pool: List<Thing>, thing: Thing, spelled: SpelledCharms) {
   claim if succeeds {
-    every charm in bracelet.charms { not mentions(thing, charm) }
+    every charm in spelled.charms { not mentions(thing, charm) }
   }
 
-  claim bracelet.pool == if succeeds { (old bracelet.pool) + [thing] } else { old bracelet.pool }
+  claim pool == if succeeds { (old pool) + [thing] } else { old pool }
 
-  if words.first_mentioned(thing, bracelet.charms) is some(charm) {
+  if spelled.first_in(thing) is some(charm) {
     fail refusal("“{thing}” can't join the pool, since “{charm}” is a charm.")
   }
 
-  if bracelet.pool.size >= max_pool_size {
-    fail refusal("A pool holds at most {max_pool_size} things.")
-  }
-
-  bracelet.pool.push(thing)
+  if pool.size >= max_pool_size { fail refusal("A pool holds at most {max_pool_size} things.") }
+  pool.push(thing)
 }
 
 fn refusal(message: Str) -> calls.CallError { calls.invalid(message, field: "things") }

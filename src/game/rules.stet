@@ -1,6 +1,6 @@
 // How a saved bracelet may change, from `was` to `now`. `State.rules` holds every change to these,
 // whichever mutation made it. For a new bracelet, `was` is a blank one.
-import /share/words { matches, mentions }
+import /share/words { SpelledCharms, matches, mentions }
 import ./bracelet { Bracelet }
 import ./year { PastYear }
 
@@ -27,9 +27,9 @@ pub fn new_charms_are_free(was: Bracelet, now: Bracelet) -> Bool {
 }
 
 pub fn new_things_are_free(was: Bracelet, now: Bracelet) -> Bool {
-  now.pool.all(thing => {
-    was.pool.has(thing) or words.first_mentioned(thing, now.charms) is none
-  })
+  if now.pool == was.pool { return true }
+  charms = SpelledCharms(now.charms)
+  now.pool.all(thing => was.pool.has(thing) or charms.first_in(thing) is none)
 }
 
 // ## Players
