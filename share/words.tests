@@ -26,7 +26,7 @@ test "nor do rare accents, or rare capitals" {
   expect matches("ᏣᎳᎩ", "ꮳꮃꭹ") and matches("Ɫa", "ɫa")
 }
 
-fn every_char_where(is_wanted: fn(Char) -> Bool) -> List<Char> {
+pub fn every_char_where(is_wanted: fn(Char) -> Bool) -> List<Char> {
   var found = List<Char>()
   for code in 0..0x110000 {
     if Char.of(code) is some(c) and is_wanted(c) { found.push(c) }

@@ -1,5 +1,5 @@
 import sim
-import /share/words { Word }
+import /share/words { Word, every_char_where }
 
 // Each of these letters stands for eighteen, which makes it the dearest to spell.
 pub fn dear_charms(count: Size) -> List<Word> {
@@ -32,4 +32,17 @@ const wordy_thing = "é-ü ".repeat(10)
 
 test "a thing of ligatures costs little more than a wordy one" {
   expect work_for("ﷺ".repeat(40)) < 2 * work_for(wordy_thing)
+}
+
+test "and so does a thing of any character that's spelled as several" {
+  most = 2 * work_for(wordy_thing)
+  for c in every_char_where(c => unicode.nfkc("{c}").char_count() > 2) {
+    for count in [5, 10, 20, 39] { expect work_for("a" + "{c}".repeat(count)) < most }
+  }
+}
+
+test "a thing can still have a ligature, or be as long as it may with many" {
+  thing = each(Text("محمد ﷺ"), "a" + "…".repeat(39), "ﬃ".repeat(40))
+  var ours = Bracelet { title: "Ours", host: "ann", players: ["ann"] }
+  expect add(edit ours, thing) == 1
 }
