@@ -38,7 +38,7 @@ The brief leaves these open. Each has the answer that the app gives today.
 
 ## Other rules that a player would notice
 - A charm is one word of up to 20 letters or digits, in any script. The first three follow the same rules as later ones.
-- A pool has 6 to 300 things, of up to 40 characters each. One that the pool already has is skipped, whatever its capitals, and with a hyphen for a space. An accent, a sign or a plural makes a different thing. If any line is refused, none is added.
+- A pool has 6 to 300 things, of up to 40 characters each, and up to 120 once ligatures such as "ﷺ" are spelled out. One that the pool already has is skipped, whatever its capitals, and with a hyphen for a space. An accent, a sign or a plural makes a different thing. If any line is refused, none is added.
 - A bracelet has up to 12 players, and takes two to begin a year. A person plays up to 50 bracelets.
 - Any player may begin the next year. The host gives first, and a newcomer joins the end of the line.
 - The candidates are drawn from the things that have been the target least often. The target is any of the six, with equal chance.

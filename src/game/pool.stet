@@ -8,6 +8,9 @@ import ./bracelet { Bracelet }
 // This many bytes is more than a full pool of the longest things, in any script.
 const max_text_size = max_pool_size * 200
 
+// A ligature can stand for eighteen characters, and every new charm is checked against them all.
+const max_spelled_out = 120
+
 // Adds a thing for each line, unless the pool already has it. Returns how many were new.
 pub fn add(edit bracelet: Bracelet, lines: Str) -> Int {
   claim identical(bracelet, Bracelet { ..old bracelet, pool: bracelet.pool })
@@ -55,8 +58,11 @@ fn repeat_key(thing: Str) -> Text {
 fn read_thing(line: Str) -> Thing? {
   text = unicode.words(line).join(" ")
   if text.is_empty() { return none }
-  Thing.of(text)
-    else fail refusal("“{unicode.truncate(text, 45)}” needs a word, and at most 40 characters.")
+  if Thing.of(text) is some(thing) and unicode.nfkc(thing).char_count() <= max_spelled_out {
+    return thing
+  }
+
+  fail refusal("“{unicode.truncate(text, 45)}” needs a word, and at most 40 characters.")
 }
 
 fn add_thing(edit pool: List<Thing>, thing: Thing, spelled: SpelledCharms) {
