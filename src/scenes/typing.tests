@@ -1,6 +1,7 @@
 // What someone has typed isn't lost before they save it or cancel.
 import test_tabs { BrowserTab, css }
 import server/scenarios { wait }
+import ../giving
 import ../guessing
 import ../main { play }
 import ../players { three_friends }
@@ -33,5 +34,55 @@ test "a half-written story is still there after its dialog has been closed" {
     tab.press("escape")
     tab.click("Year 1")
     expect tab.value("What were you thinking?") == "Sea air"
+  })
+}
+
+table Field | label: Str                 | typed: Str {
+  charm     | "1. Add this year's charm" | "salt"
+  things    | "More things"              | "Kite\nTent"
+  story     | "What were you thinking?"  | "Sea air"
+}
+
+type Interruption = other_tab | escape | next_year_ends
+
+// Goes to where the field is. A story is reached through its year, which is there for good.
+fn go_to(tab: BrowserTab, field: Field) {
+  tab.press("escape")
+  match field {
+    :charm => tab.click("Play")
+    :things => tab.click("Pool")
+    :story => for target in ["Years", "Year 1"] { tab.click(target) }
+  }
+}
+
+test "each field of a bracelet keeps its text, whatever happens in between" {
+  play(() => {
+    (field, interruption) = (each(Field.all), each(Interruption.all))
+    (id, ann, bo, cy) = three_friends()
+    (first, _) = give(ann, id)
+    for player in [copy bo, copy cy] { player.send(Server.guessing.guess(id, first, 0)) }
+    ann.send(Server.giving.begin(id))
+    tab = ann.open_tab("/bracelets/{id}")
+    match field {
+      :charm => for year_id in [2, 3] { ann.send(Server.giving.pass(id, year_id)) }
+      :things => tab.click("Pool")
+      :story => tab.click("Say what you were thinking")
+    }
+
+    wait(3s)
+    tab.type(field.label, field.typed)
+    match interruption {
+      :other_tab => tab.click("Dictionary")
+      :escape => tab.press("escape")
+      :next_year_ends => {
+        if field is :charm { return }  // That year is waiting for this charm.
+        bo.send(Server.giving.give_clue(id, 2, "loud", ["loud"]))
+        for player in [copy ann, cy] { player.send(Server.guessing.guess(id, 2, 0)) }
+        wait(3s)
+      }
+    }
+
+    go_to(tab, field)
+    expect tab.value(field.label) == field.typed
   })
 }
