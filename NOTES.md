@@ -50,4 +50,4 @@ The brief leaves these open. Each has the answer that the app gives today.
 - Removing a player replaces the invitation link. The host can only leave after naming another.
 - A year is golden if every guess was right, silver if some were, and tarnished if none was. The score is the group's, and nobody has their own.
 - A charm has helped to mean the target of each finished year whose clue it was in, whether or not anyone guessed it.
-- A giver's story has up to 280 characters, and can only be told once the year is over. They can edit it later.
+- A giver's story has up to 280 characters, and can only be told once the year is over. They can edit it later. One that's left unfinished stays on their device, for their account, until they save or discard it.

@@ -42,19 +42,19 @@ view BraceletScreen(id: Text, edit show: Tab = :play) at "/bracelets/{id}" in Sh
     view label(choice) { {choice.label} }
   </tabs.Tabs>
   <tabs.Panel id="game" class="stack">
-    // This stays while it's hidden, so that a giver can look something up and keep their clue.
+    // These stay while they're hidden, so that one can look something up and keep what's typed.
     <div hidden={@show is not :play}>
-      <PlayTab game={@game} this_year={@this_year} memories={@memories}/>
+      <PlayTab game={@game} this_year={@this_year} memories={@memories} opened_year={@opened_year}/>
     </div>
+    <div hidden={@show is not :pool}><PoolTab game={@game}/></div>
     match @show {
-      :play => {}
+      :play | :pool => {}
       :dictionary => <DictionaryTab
         charms={@game.charms}
         memories={@memories}
         on.open_year={@opened_year = value}
       />
       :years => <YearsTab memories={@memories} on.open_year={@opened_year = value}/>
-      :pool => <PoolTab game={@game}/>
       :players => <PlayersTab game={@game}/>
     }
   </tabs.Panel>

@@ -12,7 +12,8 @@ import ./invitations { InvitationLink }
 import ./recap { Recap }
 import ./whole_bracelet { WholeBracelet }
 
-pub view PlayTab(game: Game, this_year: ThisYear?, memories: [Memory]) {
+// `opened_year` is in a dialog. It's left out here, since its story can have only one form.
+pub view PlayTab(game: Game, this_year: ThisYear?, memories: [Memory], opened_year: Int?) {
   <div class="stack" style.gap="1.5rem">
     match this_year {
       none => <NextYear game={game} number={memories.size + 1}/>
@@ -27,7 +28,7 @@ pub view PlayTab(game: Game, this_year: ThisYear?, memories: [Memory]) {
 
     // Between years this is the news, so it's shown first. Only its style changes when the next
     // year begins, which leaves a half-written story where it is.
-    if memories.last() is some(last) {
+    if memories.last() is some(last) and last.number != opened_year {
       <div class="card" style.order={if this_year is none { -1 } else { 0 }}>
         <Recap id={game.id} memory={last}/>
       </div>

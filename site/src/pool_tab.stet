@@ -40,8 +40,9 @@ view AddThings(id: Text) {
   action add() {
     skip if running
 
-    added = await Server.pools.add(id, @things)
-    @things = ""
+    sent = copy @things
+    added = await Server.pools.add(id, sent)
+    if @things == sent { @things = "" }  // They may have typed more since.
     toasts.show(
       if added == 0 {
         "There was nothing new to add."

@@ -1,4 +1,5 @@
 // A finished year: its clue, its target, who guessed what, and the giver's story.
+import drafts
 import editing { Draft }
 import ../../src/stories
 import ../../src/years { Memory }
@@ -33,7 +34,7 @@ pub view MedalBadge(medal: Medal) {
 }
 
 view Story(id: Text, memory: Memory) {
-  var is_editing = false
+  var is_editing = drafts.exists(draft_name(memory))
 
   if @is_editing {
     <StoryEditor id={id} memory={memory} on.close={@is_editing = false}/>
@@ -51,6 +52,9 @@ view Story(id: Text, memory: Memory) {
   }
 }
 
+// A story that's left unfinished is kept, and its year opens with it.
+fn draft_name(memory: Memory) -> Text { "story of year {memory.number}" }
+
 view StoryEditor(id: Text, memory: Memory, on.close) {
   var draft = Draft.of(memory.story)
 
@@ -66,9 +70,10 @@ view StoryEditor(id: Text, memory: Memory, on.close) {
     <div>
       <label>"What were you thinking?" <textarea value={edit @draft} autofocus></textarea></label>
     </div>
+    <drafts.Autosave name={draft_name(memory)}/>
     <div class="row">
       <button>"Save the story"</button>
-      <button type="button" class="ghost" on.click={on.close()}>"Cancel"</button>
+      <button type="button" class="ghost" on.click={form.reset(); on.close()}>"Cancel"</button>
     </div>
   </form>
 }

@@ -86,3 +86,22 @@ test "each field of a bracelet keeps its text, whatever happens in between" {
     expect tab.value(field.label) == field.typed
   })
 }
+
+test "a story outlasts a reload, and its draft goes when it's saved or canceled" {
+  play(() => {
+    (id, ann, bo, cy) = three_friends()
+    (year_id, _) = give(ann, id)
+    for player in [bo, cy] { player.send(Server.guessing.guess(id, year_id, 0)) }
+    tab = ann.open_tab("/bracelets/{id}")
+    tab.click("Say what you were thinking")
+    tab.type("What were you thinking?", "Sea air")
+    tab.reload()
+    expect tab.value("What were you thinking?") == "Sea air"
+
+    is_saved = each(true, false)
+    tab.click(if is_saved { "Save the story" } else { "Cancel" })
+    tab.reload()
+    expect tab.count(css(".recap form")) == 0
+    expect tab.screen().contains("Sea air") == is_saved
+  })
+}
