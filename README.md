@@ -20,7 +20,7 @@ For every mutation, including any that's added later:
 - A guess is saved only by its own player, only once there's a clue, and never by the giver. It stays until it's revealed, or until its player or the bracelet goes.
 - Whoever closes a year can't change, make up or leave out the guess of anyone else who still plays.
 - A turn is passed on, or guessing closes before everyone has guessed, only for the giver or the host, or once the year has waited 24 hours.
-- A finished year never changes. Only its giver writes its story, which stays until the bracelet is deleted.
+- A finished year never changes. Only its giver writes or clears its story, and only while they still play.
 - Only the host changes the pool or the link, removes a player or deletes the bracelet. Nobody is seated by someone else, and the only change that an outsider can make to a bracelet is to join it.
 
 For a player's own guess, `guess` saves or reveals the candidate that they chose, and closing a year reveals it as it was saved. That's proved of today's functions and not of every mutation, since a year's last guess is never saved for a rule to see.

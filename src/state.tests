@@ -383,6 +383,14 @@ test "only its giver tells a finished year's story" {
   expect (broken == "") == (who == "bo" and id == "clued")
 }
 
+test "a giver who no longer plays can't tell a story" {
+  var closed = guessed_by(["cy"])
+  close_year(edit closed)
+  _ = closed.bracelets.update("clued", it => it.players.retain(player => player != "bo"))
+  expect broken_by("bo", before: closed, it => it.stories.put(("clued", 1), "Well…"))
+    .contains("story")
+}
+
 test "a story only goes with its bracelet" {
   var told = guessed_by(["cy"])
   close_year(edit told)

@@ -120,7 +120,8 @@ pub fn guard_years(before: State, after: State, edit tx: Tx) {
 
   own_story = after.stories.all_changes(before.stories, ((id, number), _, story) => {
     if story is none { return not after.bracelets.has(id) }
-    before.bracelets.get(id)?.past_year(number)?.giver == tx.user_id
+    was = before.bracelets.get(id) else return false
+    was.players.has(tx.user_id) and was.past_year(number)?.giver == tx.user_id
   })
 
   kept_own_story = tx.keeps_rule("only its giver tells a finished year's story", own_story)
