@@ -30,6 +30,7 @@ For what a charm has helped to mean:
 - From those, the page works out one meaning for each clue that the charm was in. They include each such year's target, and nothing else (site/src/history.stet). That the newest comes first, and how they're drawn, are only tested.
 
 For the secrets:
+- Beginning a year and passing a turn each draw a new target, with `Random.below(6)`, and save the one that was drawn.
 - The giver is sent the target that was dealt, and nobody else is sent any. Every player is sent the year's candidates and clue.
 - None of the game's five queries answers anyone but its owner differently if an open target or guess changes (src/secrecy.stet).
 - Only three functions can read a saved target or guess: the one that shows it to its owner, the one that closes the year, and the rules. The compiler checks that.
@@ -53,7 +54,7 @@ A new build also checks that the saved targets and guesses fit their open years,
 
 ## What's only tested
 - That fair moves are accepted, whose turn it is, and that the last guess closes the year. src/whole_game.tests plays generated games against a plain model.
-- How the candidates and the target are drawn, and the limits on players, pools and years.
+- How the candidates are drawn, and the limits on players, pools and years.
 - That no mutation's reply gives away a secret, and that none copies one to where others can see it.
 - Races, screens that are out of date, lost replies, crashes and restarts.
 - Accounts, and the rest of the page, including the names that it shows, what a charm was mistaken for, and the score. The chimes are only tested not to break it.

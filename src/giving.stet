@@ -6,15 +6,24 @@ import ../share/limits { candidate_count }
 import ../share/words { Word }
 import ./access
 import ./game/year { Place }
+import ./secrets
 import ./state { State }
 
 // Any player may begin the next year.
 export mutation begin(_user: User, id: Text) -> After<Deal, ()> {
+  claim if succeeds {
+    last Random.below(6) returned drawn and result.value.target == drawn
+  }
+
   After(Deal { id, passed_year: none, target: draw_target() })
 }
 
 // Hands the year to the next player. They get a new deal, since the last giver saw this target.
 export mutation pass(_user: User, id: Text, year_id: Int) -> After<Deal, ()> {
+  claim if succeeds {
+    last Random.below(6) returned drawn and result.value.target == drawn
+  }
+
   After(Deal { id, passed_year: year_id, target: draw_target() })
 }
 
@@ -25,6 +34,7 @@ data Deal { id: Text, passed_year: Int?, target: Place }
 Deal is backend.Change {
   fn save(self, user: User, edit db: State, edit tx: Tx) {
     claim if succeeds { access.is_seated(old db, user, @id) }
+    claim if succeeds { secrets.holds(db.targets.row(@id), @target) }
 
     var bracelet = access.played(db, user, @id), passed_giver: Text? = none
     if @passed_year is some(year_id) {

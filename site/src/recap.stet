@@ -73,7 +73,16 @@ view StoryEditor(id: Text, memory: Memory, on.close) {
     <drafts.Autosave name={draft_name(memory)}/>
     <div class="row">
       <button>"Save the story"</button>
-      <button type="button" class="ghost" on.click={form.reset(); on.close()}>"Cancel"</button>
+      <button
+        type="button"
+        class="ghost"
+        on.click={
+          form.reset()
+          on.close()
+        }
+      >
+        "Cancel"
+      </button>
     </div>
   </form>
 }
