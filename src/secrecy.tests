@@ -1,22 +1,31 @@
 // The proofs cover the queries that they list. These tests find every route by themselves.
 import calls
-import server/scenarios { TestClient, anonymous }
+import server/scenarios { TestClient, anonymous, checkpoint }
 import server/two_worlds
-import ./account { signed_in }
+import ./account { mailed_code, signed_in }
 import ./main { play }
 import ./players { player_id, seat, three_friends }
 import ./years { give, this_year }
 import ./giving
 import ./guessing
 import ./pools
+import ./reset
 
 with scenarios
+
+// This shows two_worlds a call of `set_password`, since it can't make up the mailed code.
+fn reset_a_password() {
+  since = checkpoint()
+  anonymous().send(Server.reset.send_link("admin@example.com"))
+  anonymous().send(Server.reset.set_password(mailed_code("admin", since), "a-password"))
+}
 
 test "only the giver can tell which candidate is the target" {
   set_time_limit(5m)
   two_worlds.run(
     play,
     worlds => {
+      reset_a_password()
       (id, ann, bo, cy) = three_friends()
       (_, admin) = (seat(ann, id, "Di"), signed_in("admin"))
       ann.send(Server.players.make_host(id, player_id(bo, id)))
@@ -45,6 +54,7 @@ test "nobody else can tell what a player has guessed, not even the giver" {
   two_worlds.run(
     play,
     worlds => {
+      reset_a_password()
       (id, ann, bo, cy) = three_friends()
       (_, (year_id, _)) = (seat(ann, id, "Di"), give(ann, id))
       _ = worlds.secretly_either(
@@ -64,6 +74,7 @@ test "someone who's removed can't tell that the game has gone on" {
   two_worlds.run(
     play,
     worlds => {
+      reset_a_password()
       (id, ann, _, cy) = three_friends()
       admin = signed_in("admin")
       ann.send(Server.players.remove(id, player_id(cy, id)))
