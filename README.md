@@ -56,6 +56,8 @@ A new build also checks that the saved targets and guesses fit their open years,
 - That fair moves are accepted, whose turn it is, and that the last guess closes the year. src/whole_game.tests plays generated games against a plain model.
 - How the candidates are drawn, and the limits on players, pools and years.
 - That no mutation's reply gives away a secret, and that none copies one to where others can see it.
+- That checking a pool against a bracelet takes little work, however long both are and whatever their letters.
+- That what's being typed outlasts a look at another tab, and that a story outlasts its dialog, the next year and a reload.
 - Races, screens that are out of date, lost replies, crashes and restarts.
 - Accounts, and the rest of the page, including the names that it shows, what a charm was mistaken for, and the score. The chimes are only tested not to break it.
 
@@ -65,7 +67,7 @@ A new build also checks that the saved targets and guesses fit their open years,
 - src/access.stet and src/secrets.stet say who may see and do what. Most other files in src/ export the calls that the page makes.
 - site/ is the page, which starts in site/src/app.stet. Its tests are in src/scenes/.
 
-The page uses Stet's look, data tables, tabs, dialogs, toasts, avatars and icons. It leaves two parts that might fit. Tooltips would hide a charm's meanings, which players need to compare at a glance. `MultiSelect` would have a giver pick from a list and not from the bracelet, and a pool of hundreds of things is easier to write as lines.
+The page uses Stet's look, data tables, tabs, dialogs, drafts, toasts, avatars and icons. It leaves two parts that might fit. Tooltips would hide a charm's meanings, which players need to compare at a glance. `MultiSelect` would have a giver pick from a list and not from the bracelet, and a pool of hundreds of things is easier to write as lines.
 
 Anyone can sign up, with a code that's mailed to them. The site's admins give roles, and can demote or disable each other. Staff can invite members and disable them. Neither has any special rights in a game.
 
