@@ -82,6 +82,7 @@ pub fn Bracelet.add_charm(edit self, word: Word) {
 
   if words.clash(word, @charms, @pool) is some(reason) { fail calls.invalid(reason) }
   prove every charm in @charms { charm != word }
+  prove every thing in @pool { thing != word }
   @charms.push(word)
 }
 
