@@ -8,7 +8,9 @@ A cooperative clue game for 2 to 12 friends, to play in one sitting or over week
 
 Those need Node 22.15 or later, and one script needs Python 3. Create an account with the code that's printed, start a bracelet, and send friends its link. The built server starts with no settings, but nobody can sign up until it can send mail. On your own machine, SMTP=log prints it instead.
 
-NOTES.md has all the rules, and the questions that the brief leaves open.
+NOTES.md has all the rules, and the questions that are still open.
+
+A new charm is refused if it matches a charm or a word in the pool, which is one simple rule: they differ only in capitals, accents or a regular English plural. It has its limits. "wolves" gets past "Wolf", "東京" past "東京タワー", and "0wl" or "Оwl" with a Cyrillic "О" past "Owl".
 
 ## What's proved
 For every mutation, including any that's added later:
