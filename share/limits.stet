@@ -4,6 +4,10 @@ pub const first_charm_count = 3
 pub const candidate_count = 6
 pub const max_clue_size = 3
 
+// How many years apart a host may put the anniversaries.
+pub const min_interval = 3
+pub const max_interval = 10
+
 // How long a year waits for its clue, or its guesses, before any player may hurry it.
 pub const patience = 24h
 

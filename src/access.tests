@@ -2,6 +2,7 @@ import server/access_test { Customer }
 import server/scenarios { TestClient, anonymous }
 import server/two_worlds
 import ./account { joined, signed_in }
+import ./anniversaries
 import ./bracelets { start_bracelet }
 import ./game/bracelet { Title }
 import ./main { play }
@@ -78,6 +79,7 @@ fn set_up_users(name: Str) -> Customer {
 fn try_each_move(id: Str, name: Str, host: TestClient, friend: TestClient) {
   _ = host.send(Server.pools.add(id, "Nest of the {name}\nKite"))
   host.send(Server.pools.remove(id, "Kite"))
+  host.send(Server.anniversaries.choose(id, 3))
   host.send(Server.players.make_host(id, player_id(host, id)))
   (year_id, _) = give(host, id, "soft", ["warm", "tall"])
   friend.send(Server.guessing.guess(id, year_id, 0))

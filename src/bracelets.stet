@@ -5,6 +5,7 @@ import ../share/limits { max_bracelets, max_years }
 import ../share/words { Thing, Word }
 import ./access
 import ./account
+import ./game/anniversary { Interval }
 import ./game/bracelet { Bracelet }
 import ./state { State }
 
@@ -66,6 +67,8 @@ pub data Game {
   players: List<Player>,  // The next to give comes first.
   pool: List<Thing>,
   charms: List<Word>,
+  anniversary_interval: Interval?,
+  next_anniversary: Int?,
 }
 
 export query one(user: User, db: State, id: Text) -> Game {
@@ -86,6 +89,8 @@ export query one(user: User, db: State, id: Text) -> Game {
     }),
     pool: saved.pool,
     charms: saved.charms,
+    anniversary_interval: saved.anniversary_interval,
+    next_anniversary: anniversary.next_due(saved),
   }
 }
 
@@ -97,9 +102,11 @@ export mutation start(
   title: Title,
   charms: List<Text>,
   things: Text,
+  anniversary_interval: Interval? = none,
 ) -> Text {
   check_room_for_another(db, user)
   var started = bracelet.start(title, user.id, charms, things)
+  started.anniversary_interval = anniversary_interval
   started.invitation_code = tx.new_id()
   id = tx.new_id()
   db.bracelets.insert(id, started)

@@ -3,6 +3,7 @@ import server/backend
 import server/http
 import ./account
 import ./account_mail
+import ./anniversaries
 import ./bracelets
 import ./giving
 import ./guessing
@@ -24,6 +25,7 @@ pub fn config() -> http.Config {
 // A file's add_routes serves its queries and mutations.
 pub fn add(edit router: backend.Router) {
   account.add_routes(edit router)
+  anniversaries.add_routes(edit router)
   bracelets.add_routes(edit router)
   giving.add_routes(edit router)
   guessing.add_routes(edit router)

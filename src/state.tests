@@ -135,10 +135,11 @@ test "a year's six candidates differ, and stay in the pool" {
   expect broken.contains("six candidates")
 }
 
-test "only the host changes the pool, the link or who else plays" {
+test "only the host changes the pool, the anniversaries, the link or who else plays" {
   who = each("ann", "bo")
   broken = each(
     broken_in("dealt", who, it => it.pool.push("Tent")),
+    broken_in("dealt", who, it => { it.anniversary_interval = 5 }),
     broken_in("dealt", who, it => { it.host = "bo" }),
     broken_in("dealt", who, it => { it.title = "Mine" }),
     broken_in("dealt", who, it => { it.invitation_code = "new" }),

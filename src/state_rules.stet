@@ -19,8 +19,10 @@ pub fn guard_players(before: State, after: State, edit tx: Tx) {
     was.host == tx.user_id or rules.keeps_hosts_choices(tx.user_id, was, now)
   })
 
-  kept_only_host =
-    tx.keeps_rule("only the host changes the pool, the link or who else plays", only_host)
+  kept_only_host = tx.keeps_rule(
+    "only the host changes the pool, the anniversaries, the link or who else plays",
+    only_host,
+  )
   proved require kept_only_host
 
   own_seat = each_change(before, after, (was, now) => rules.seats_nobody_else(tx.user_id, was, now))

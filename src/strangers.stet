@@ -2,6 +2,7 @@
 import calls { Edit }
 import server/backend { Now, Tx, User }
 import ../share/words { Word }
+import ./anniversaries { Interval }
 import ./bracelets
 import ./game/year { Place }
 import ./giving
@@ -19,6 +20,7 @@ pub type Call =
   | current
   | past
   | delete
+  | choose(Interval?)
   | give_clue(Int, Text, List<Word>)
   | guess(Int, Place)
   | close(Int)
@@ -59,6 +61,7 @@ fn send(edit db: State, edit tx: Tx, user: User, now: Now, id: Text, call: Call)
     :current => _ = years.current(user, db, now, id)
     :past => _ = years.past(user, db, id)
     :delete => bracelets.delete(user, edit db, id)
+    :choose(interval) => anniversaries.choose(user, edit db, id, interval)
     :give_clue(year_id, charm, clue) =>
       giving.give_clue(user, edit db, edit tx, id, year_id, charm, clue)
     :guess(year_id, place) => guessing.guess(user, edit db, id, year_id, place)

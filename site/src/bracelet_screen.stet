@@ -3,6 +3,7 @@ import widgets/dialog
 import widgets/tabs
 import ../../src/bracelets
 import ../../src/years { ThisYear }
+import ./anniversary_choice { ChangeInterval, NextAnniversary }
 import ./dictionary_tab { DictionaryTab }
 import ./layout { Shell }
 import ./play_tab { PlayTab }
@@ -29,7 +30,10 @@ view BraceletScreen(id: Text, edit show: Tab = :play) at "/bracelets/{id}" in Sh
     {if is_your_turn(@this_year) { "Your turn · {@game.title}" } else { @game.title }}
   </title>
   <header>
-    <h1>{@game.title}</h1>
+    <hgroup>
+      <h1>{@game.title}</h1>
+      <NextAnniversary game={@game}/>
+    </hgroup>
     if not @memories.is_empty() { <Score memories={@memories}/> }
   </header>
   <tabs.Tabs
@@ -54,7 +58,10 @@ view BraceletScreen(id: Text, edit show: Tab = :play) at "/bracelets/{id}" in Sh
         memories={@memories}
         on.open_year={@opened_year = value}
       />
-      :years => <YearsTab memories={@memories} on.open_year={@opened_year = value}/>
+      :years => {
+        if @game.is_host { <ChangeInterval game={@game}/> }
+        <YearsTab memories={@memories} on.open_year={@opened_year = value}/>
+      }
       :players => <PlayersTab game={@game}/>
     }
   </tabs.Panel>

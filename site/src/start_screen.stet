@@ -1,7 +1,9 @@
 // Where a host starts a bracelet.
 import router
 import ../../share/limits { candidate_count, first_charm_count }
+import ../../src/anniversaries { Interval }
 import ../../src/bracelets
+import ./anniversary_choice { IntervalField }
 import ./charms { Chain, Charm, Link }
 import ./layout { Field, Shell }
 import ./packs { ThingsField }
@@ -14,6 +16,7 @@ const suggestions: List<Text> = [
 view StartScreen() at "/start" in Shell {
   var first_charms = suggestions[..first_charm_count].map(word => copy word)
   var things = ""
+  var interval: Interval? = 5
 
   fn suggest_charms() {
     var left = copy suggestions
@@ -23,7 +26,12 @@ view StartScreen() at "/start" in Shell {
   action start(title: bracelets.Title) {
     skip if running
 
-    id = await Server.bracelets.start(title, @first_charms, @things)
+    id = await Server.bracelets.start(
+      title,
+      @first_charms,
+      @things,
+      anniversary_interval: @interval,
+    )
     router.replace("/bracelets/{id}")
   }
 
@@ -65,6 +73,7 @@ view StartScreen() at "/start" in Shell {
             "Suggest three others"
           </button>
         </div>
+        <IntervalField interval={@interval} on.choose={@interval = value}/>
       </div>
       <div class="stack">
         <hgroup>

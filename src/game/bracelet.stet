@@ -3,6 +3,7 @@ import calls
 import unicode
 import /share/limits { candidate_count, first_charm_count }
 import /share/words { Thing, Word, matches, mentions }
+import ./anniversary { Interval }
 import ./pool
 import ./year { PastYear, Year }
 
@@ -19,6 +20,7 @@ pub data Bracelet {
   deal_count: Int = 0,      // This gives each year its id.
   this_year: Year? = none,
   past_years: List<PastYear> = [],
+  anniversary_interval: Interval? = none,
 }
 
 spec fn Bracelet.has_no_clash(self) -> Bool {

@@ -39,6 +39,7 @@ pub fn keeps_hosts_choices(player: Str, was: Bracelet, now: Bracelet) -> Bool {
   now.title == was.title
     and now.host == was.host
     and now.pool == was.pool
+    and now.anniversary_interval == was.anniversary_interval
     and now.invitation_code == was.invitation_code
     and was.players.all(other => other == player or now.players.has(other))
     and now.players.all(other => other == player or was.players.has(other))

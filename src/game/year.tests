@@ -2,7 +2,7 @@ import ./bracelet { six_things, start }
 
 const noon = Moment.epoch() + 12h
 
-fn three_players(things: Str = six_things) -> Bracelet {
+pub fn three_players(things: Str = six_things) -> Bracelet {
   var ours = start("Ours", "ann", ["warm", "tall", "night"], things)
   ours.players = ["ann", "bo", "cy"]
   ours
@@ -14,7 +14,7 @@ fn dealt() -> Bracelet {
   ours
 }
 
-fn play_year(edit ours: Bracelet, target: Place = 0) {
+pub fn play_year(edit ours: Bracelet, target: Place = 0) {
   number = ours.past_years.size + 1
   _ = deal(edit ours, "seed", noon)
   give_clue(edit ours, "word{number}", ["warm"], noon)

@@ -1,0 +1,13 @@
+// When the anniversaries fall.
+import /share/limits { max_interval, max_years, min_interval }
+import ./bracelet { Bracelet }
+
+pub type Interval = Int where min_interval <= it <= max_interval, "Choose from 3 to 10 years."
+
+// The first anniversary among the years that haven't begun, unless the bracelet is full by then.
+pub fn next_due(bracelet: Bracelet) -> Int? {
+  interval = try bracelet.anniversary_interval
+  begun = bracelet.past_years.size + if bracelet.this_year is none { 0 } else { 1 }
+  due = (begun / interval + 1) * interval
+  if due <= max_years { due } else { none }
+}
