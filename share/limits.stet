@@ -4,6 +4,9 @@ pub const first_charm_count = 3
 pub const candidate_count = 6
 pub const max_clue_size = 3
 
+// How many of an anniversary's candidates are drawn from the old targets.
+pub const returning_count = 3
+
 // How many years apart a host may put the anniversaries.
 pub const min_interval = 3
 pub const max_interval = 10

@@ -1,9 +1,50 @@
-import server/scenarios
+import server/scenarios { TestClient }
 import ./bracelets
+import ./giving
+import ./guessing
+import ./pools
 import ./main { play }
-import ./players { three_friends }
+import ./players { player_id, three_friends }
+import ./years { give, this_year }
 
 with scenarios
+
+const fourteen_more =
+  "Kite Tent Drum Fog Bridge Cactus Piano Rocket Tiger Anchor Mirror Castle Pizza Robot"
+
+// Ann, Bo and Cy, with a pool of 20 things, once this many years have had different targets.
+// Years 1 to 4 add salt, hush, glow and far, and leave Bo to give next.
+pub fn friends_after(
+  years: Size,
+  interval: Interval? = 5,
+) -> (Text, TestClient, TestClient, TestClient) {
+  (id, ann, bo, cy) = three_friends()
+  _ = ann.send(Server.pools.add(id, fourteen_more.replace(" ", "\n")))
+  ann.send(Server.anniversaries.choose(id, interval))
+  play_years(id, [ann, bo, cy], ["salt", "hush", "glow", "far"][..years])
+  (id, ann, bo, cy)
+}
+
+// Plays a golden year for each of these charms, with the clue "warm".
+pub fn play_years(id: Str, players: [TestClient], charms: [Str]) {
+  for charm in charms {
+    next = players[0].send(Server.bracelets.one(id)).players[0].id
+    giver = players.first_where(player => player_id(player, id) == next) else panic("who's next?")
+    (year_id, target) = give(giver, id, charm)
+    for player in players {
+      if player != giver { player.send(Server.guessing.guess(id, year_id, target)) }
+    }
+  }
+}
+
+pub fn past_targets(player: TestClient, id: Str) -> List<Text> {
+  player.send(Server.years.past(id)).map(year => Text(year.candidates[year.target]))
+}
+
+fn old_targets_dealt(player: TestClient, id: Str) -> Int {
+  targets = past_targets(player, id)
+  this_year(player, id).candidates.count(thing => targets.has(thing))
+}
 
 test "only the host chooses the anniversaries, and only every 3 to 10 years" {
   play(() => {
@@ -23,5 +64,48 @@ test "only the host chooses the anniversaries, and only every 3 to 10 years" {
     }
 
     expect bo.send(Server.bracelets.one(id)).next_anniversary == 10
+  })
+}
+
+test "year 3 of every 3 has both earlier targets, or the one that's still in the pool" {
+  play(() => {
+    (id, ann, _, cy) = friends_after(2, interval: 3)
+    removes = each(false, true)
+    if removes { ann.send(Server.pools.remove(id, past_targets(ann, id)[0])) }
+    cy.send(Server.giving.begin(id))
+    expect this_year(cy, id).is_anniversary
+    expect old_targets_dealt(cy, id) == if removes { 1 } else { 2 }
+  })
+}
+
+test "an anniversary stays one when the choice changes and its turn is passed" {
+  play(() => {
+    (id, ann, bo, cy) = friends_after(4)
+    bo.send(Server.giving.begin(id))
+    ann.send(Server.anniversaries.choose(id, none))
+    bo.send(Server.giving.pass(id, this_year(bo, id).id))
+    dealt = this_year(cy, id)
+    expect dealt.is_giver and dealt.is_anniversary and old_targets_dealt(cy, id) == 3
+
+    cy.send(Server.giving.give_clue(id, dealt.id, "feather", ["night"]))
+    for player in [copy ann, copy bo] { player.send(Server.guessing.guess(id, dealt.id, 0)) }
+    play_years(id, [ann, bo, cy], ["six", "seven", "eight", "nine", "ten"])
+    years = ann.send(Server.years.past(id))
+    expect years.size == 10 and years.filter(it => it.is_anniversary).map(it => it.number) == [5]
+  })
+}
+
+test "an ordinary year stays ordinary in the same way, unless it has to be begun again" {
+  play(() => {
+    (id, ann, bo, cy) = friends_after(4, interval: none)
+    bo.send(Server.giving.begin(id))
+    ann.send(Server.anniversaries.choose(id, 5))
+    bo.send(Server.giving.pass(id, this_year(bo, id).id))
+    expect not this_year(cy, id).is_anniversary and old_targets_dealt(cy, id) == 0
+
+    cy.send(Server.players.leave(id))
+    expect bo.send(Server.bracelets.one(id)).next_anniversary == 5
+    bo.send(Server.giving.begin(id))
+    expect this_year(bo, id).is_anniversary
   })
 }

@@ -5,7 +5,7 @@ import server/private_rows { Private }
 import ../share/limits { candidate_count }
 import ../share/words { Word }
 import ./access
-import ./game/year { Place }
+import ./game/year { Place, Year }
 import ./secrets
 import ./state { State }
 
@@ -36,15 +36,15 @@ Deal is backend.Change {
     claim if succeeds { access.is_seated(old db, user, @id) }
     claim if succeeds { secrets.holds(db.targets.row(@id), @target) }
 
-    var bracelet = access.played(db, user, @id), passed_giver: Text? = none
+    var bracelet = access.played(db, user, @id), passed: Year? = none
     if @passed_year is some(year_id) {
-      passed = access.year_to_hurry(user, bracelet, year_id, tx.now)
-      if passed.has_clue() { fail calls.invalid("The clue has just been given.") }
-      passed_giver = passed.giver
+      open = access.year_to_hurry(user, bracelet, year_id, tx.now)
+      if open.has_clue() { fail calls.invalid("The clue has just been given.") }
+      passed = open
       bracelet.this_year = none
     }
 
-    dealt = year.deal(edit bracelet, @id, tx.now, passed_giver: passed_giver)
+    dealt = year.deal(edit bracelet, @id, tx.now, passed: passed)
     db.targets.put(@id, Private(dealt.giver, @target))
     db.bracelets.put(@id, bracelet)
   }

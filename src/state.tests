@@ -2,6 +2,7 @@
 // would notice if a rule were weakened or removed.
 import sim
 import /share/words { Word }
+import ./game/anniversary { Interval }
 import ./game/pool { dear_charms, numbers }
 import ./game/year { Guess, PastYear, Year }
 import ./secrets
@@ -240,6 +241,36 @@ test "a year stays as it was dealt, even in the change that gives its clue" {
   })
 
   expect broken == "a year stays as it was dealt"
+}
+
+test "a year is an anniversary just if it was begun as one" {
+  broken = each(
+    broken_in("dealt", "ann", it => edit_year(edit it, open => { open.is_anniversary = true })),
+    broken_by_passing("bo", open => { open.is_anniversary = true }),
+    broken_by_closing(past => { past.is_anniversary = true }),
+    broken_by_beginning(3, is_anniversary: false),
+    broken_by_beginning(4, is_anniversary: true),
+  )
+  expect broken == "a year is an anniversary just if it was begun as one"
+  expect broken_by_beginning(3, is_anniversary: true) == ""
+}
+
+// Begins year 3 in "clued".
+fn broken_by_beginning(interval: Interval, is_anniversary: Bool) -> Text {
+  var before = guessed_by(["cy"])
+  close_year(edit before)
+  _ = before.bracelets.update("clued", it => {
+    it.past_years.push(copy it.past_years[0])
+    it.anniversary_interval = interval
+  })
+
+  broken_by("bo", before: before, current => {
+    current.targets.put("clued", Private("cy", 4))
+    _ = current.bracelets.update("clued", it => {
+      _ = year.deal(edit it, "seed", Moment.epoch())
+      edit_year(edit it, open => { open.is_anniversary = is_anniversary })
+    })
+  })
 }
 
 test "a year only begins with a deal, and only vanishes with its giver" {

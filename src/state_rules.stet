@@ -93,6 +93,10 @@ pub fn guard_years(before: State, after: State, edit tx: Tx) {
   kept_deal = tx.keeps_rule("a year stays as it was dealt", deal_stays)
   proved require kept_deal
 
+  on_time = each_change(before, after, rules.keeps_anniversaries)
+  kept_on_time = tx.keeps_rule("a year is an anniversary just if it was begun as one", on_time)
+  proved require kept_on_time
+
   clue_is_fair =
     each_change(before, after, (was, now) => rules.new_clue_is_fair(tx.user_id, was, now))
   kept_clue_fair =

@@ -16,6 +16,7 @@ pub data Guesser { key id: Text, name: Text, has_guessed: Bool }
 pub data ThisYear {
   id: Int,
   number: Int,
+  is_anniversary: Bool,
   giver: Text,
   is_giver: Bool,
   candidates: Candidates,
@@ -30,7 +31,10 @@ pub data ThisYear {
 export query current(user: User, db: State, now: Now, id: Text) -> ThisYear? {
   claim succeeds == access.is_seated(db, user, id)
   claim if succeeds and db.bracelets.row(id)?.this_year is some(dealt) {
-    result is some(shown) and shown.candidates == dealt.candidates and shown.clue == dealt.clue
+    result is some(shown)
+      and shown.candidates == dealt.candidates
+      and shown.clue == dealt.clue
+      and shown.is_anniversary == dealt.is_anniversary
   }
 
   // The giver sees the target that was dealt, and nobody else sees any.
@@ -48,6 +52,7 @@ export query current(user: User, db: State, now: Now, id: Text) -> ThisYear? {
   ThisYear {
     id: open.id,
     number: bracelet.past_years.size + 1,
+    is_anniversary: open.is_anniversary,
     giver: name_of(db, open.giver),
     is_giver: open.giver == user.id,
     candidates: open.candidates,
@@ -67,6 +72,7 @@ pub data NamedGuess { name: Text, place: Place }
 
 pub data Memory {
   key number: Int,
+  is_anniversary: Bool,
   giver: Text,
   new_charm: Word,
   candidates: Candidates,
@@ -82,6 +88,7 @@ spec fn recalls(memory: Memory, over: PastYear) -> Bool {
   memory.clue == over.clue
     and memory.candidates == over.candidates
     and memory.target == over.target
+    and memory.is_anniversary == over.is_anniversary
     and memory.guesses.size == over.guesses.size
     and every i in 0..over.guesses.size { memory.guesses[i].place == over.guesses[i].place }
 }
@@ -102,6 +109,7 @@ export query past(user: User, db: State, id: Text) -> List<Memory> {
     over = bracelet.past_years[i]
     Memory {
       number: i + 1,
+      is_anniversary: over.is_anniversary,
       giver: name_of(db, over.giver),
       new_charm: bracelet.charms[first_charm_count + i],
       candidates: over.candidates,

@@ -41,6 +41,7 @@ test "a year is played, and its secrets come out with the last guess" {
     expect cy.send(Server.years.past(id)) == [
       Memory {
         number: 1,
+        is_anniversary: false,
         story: "",
         is_own: false,
         giver: "Ann",

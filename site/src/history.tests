@@ -4,6 +4,7 @@ import ../../src/years { NamedGuess, Place }
 fn year(number: Int, clue: List<Word>, target: Place, guessed: Place) -> Memory {
   Memory {
     number,
+    is_anniversary: false,
     giver: "Ann",
     new_charm: "soft",
     candidates: ["Kite", "Tent", "Drum", "Fog", "Owl", "Library"],

@@ -92,6 +92,18 @@ pub fn passes_to_another(was: Bracelet, now: Bracelet) -> Bool {
   not is_new_deal(was, now) or now.this_year?.giver != passed.giver
 }
 
+// A year is an anniversary if the host's choice says so when it's begun, and then stays what it is.
+pub fn keeps_anniversaries(was: Bracelet, now: Bracelet) -> Bool {
+  if just_closed(was, now) is some(closed) {
+    return closed.is_anniversary == was.this_year?.is_anniversary and now.this_year is none
+  }
+
+  open = now.this_year else return true
+  if was.this_year is some(begun) { return open.is_anniversary == begun.is_anniversary }
+  number = was.past_years.size + 1
+  open.is_anniversary == (was.anniversary_interval is some(interval) and number % interval == 0)
+}
+
 // Between deals, a year can only gain its clue, which starts its wait again.
 pub fn keeps_deal(time: Moment, was: Bracelet, now: Bracelet) -> Bool {
   if is_new_deal(was, now) { return true }

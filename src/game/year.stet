@@ -3,8 +3,9 @@
 import calls
 import random
 import sha256
-import /share/limits { candidate_count, max_clue_size, max_years, patience }
+import /share/limits { candidate_count, max_clue_size, max_years, patience, returning_count }
 import /share/words { Thing, Word }
+import ./anniversary
 import ./bracelet { Bracelet, read_charm }
 
 pub type Candidates = List<Thing> where it.size == candidate_count
@@ -18,6 +19,7 @@ pub data Year {
   candidates: Candidates,
   clue: List<Word> = [],
   waiting_since: Moment,  // When it was dealt, and then when its clue was given.
+  is_anniversary: Bool = false,
 }
 
 pub data Guess { player: Text, place: Place }
@@ -28,6 +30,7 @@ pub data PastYear {
   clue: List<Word>,
   target: Place,
   guesses: List<Guess>,
+  is_anniversary: Bool = false,
 }
 
 pub fn Year.has_clue(self) -> Bool { not @clue.is_empty() }
@@ -47,33 +50,41 @@ pub fn Year.may_be_hurried(self, player: Str, host: Str, now: Moment) -> Bool {
 
 // Opens a year for the first player in line, who goes to the back. A giver whose turn is being
 // passed on is skipped, since they're first again if everyone ahead of them has left.
-pub fn deal(edit bracelet: Bracelet, seed: Str, now: Moment, passed_giver: Text? = none) -> Year {
+pub fn deal(edit bracelet: Bracelet, seed: Str, now: Moment, passed: Year? = none) -> Year {
   if bracelet.this_year is not none { fail calls.invalid("This year has already begun.") }
   if bracelet.past_years.size >= max_years { fail calls.invalid("This bracelet is full.") }
   if bracelet.players.size < 2 {
     fail calls.invalid("It takes two to play. Invite a friend first.")
   }
 
-  next =
-    bracelet.players.find_where(player => player != passed_giver) else panic("nobody has two seats")
+  next = bracelet.players.find_where(player => player != passed?.giver)
+    else panic("nobody has two seats")
   bracelet.deal_count += 1
   id = bracelet.deal_count
-  candidates = draw_candidates(bracelet, "{seed} {id}")
+  is_anniversary = passed?.is_anniversary else anniversary.is_due(bracelet)
+  candidates = draw_candidates(bracelet, "{seed} {id}", is_anniversary)
   giver = bracelet.players.remove(next)
   bracelet.players.push(giver)
-  year = Year { id, giver, candidates, waiting_since: now }
+  year = Year { id, giver, candidates, waiting_since: now, is_anniversary }
   bracelet.this_year = year
   year
 }
 
-// Draws among the things that have been the target least often. Everyone sees the result, so the
-// seed needn't be secret. The target is drawn separately.
-fn draw_candidates(bracelet: Bracelet, seed: Str) -> Candidates {
+// Draws among the things that have been the target least often, after an anniversary's old targets.
+// Everyone sees the result, so the seed needn't be secret. The target is drawn separately.
+fn draw_candidates(bracelet: Bracelet, seed: Str, is_anniversary: Bool) -> Candidates {
   var dice = random.new(sha256.sha256(seed).load_le64(0)), things = copy bracelet.pool
   dice.shuffle(edit things)
-  things.sort_by(thing => bracelet.past_years.count(past => past.candidates[past.target] == thing))
+  var returning = things.filter(thing => is_anniversary and times_as_target(bracelet, thing) > 0)
+  returning.truncate(returning_count)
+  things.sort_by(thing => if returning.has(thing) { -1 } else { times_as_target(bracelet, thing) })
   things.truncate(candidate_count)
+  if is_anniversary { dice.shuffle(edit things) }
   Candidates.of(things) else panic("a pool always has enough things")
+}
+
+fn times_as_target(bracelet: Bracelet, thing: Str) -> Int {
+  bracelet.past_years.count(past => past.candidates[past.target] == thing)
 }
 
 // The new charm and the clue come together, so a year can't have one without the other.
@@ -113,6 +124,7 @@ fn check_clue(clue: [Word], charms: [Word]) {
 }
 
 pub fn close(edit bracelet: Bracelet, target: Place, take guesses: List<Guess>) {
-  Year { giver, candidates, clue, .. } = bracelet.this_year.take() else panic("no year is open")
-  bracelet.past_years.push(PastYear { giver, candidates, clue, target, guesses })
+  Year { giver, candidates, clue, is_anniversary, .. } =
+    bracelet.this_year.take() else panic("no year is open")
+  bracelet.past_years.push(PastYear { giver, candidates, clue, target, guesses, is_anniversary })
 }

@@ -1,4 +1,5 @@
 import ./bracelet { six_things, start }
+import ./pool
 
 const noon = Moment.epoch() + 12h
 
@@ -38,7 +39,7 @@ test "a year isn't dealt to someone alone, twice, or once the bracelet is full" 
 
 test "the candidates are six different things from the pool" (seed: Text) {
   ours = three_players("{six_things}\nKite\nTent")
-  candidates = draw_candidates(ours, seed)
+  candidates = draw_candidates(ours, seed, false)
   expect Set.of(candidates).size == 6 and candidates.all(thing => ours.pool.has(thing))
 }
 
@@ -70,4 +71,50 @@ test "a giver's mistakes are explained" {
     var ours = dealt()
     expect give_clue(edit ours, charm, clue, noon) fails e and e.message == reason
   }
+}
+
+// A pool of `size` numbers, in which each of `targets` has been a year's target.
+fn after_targets(size: Size, targets: [Thing]) -> Bracelet {
+  var ours = three_players(pool.numbers(size))
+  for thing in targets {
+    candidates: Candidates = [thing, "a", "b", "c", "d", "e"]
+    ours.past_years.push(PastYear { giver: "bo", candidates, clue: [], target: 0, guesses: [] })
+  }
+
+  ours
+}
+
+test "an anniversary has three old targets, unless the pool has too few, or too few others" (
+  seed: Text,
+) {
+  cases: List<(Size, List<Thing>, Int)> = [
+    (20, ["0", "1", "2", "3"], 3),
+    (20, ["0", "1"], 2),
+    (20, ["0", "0", "0"], 1),
+    (20, ["0", "removed"], 1),
+    (20, ["removed"], 0),
+    (7, ["0", "1", "2", "3", "4"], 4),
+    (6, ["0", "1", "2", "3", "4", "5", "0"], 6),
+  ]
+  for (size, targets, expected) in cases {
+    ours = after_targets(size, targets)
+    candidates = draw_candidates(ours, seed, true)
+    expect Set.of(candidates).size == 6 and candidates.all(thing => ours.pool.has(thing))
+    expect candidates.count(thing => targets.has(thing)) == expected
+  }
+}
+
+test "each old target is as likely to come back, however often it has, and in any place" {
+  ours = after_targets(20, ["0", "0", "0", "0", "1", "1", "2", "3", "4", "5"])
+  deals = List.filled_by(1200, i => draw_candidates(ours, "{i}", true))
+  for thing in ours.pool[..6] {
+    expect 530 < deals.count(it => it.has(thing)) < 670
+    for place in 0..6 { expect 65 < deals.count(it => it[place] == thing) < 135 }
+  }
+}
+
+test "an anniversary's others are those that have been the target least often" (seed: Text) {
+  ours = after_targets(9, ["0", "1", "2", "3", "4", "5", "0", "1", "2", "3", "4", "5", "6", "7"])
+  candidates = draw_candidates(ours, seed, true)
+  expect candidates.has("6") and candidates.has("7") and candidates.has("8")
 }
