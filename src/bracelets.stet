@@ -7,6 +7,7 @@ import ./access
 import ./account
 import ./game/anniversary { Interval }
 import ./game/bracelet { Bracelet }
+import ./secrets
 import ./state { State }
 
 pub type Title = bracelet.Title
@@ -21,11 +22,20 @@ pub type Status =
   | their_guesses
   | full
 
+// A wrapped charm, which comes after the others. Only its giver is sent its word.
+pub data Parcel { word: Word? }
+
+fn parcel_for(user: User, db: State, id: Str) -> Parcel? {
+  wrapped = try db.wrapped_charms.get(id)
+  Parcel { word: secrets.own(user, wrapped) }
+}
+
 pub data Summary {
   key id: Text,
   title: Text,
   players: List<Text>,
   charms: List<Word>,
+  parcel: Parcel?,
   status: Status,
 }
 
@@ -42,6 +52,7 @@ export query mine(user: User, db: State) -> List<Summary> {
     title: saved.title,
     players: saved.players.map(player => account.name_of(db, player)),
     charms: saved.charms,
+    parcel: parcel_for(user, db, id),
     status: status_for(user.id, saved, has_guessed: db.guesses.has((id, user.id))),
   })
 }
@@ -67,6 +78,7 @@ pub data Game {
   players: List<Player>,  // The next to give comes first.
   pool: List<Thing>,
   charms: List<Word>,
+  parcel: Parcel?,
   anniversary_interval: Interval?,
   next_anniversary: Int?,
 }
@@ -89,6 +101,7 @@ export query one(user: User, db: State, id: Text) -> Game {
     }),
     pool: saved.pool,
     charms: saved.charms,
+    parcel: parcel_for(user, db, id),
     anniversary_interval: saved.anniversary_interval,
     next_anniversary: anniversary.next_due(saved),
   }
@@ -124,5 +137,6 @@ export mutation delete(user: User, edit db: State, id: Text) {
   for player in saved.players { db.guesses.remove((id, player)) }
   for number in 1..=saved.past_years.size { db.stories.remove((id, number)) }
   db.targets.remove(id)
+  db.wrapped_charms.remove(id)
   db.bracelets.remove(id)
 }

@@ -61,6 +61,9 @@ export mutation give_clue(
 ) {
   var bracelet = access.played(db, user, id)
   access.check_giver(user, bracelet, year_id)
-  year.give_clue(edit bracelet, new_charm, clue, tx.now)
+  if year.give_clue(edit bracelet, new_charm, clue, tx.now) is some(wrapped) {
+    db.wrapped_charms.put(id, Private(user.id, wrapped))
+  }
+
   db.bracelets.put(id, bracelet)
 }

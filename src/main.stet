@@ -21,7 +21,7 @@ import ./secrets
 import ./state { database }
 import ./strangers  // so that its proofs are checked
 
-// Nothing else can look at an open year's target, or at a guess.
+// Nothing else can look at an open year's target, a guess or a wrapped charm.
 claim never uses private_rows.read_as except [secrets.own, secrets.reveal_year, state.State.rules]
 
 // The way to a seat is through `join`, which takes the link.

@@ -1,5 +1,5 @@
-// An open year's target and guesses. Apart from `State.rules`, only `own` and `reveal_year` can
-// look inside one, as main.stet claims.
+// An open year's target, guesses and wrapped charm. Apart from `State.rules`, only `own` and
+// `reveal_year` can look inside one, as main.stet claims.
 import server/backend { User }
 import server/private_rows { Private }
 import ./game/bracelet { Bracelet }
@@ -7,15 +7,15 @@ import ./game/year { Guess, Place }
 import ./state { State }
 
 // Returns none if the secret is someone else's.
-pub fn own(user: User, stored: Private<Place>?) -> Place? {
+pub fn own<T: Copy>(user: User, stored: Private<T>?) -> T? {
   claim if result is not none { stored is some(row) and row.owner == user.id }
 
   secret = try stored
   secret.read(private_rows.read_as(user.id))
 }
 
-pub spec fn holds(stored: Private<Place>?, place: Place) -> Bool {
-  stored is some(secret) and secret.read(private_rows.read_as(secret.owner)) == place
+pub spec fn holds<T: Equal>(stored: Private<T>?, value: T) -> Bool {
+  stored is some(secret) and secret.read(private_rows.read_as(secret.owner)) == value
 }
 
 // The year is over, and has just the guesses that these players had saved.
@@ -48,6 +48,14 @@ pub fn reveal_year(edit db: State, id: Str, take bracelet: Bracelet) {
 
   dealt = db.targets.get(id) else panic("an open year has a target")
   target = dealt.read(private_rows.read_as(dealt.owner)) else panic("an owner can read their row")
+  if bracelet.wrapped_by() is not none {
+    wrapped = db.wrapped_charms.get(id) else panic("an anniversary's clue has a wrapped charm")
+    charm =
+      wrapped.read(private_rows.read_as(wrapped.owner)) else panic("an owner can read their row")
+    bracelet.add_charm(charm) catch _ { panic("nothing is added while a charm is wrapped") }
+    db.wrapped_charms.remove(id)
+  }
+
   year.close(edit bracelet, target, guesses)
   for player in bracelet.players { db.guesses.remove((id, player)) }
   db.targets.remove(id)

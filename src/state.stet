@@ -4,6 +4,7 @@ import server/members
 import server/private_rows { Private }
 import server/saved_state
 import server/store
+import ../share/words { Word }
 import ./game/bracelet { Bracelet }
 import ./game/rules as game_rules { is_guesser }
 import ./game/year { Place }
@@ -46,6 +47,10 @@ pub type State {
   // Each open year's guesses, by bracelet and player. Each belongs to that player.
   pub guesses: store.Table<(Text, Text), Private<Place>> = store.Table(),
 
+  // Each anniversary's new charm, by bracelet, from its clue to its reveal. It belongs to the
+  // giver.
+  pub wrapped_charms: store.Table<Text, Private<Word>> = store.Table(),
+
   // What each giver has said about their clue, by bracelet and year.
   pub stories: store.Table<(Text, Int), Story> = store.Table(),
 }
@@ -74,7 +79,7 @@ pub State is saved_state.Stored {
   // nothing is saved. Most of the rules are in state_rules.stet, and each is tested in state.tests.
   fn rules(before: State, after: State, edit tx: saved_state.Tx) {
     // A new table won't compile until it's listed here. Give it a rule, or write `name: _`.
-    State { names, bracelets, targets: _, guesses: _, stories: _ } = after
+    State { names, bracelets, targets: _, guesses: _, wrapped_charms, stories: _ } = after
 
     only_own_name = names.all_changes(before.names, (member_id, _, _) => member_id == tx.user_id)
     tx.guard_rule(
@@ -83,11 +88,12 @@ pub State is saved_state.Stored {
     )
 
     state_rules.guard_players(before, after, edit tx)
+    state_rules.guard_wrapping(before, after, edit tx)
     state_rules.guard_charms(before, after, edit tx)
     state_rules.guard_years(before, after, edit tx)
     state_rules.guard_secrets(before, after, edit tx)
 
-    // These two are here because they read secrets, which only this function may do.
+    // These four are here because they read secrets, which only this function may do.
     true_target = bracelets.all_changes(before.bracelets, (id, old_row, new_row) => {
       (some(was), some(now)) = (old_row, new_row) else return true
       closed = game_rules.just_closed(was, now) else return true
@@ -114,6 +120,28 @@ pub State is saved_state.Stored {
     kept_true_guesses = tx.keeps_rule("a guess that's revealed is one that was made", true_guesses)
     proved require kept_true_guesses
 
+    wraps_free_charm = wrapped_charms.all_changes(before.wrapped_charms, (id, _, new_row) => {
+      wrapped = new_row else return true
+      now = bracelets.get(id) else return false
+      wrapped.read(private_rows.read_as(wrapped.owner)) is some(word)
+        and words.clash(word, now.charms, now.pool) is none
+    })
+
+    kept_wraps_free =
+      tx.keeps_rule("a wrapped charm matches no charm, and no word in the pool", wraps_free_charm)
+    proved require kept_wraps_free
+
+    true_charm = bracelets.all_changes(before.bracelets, (id, old_row, new_row) => {
+      (some(was), some(now)) = (old_row, new_row) else return true
+      if was.wrapped_by() is none or game_rules.just_closed(was, now) is none { return true }
+      wrapped = before.wrapped_charms.get(id) else return false
+      wrapped.read(private_rows.read_as(wrapped.owner)) == now.charms.get(was.charms.size)
+    })
+
+    kept_true_charm =
+      tx.keeps_rule("the charm that's unwrapped is the one that was wrapped", true_charm)
+    proved require kept_true_charm
+
     if not tx.skips_proof {
       proved require if is_valid(before) { is_valid(after) }
     }
@@ -122,7 +150,7 @@ pub State is saved_state.Stored {
   // This also runs on all the saved rows when a new build starts. A change to either of two tables
   // can set them at odds, so each fact takes two rules.
   fn invariants(before: State, after: State, edit checks: saved_state.Checks) {
-    State { bracelets, targets, guesses, .. } = after
+    State { bracelets, targets, guesses, wrapped_charms, .. } = after
 
     has_year = targets.all_changes(before.targets, (id, _, target) => {
       target?.owner == bracelets.get(id)?.this_year?.giver
@@ -149,9 +177,21 @@ pub State is saved_state.Stored {
 
     checks.guard_rule("a guess doesn't outlast its year, or its player's seat", none_left)
 
+    has_anniversary = wrapped_charms.all_changes(before.wrapped_charms, (id, _, wrapped) => {
+      wrapped?.owner == bracelets.get(id)?.wrapped_by()
+    })
+
+    checks.guard_rule("a wrapped charm comes and goes with its giver's clue", has_anniversary)
+
+    has_wrapped = bracelets.all_changes(before.bracelets, (id, _, bracelet) => {
+      wrapped_charms.get(id)?.owner == bracelet?.wrapped_by()
+    })
+
+    checks.guard_rule("an anniversary's clue comes and goes with a wrapped charm", has_wrapped)
+
     // Without this step, the proof for a start gets lost.
     prove if before.bracelets.size() == 0 and checks.have_passed() {
-      has_year and has_target and has_guesser and none_left
+      has_year and has_target and has_guesser and none_left and has_anniversary and has_wrapped
     }
 
     proved require if is_valid(before) and checks.have_passed() { is_valid(after) }

@@ -429,3 +429,108 @@ test "a story only goes with its bracelet" {
   told.stories.put(("clued", 1), "Well…")
   expect broken_by("ann", before: told, it => it.stories.remove(("clued", 1))).contains("story")
 }
+
+// ## Wrapped charms
+
+// The year in "dealt" is an anniversary.
+fn anniversary_state() -> State {
+  var sample = sample_state()
+  _ = sample.bracelets.update("dealt", it => {
+    it.pool.push("Kite")
+    edit_year(edit it, open => { open.is_anniversary = true })
+  })
+
+  sample
+}
+
+fn wrap(edit db: State, charm: Word, clue: List<Word> = ["warm"], owner: Str = "bo") {
+  _ = db.bracelets.update("dealt", it => set_clue(edit it, clue))
+  db.wrapped_charms.put("dealt", Private(owner, charm))
+}
+
+fn broken_by_wrapping(make_edit: fn(edit State)) -> Text {
+  broken_by("bo", before: anniversary_state(), make_edit)
+}
+
+// Bo has wrapped "soft", and Cy has guessed.
+fn broken_while_wrapped(make_edit: fn(edit State)) -> Text {
+  var before = anniversary_state()
+  wrap(edit before, "soft")
+  before.guesses.put(("dealt", "cy"), Private("cy", 0))
+  broken_by("ann", before: before, make_edit)
+}
+
+fn broken_by_unwrapping(tamper: fn(edit State)) -> Text {
+  broken_while_wrapped(db => {
+    secrets.reveal_year(
+      edit db,
+      "dealt",
+      db.bracelets.get("dealt") else panic("it's in the sample"),
+    )
+    tamper(edit db)
+  })
+}
+
+test "an anniversary's clue comes with its giver's wrapped charm, and no other clue does" {
+  expect broken_by_wrapping(db => wrap(edit db, "soft")) == ""
+  broken = each(
+    broken_by_wrapping(db => wrap(edit db, "soft", owner: "cy")),
+    broken_by_wrapping(db => db.wrapped_charms.put("clued", Private("bo", "loud"))),
+    broken_by_wrapping(db => {
+      _ = db.bracelets.update("dealt", it => set_clue(edit it, ["warm"]))
+    }),
+    broken_by_unwrapping(db => db.wrapped_charms.put("dealt", Private("bo", "loud"))),
+  )
+  expect broken.contains("comes and goes with")
+}
+
+test "an anniversary's clue has only older charms" {
+  expect broken_by_wrapping(db => wrap(edit db, "soft", clue: ["warm", "soft"]))
+    .contains("only older")
+}
+
+test "an anniversary's charm isn't on the bracelet before the reveal" {
+  broken = broken_by_wrapping(db => {
+    wrap(edit db, "soft")
+    _ = db.bracelets.update("dealt", it => it.charms.push("soft"))
+  })
+
+  expect broken.contains("one for each clue")
+}
+
+test "a wrapped charm matches no charm, and no word in the pool" {
+  word: Word = each("Nights", "cream")
+  expect broken_by_wrapping(db => wrap(edit db, word)).starts_with("a wrapped charm matches no")
+}
+
+test "nothing joins the pool while a charm is wrapped, though things may leave it" {
+  expect broken_while_wrapped(db => { _ = db.bracelets.update("dealt", it => it.pool.truncate(6)) })
+    == ""
+  broken = broken_while_wrapped(db => {
+    _ = db.bracelets.update("dealt", it => { it.pool[6] = "Tent" })
+  })
+
+  expect broken == "nothing joins the pool while a charm is wrapped"
+}
+
+test "a wrapped charm stays as it is until the reveal" {
+  broken = each(
+    broken_while_wrapped(db => db.wrapped_charms.put("dealt", Private("bo", "loud"))),
+    broken_while_wrapped(db => db.wrapped_charms.remove("dealt")),
+  )
+  expect broken == "a wrapped charm stays as it is until the reveal"
+}
+
+test "the charm that's unwrapped is the one that was wrapped" {
+  expect broken_by_unwrapping(_ => {}) == ""
+  swapped = broken_by_unwrapping(db => {
+    _ = db.bracelets.update("dealt", it => { it.charms[3] = "loud" })
+  })
+
+  expect swapped == "the charm that's unwrapped is the one that was wrapped"
+  lost = broken_by_unwrapping(db => {
+    _ = db.bracelets.update("dealt", it => it.charms.truncate(3))
+  })
+
+  expect lost.contains("one for each clue")
+}

@@ -44,6 +44,7 @@ pub fn guard_players(before: State, after: State, edit tx: Tx) {
   nothing_left = after.bracelets.all_changes(before.bracelets, (id, _, now) => {
     now is not none
       or not (after.targets.has(id)
+        or after.wrapped_charms.has(id)
         or after.guesses.count_under(id) > 0
         or after.stories.count_under(id) > 0)
   })
@@ -168,6 +169,23 @@ pub fn guard_secrets(before: State, after: State, edit tx: Tx) {
 
   kept_guess = tx.keeps_rule("a guess stays until it's revealed, or its player goes", guess_stays)
   proved require kept_guess
+}
+
+pub fn guard_wrapping(before: State, after: State, edit tx: Tx) {
+  old_charms = each_change(before, after, rules.anniversary_uses_old_charms)
+  kept_old_charms = tx.keeps_rule("an anniversary's clue has only older charms", old_charms)
+  proved require kept_old_charms
+
+  pool_waits = each_change(before, after, rules.pool_waits_for_unwrapping)
+  kept_pool_waits = tx.keeps_rule("nothing joins the pool while a charm is wrapped", pool_waits)
+  proved require kept_pool_waits
+
+  stays_wrapped = after.wrapped_charms.all_changes(before.wrapped_charms, (id, _, _) => {
+    before.bracelets.get(id)?.wrapped_by() is none or after.bracelets.get(id)?.wrapped_by() is none
+  })
+
+  kept_wrapped = tx.keeps_rule("a wrapped charm stays as it is until the reveal", stays_wrapped)
+  proved require kept_wrapped
 }
 
 // Whether `rule` holds for each bracelet that has been added or edited since `before`.

@@ -92,6 +92,7 @@ pub fn bracelets_stay_apart(
   before = copy db
   db.bracelets.remove(other)
   db.targets.remove(other)
+  db.wrapped_charms.remove(other)
   db.guesses.remove((other, player))
   db.stories.remove((other, number))
   with_it = (

@@ -16,7 +16,7 @@ pub data Bracelet {
   players: List<Text>,  // These are account ids, in the order that they'll give.
   invitation_code: Text = "",
   pool: List<Thing> = [],
-  charms: List<Word> = [],  // The first three, and then one for each clue.
+  charms: List<Word> = [],  // The first three, and then one for each clue, once it's unwrapped.
   deal_count: Int = 0,      // This gives each year its id.
   this_year: Year? = none,
   past_years: List<PastYear> = [],
@@ -82,10 +82,20 @@ pub fn Bracelet.add_charm(edit self, word: Word) {
   claim if succeeds { @charms == (old @charms) + [word] } else { @charms == old @charms }
   claim identical(self, Bracelet { ..old self, charms: @charms })
 
-  if words.clash(word, @charms, @pool) is some(reason) { fail calls.invalid(reason) }
+  @check_new_charm(word)
   prove every charm in @charms { charm != word }
   prove every thing in @pool { thing != word }
   @charms.push(word)
+}
+
+pub fn Bracelet.check_new_charm(self, word: Word) {
+  if words.clash(word, @charms, @pool) is some(reason) { fail calls.invalid(reason) }
+}
+
+// The giver whose charm is wrapped, from an anniversary's clue until its reveal.
+pub fn Bracelet.wrapped_by(self) -> Text? {
+  open = try @this_year
+  if open.is_anniversary and open.has_clue() { open.giver } else { none }
 }
 
 // Years are numbered from 1.

@@ -19,6 +19,11 @@ pub fn add(edit bracelet: Bracelet, lines: Str) -> Int {
     (old bracelet.pool).has(thing) or every charm in bracelet.charms { not mentions(thing, charm) }
   }
 
+  // This comes first, since an answer that depended on what was typed could give the word away.
+  if bracelet.wrapped_by() is not none {
+    fail refusal("A charm is wrapped, and a new thing might match it. Add things after the reveal.")
+  }
+
   if lines.size > max_text_size { fail refusal("That's more text than a pool can hold.") }
 
   spelled = SpelledCharms(bracelet.charms)

@@ -15,8 +15,10 @@ pub fn gains_a_charm_with_each_clue(was: Bracelet, now: Bracelet) -> Bool {
   i128(now.charms.size) - was.charms.size == clue_count(now) - clue_count(was)
 }
 
+// An anniversary's clue counts once it's over. Until then its charm is in `State.wrapped_charms`.
 fn clue_count(bracelet: Bracelet) -> i128 {
-  i128(bracelet.past_years.size) + if bracelet.this_year?.has_clue() == true { 1 } else { 0 }
+  has_open_clue = bracelet.this_year is some(open) and open.has_clue() and not open.is_anniversary
+  i128(bracelet.past_years.size) + if has_open_clue { 1 } else { 0 }
 }
 
 pub fn new_charms_are_free(was: Bracelet, now: Bracelet) -> Bool {
@@ -30,6 +32,11 @@ pub fn new_things_are_free(was: Bracelet, now: Bracelet) -> Bool {
   if now.pool == was.pool { return true }
   charms = SpelledCharms(now.charms)
   now.pool.all(thing => was.pool.has(thing) or charms.first_in(thing) is none)
+}
+
+// A new thing can't be checked against a wrapped charm without giving it away.
+pub fn pool_waits_for_unwrapping(was: Bracelet, now: Bracelet) -> Bool {
+  now.wrapped_by() is none or now.pool == was.pool or now.pool.all(thing => was.pool.has(thing))
 }
 
 // ## Players
@@ -123,6 +130,12 @@ pub fn new_clue_is_fair(player: Str, was: Bracelet, now: Bracelet) -> Bool {
     and open.clue.size <= 3
     and open.clue.all(word => now.charms.has(word))
     and every i in 0..open.clue.size { not open.clue[..i].has(open.clue[i]) }
+}
+
+// A year's charm only comes with its clue, so those before the clue are from before the year.
+pub fn anniversary_uses_old_charms(was: Bracelet, now: Bracelet) -> Bool {
+  open = now.this_year else return true
+  not open.is_anniversary or was.this_year == open or open.clue.all(word => was.charms.has(word))
 }
 
 // Once a year has its clue, it either stays as it is or is closed with that clue.

@@ -1,5 +1,5 @@
-// A year's course: it's dealt, it gets its clue, and it's closed. While it's open, its target and
-// its guesses are in tables of their own.
+// A year's course: it's dealt, it gets its clue, and it's closed. While it's open, its target, its
+// guesses and any wrapped charm are in tables of their own.
 import calls
 import random
 import sha256
@@ -87,13 +87,21 @@ fn times_as_target(bracelet: Bracelet, thing: Str) -> Int {
   bracelet.past_years.count(past => past.candidates[past.target] == thing)
 }
 
-// The new charm and the clue come together, so a year can't have one without the other.
-pub fn give_clue(edit bracelet: Bracelet, new_charm: Str, clue: [Word], now: Moment) {
+// The new charm and the clue come together, so a year can't have one without the other. An
+// anniversary's charm stays off the bracelet for now, and is returned to be wrapped.
+pub fn give_clue(edit bracelet: Bracelet, new_charm: Str, clue: [Word], now: Moment) -> Word? {
   claim if succeeds {
     every word in clue { bracelet.charms.has(word) }
   }
 
-  claim if succeeds { bracelet.charms.size == old bracelet.charms.size + 1 }
+  claim if succeeds {
+    (result is not none) == (old bracelet.this_year?.is_anniversary == true)
+  }
+
+  claim if succeeds {
+    bracelet.charms.size == old bracelet.charms.size + if result is none { 1 } else { 0 }
+  }
+
   claim if succeeds { bracelet.this_year is some(open) and open.clue == clue }
 
   var year = copy bracelet.this_year else fail calls.invalid("This year hasn't begun.")
@@ -101,11 +109,21 @@ pub fn give_clue(edit bracelet: Bracelet, new_charm: Str, clue: [Word], now: Mom
     fail calls.invalid("This year already has its charm and its clue.")
   }
 
-  bracelet.add_charm(read_charm(new_charm))
+  charm = read_charm(new_charm)
+  if year.is_anniversary {
+    bracelet.check_new_charm(charm)
+    if clue.has(charm) {
+      fail calls.invalid("“{charm}” will be wrapped, so it can't be jingled this year.")
+    }
+  } else {
+    bracelet.add_charm(charm)
+  }
+
   check_clue(clue, bracelet.charms)
   year.clue = clue
   year.waiting_since = now
   bracelet.this_year = year
+  if year.is_anniversary { charm } else { none }
 }
 
 fn check_clue(clue: [Word], charms: [Word]) {

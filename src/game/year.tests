@@ -18,7 +18,7 @@ fn dealt() -> Bracelet {
 pub fn play_year(edit ours: Bracelet, target: Place = 0) {
   number = ours.past_years.size + 1
   _ = deal(edit ours, "seed", noon)
-  give_clue(edit ours, "word{number}", ["warm"], noon)
+  _ = give_clue(edit ours, "word{number}", ["warm"], noon)
   close(edit ours, target, [])
 }
 
@@ -52,7 +52,7 @@ test "no target comes up again while six things haven't had their turn" (targets
 test "a clue may use the new charm, or leave it for another year" {
   var ours = dealt()
   clue: List<Word> = each(["soft"], ["night", "soft", "warm"], ["tall", "warm"])
-  give_clue(edit ours, " soft ", clue, noon)
+  expect give_clue(edit ours, " soft ", clue, noon) is none
   expect ours.charms == ["warm", "tall", "night", "soft"] and ours.this_year?.clue == clue
   expect give_clue(edit ours, "loud", clue, noon) fails e and e.message.contains("already has")
 }
