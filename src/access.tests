@@ -38,7 +38,16 @@ test "only staff can tell what a member's email address is" with scenarios {
       () => admin.post_call(Server.people.invite("Ann", "ann@example.com", :member)),
       () => admin.post_call(Server.people.invite("Ann", "amy@example.com", :member)),
     )
-    _ = start_bracelet(bo)
+    id = start_bracelet(bo)
+    for call in [
+      Server.anniversaries.choose(id, 5),
+      Server.giving.begin(id),
+      Server.guessing.guess(id, 1, 0),
+      Server.guessing.close(id, 1),
+      Server.people.withdraw(id_of(admin, "bo")),
+    ] {
+      _ = bo.post_call(call)
+    }
   })
 }
 
@@ -55,7 +64,7 @@ fn set_up_users(name: Str) -> Customer {
   expect signed_out.post("/_calls/sign_out", "").status() == 204
   ((clerk, _), (leaver, leaver_id)) =
     (invited("clerk-{name}", :staff), invited("left-{name}", :staff))
-  id = start_bracelet(user, Title.of(name) else panic("a name fits in a title"))
+  id = start_bracelet(user, Title.of(name) else panic("a name fits in a title"), interval: 5)
   friend = seat(user, id, "friend-{name}")
   removed = seat(user, id, "removed-{name}")
   _ = leaver.send(Server.players.join(link_code(user, id)))

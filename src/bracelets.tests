@@ -9,8 +9,19 @@ import ./guessing
 import ./stories
 
 // Returns the new bracelet's id.
-pub fn start_bracelet(host: TestClient, title: Title = "Cousins") -> Text {
-  host.send(Server.bracelets.start(title, ["warm", "tall", "night"], six_things))
+pub fn start_bracelet(
+  host: TestClient,
+  title: Title = "Cousins",
+  interval: Interval? = none,
+) -> Text {
+  host.send(
+    Server.bracelets.start(
+      title,
+      ["warm", "tall", "night"],
+      six_things,
+      anniversary_interval: interval,
+    )
+  )
 }
 
 fn statuses(players: [TestClient]) -> List<Status> {

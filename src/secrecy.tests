@@ -3,6 +3,7 @@ import calls
 import server/scenarios { TestClient, anonymous, checkpoint }
 import server/two_worlds
 import ./account { mailed_code, signed_in }
+import ./anniversaries { friends_after }
 import ./main { play }
 import ./players { player_id, seat, three_friends }
 import ./years { give, this_year }
@@ -68,6 +69,33 @@ test "nobody else can tell what a player has guessed, not even the giver" {
   )
 }
 
+test "only its giver can tell anything of a wrapped charm's word" {
+  set_time_limit(5m)
+  two_worlds.run(
+    play,
+    worlds => {
+      reset_a_password()
+      (id, ann, bo, cy) = friends_after(2, interval: 3)
+      (di, _) = (seat(ann, id, "Di"), seat(ann, id, "Ed"))
+      cy.send(Server.giving.begin(id))
+      year_id = this_year(cy, id).id
+      _ = worlds.secretly_either(
+        owner: cy,
+        outsiders: [ann, bo, di],
+        () => cy.post_call(Server.giving.give_clue(id, year_id, "feather", ["night"])),
+        () => cy.post_call(Server.giving.give_clue(id, year_id, "x", ["night"])),
+      )
+
+      for word in ["feather", "x"] {
+        _ = ann.post_call(Server.pools.add(id, word))
+        _ = ann.post_call(Server.pools.remove(id, word))
+        _ = bo.post_call(Server.giving.give_clue(id, year_id, word, ["night"]))
+      }
+    },
+    except: ["POST /_calls/guessing/close"],
+  )
+}
+
 // Outsiders are handed every code that the host sees, so `join` would let them in by the new link.
 test "someone who's removed can't tell that the game has gone on" {
   set_time_limit(5m)
@@ -85,8 +113,10 @@ test "someone who's removed can't tell that the game has gone on" {
         outsiders: [cy, admin],
         () => ann.post_call(Server.giving.give_clue(id, year_id, "soft", ["soft"])),
       )
-      _ = cy.post_call(Server.players.leave(id))
-      _ = admin.post_call(Server.players.leave(id))
+      for outsider in [cy, admin] {
+        _ = outsider.post_call(Server.players.leave(id))
+        _ = outsider.post_call(Server.anniversaries.choose(id, 5))
+      }
     },
     except: ["POST /_calls/players/join"],
   )

@@ -1,13 +1,16 @@
 // Plays generated moves on the server and on a plain model of NOTES.md. A server that refused
 // everything would keep every rule, so this checks that just the fair moves are accepted.
 import server/scenarios { TestClient, wait }
+import ../share/words { Word }
 import ./account { signed_in }
+import ./anniversaries { Interval }
 import ./main { play }
 import ./players { link_code, player_id, three_friends }
 import ./years { Place }
 import ./bracelets
 import ./giving
 import ./guessing
+import ./pools
 
 with scenarios
 
@@ -21,18 +24,24 @@ type Move =
   | begin
   | pass
   | clue
+  | jingle_new_charm
   | guess(Place)
   | close
   | leave
   | join
   | remove(Friend)
   | crown(Friend)
+  | choose(Interval?)
+  | add_thing
 
 // Most moves at random would be refused, so `play_on` makes one that the game is waiting for.
 type Step = attempt(Friend, Move) | play_on(Place) | wait_a_day
 type Steps = List<Step> where it.size <= 40
 
-data Round { giver: Friend, has_clue: Bool = false, is_overdue: Bool = false }
+// A year of three players takes four moves.
+type Lead = Int where 8 <= it <= 10
+
+data Round { giver: Friend, is_anniversary: Bool, has_clue: Bool = false, is_overdue: Bool = false }
 
 data Model {
   host: Friend = :ann,
@@ -40,6 +49,19 @@ data Model {
   round: Round? = none,
   guesses: Map<Friend, Place> = Map(),
   finished: List<(Text, List<(Text, Place)>)> = [],  // Each year's giver and guesses.
+  interval: Interval? = none,
+  anniversaries: List<Int> = [],                   // The numbers of those that are finished.
+  charms: List<Text> = ["warm", "tall", "night"],  // These include one that's wrapped.
+}
+
+fn Model.next_charm(self) -> Text { "charm{@charms.size}" }
+fn Model.is_wrapped(self) -> Bool { @round?.is_anniversary == true and @round?.has_clue == true }
+
+fn Model.next_anniversary(self) -> Int? {
+  interval = try @interval
+  var number = @finished.size + if @round is none { 1 } else { 2 }
+  while number % interval != 0 { number += 1 }
+  number
 }
 
 fn Model.allows(self, who: Friend, move: Move) -> Bool {
@@ -50,12 +72,15 @@ fn Model.allows(self, who: Friend, move: Move) -> Bool {
     :begin => @round is none and @line.size > 1
     :pass => has_clue == false and may_hurry and @line.size > 1
     :clue => has_clue == false and gives
+    :jingle_new_charm => has_clue == false and gives and @round?.is_anniversary == false
     :guess(_) => has_clue == true and not gives
     :close => @guesses.size > 0 and may_hurry
     :leave => who != @host
     :join => true
     :remove(other) => who == @host and other != who
     :crown(other) => who == @host and @line.has(other)
+    :choose(_) => who == @host
+    :add_thing => who == @host and not @is_wrapped()
   }
 }
 
@@ -64,21 +89,27 @@ fn Model.make(edit self, who: Friend, move: Move) {
     :begin | :pass => {
       giver = @line.remove(if @line[0] == @round?.giver { 1 } else { 0 })
       @line.push(giver)
-      @round = Round { giver }
+      is_anniversary = @round?.is_anniversary else (@next_anniversary() == @finished.size + 1)
+      @round = Round { giver, is_anniversary }
     }
-    :clue => @round = Round { giver: who, has_clue: true }
+    :clue | :jingle_new_charm => {
+      @round = Round { giver: who, is_anniversary: @round?.is_anniversary == true, has_clue: true }
+      @charms.push(@next_charm())
+    }
     :guess(place) => @guesses[who] = place
-    :close => {}
+    :close | :add_thing => {}
     :leave => @unseat(who)
     :join => if not @line.has(who) { @line.push(who) }
     :remove(other) => @unseat(other)
     :crown(other) => @host = other
+    :choose(interval) => @interval = interval
   }
 
   giver = @round?.giver else return
   all_guessed = @line.all(friend => friend == giver or @guesses.has(friend))
   if @guesses.size > 0 and (all_guessed or move is :close) {
     @finished.push((giver.shown, @guesses.map((by, place) => (Text(by.shown), place)).sorted()))
+    if @round?.is_anniversary == true { @anniversaries.push(@finished.size) }
     @round = none
     @guesses = Map()
   }
@@ -102,19 +133,27 @@ data Party { id: Text, clients: List<TestClient>, accounts: List<Text> }
 fn Party.is_accepted(self, model: Model, who: Friend, move: Move) -> Bool {
   (client, host) = (@clients[Int(who)], @clients[Int(model.host)])
   year_id = host.send(Server.years.current(@id))?.id else 0
+  charm = Word.of(model.next_charm()) else panic("that's a word")
   call = match move {
     :begin => Server.giving.begin(@id)
     :pass => Server.giving.pass(@id, year_id)
-    :clue => Server.giving.give_clue(@id, year_id, "charm{year_id}", ["warm"])
+    :clue => Server.giving.give_clue(@id, year_id, charm, ["warm"])
+    :jingle_new_charm => Server.giving.give_clue(@id, year_id, charm, [charm])
     :guess(place) => Server.guessing.guess(@id, year_id, place)
     :close => Server.guessing.close(@id, year_id)
     :leave => Server.players.leave(@id)
     :join => return client.send(Server.players.join(link_code(host, @id))) == @id
     :remove(other) => Server.players.remove(@id, @accounts[Int(other)])
     :crown(other) => Server.players.make_host(@id, @accounts[Int(other)])
+    :choose(interval) => Server.anniversaries.choose(@id, interval)
+    :add_thing =>
+      return is_success(client.post_call(Server.pools.add(@id, "Thing {year_id}")).status())
   }
 
-  status = client.post_call(call).status()
+  is_success(client.post_call(call).status())
+}
+
+fn is_success(status: Int) -> Bool {
   expect status < 500  // A move that breaks a rule gets 500.
   status == 200
 }
@@ -124,15 +163,23 @@ fn Party.expect_to_show(self, model: Model, who: Friend) {
   game = client.send(Server.bracelets.one(@id))
   expect game.players.map(it => it.name) == model.line.map(it => Text(it.shown))
   expect game.is_host == (who == model.host)
+  expect game.next_anniversary == model.next_anniversary()
+
+  var charms = copy model.charms
+  wrapped = if model.is_wrapped() { charms.pop() } else { none }
+  expect game.charms.join(" ") == charms.join(" ") and (game.parcel is none) == (wrapped is none)
+  expect game.parcel?.word == if model.round?.giver == who { wrapped } else { none }
 
   open = client.send(Server.years.current(@id))
   expect open?.giver == model.round?.giver.shown
   expect (open?.target is not none) == (model.round?.giver == who)
+  expect open?.is_anniversary == model.round?.is_anniversary
   expect open?.own_guess == model.guesses.get(who)
 
   past = client.send(Server.years.past(@id))
   expect past.map(year => (year.giver, year.guesses.map(it => (it.name, it.place)).sorted()))
     == model.finished
+  expect past.filter(year => year.is_anniversary).map(year => year.number) == model.anniversaries
 }
 
 fn compare_with_model(steps: [Step]) {
@@ -164,6 +211,31 @@ fn compare_with_model(steps: [Step]) {
 test "the server accepts just the moves that a plain model does, to the same end" (steps: Steps) {
   set_time_limit(5m)
   compare_with_model(steps)
+}
+
+// Generated games seldom get as far as a third year by themselves.
+test "it agrees from the eve of an anniversary, its deal or its clue" (lead: Lead, steps: Steps) {
+  set_time_limit(5m)
+  opening: List<Step> = [:attempt(:ann, :choose(3))]
+  compare_with_model(opening + List.filled(lead, Step.play_on(0)) + steps)
+}
+
+test "it agrees when an anniversary's giver leaves with a charm wrapped, and comes back" {
+  opening: List<Step> = [:attempt(:ann, :choose(3)), :play_on(0), :attempt(:ann, :jingle_new_charm)]
+  anniversary: List<Step> = [
+    :attempt(:cy, :jingle_new_charm),
+    :attempt(:ann, :add_thing),
+    :attempt(:cy, :clue),
+    :attempt(:ann, :add_thing),
+    :attempt(:cy, :leave),
+    :attempt(:ann, :choose(4)),
+    :attempt(:cy, :join),
+    :play_on(0),
+    :play_on(0),
+    :attempt(:ann, :add_thing),
+    :play_on(0),
+  ]
+  compare_with_model(opening + List.filled(7, Step.play_on(0)) + anniversary)
 }
 
 test "it agrees when guessers come and go, and the giver does too" {
