@@ -3,7 +3,7 @@ import widgets/dialog
 import widgets/tabs
 import ../../src/bracelets
 import ../../src/years { ThisYear }
-import ./anniversary_choice { ChangeInterval, NextAnniversary }
+import ./anniversary { ChangeInterval, NextAnniversary }
 import ./dictionary_tab { DictionaryTab }
 import ./layout { Shell }
 import ./play_tab { PlayTab }

@@ -20,6 +20,8 @@
 
 .candidate strong { font: 700 clamp(1.05rem, 3.5vw, 1.25rem) / 1.2 var(--font-heading) }
 
+.earlier-years { color: inherit; font-style: italic }
+
 .target {
   border-color: #b08a3a;
   background: linear-gradient(140deg, #fbefc6, #e8c877);

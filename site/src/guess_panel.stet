@@ -4,7 +4,7 @@ import widgets/dialog
 import ../../share/words { Word }
 import ../../src/guessing
 import ../../src/years { Memory, Place, ThisYear }
-import ./candidates { Cards, ChoiceCard, DealtCards }
+import ./candidates { Cards, ChoiceCard, DealtCards, EarlierYears }
 import ./charms { Chain, Charm, Link }
 import ./chimes
 import ./history { meanings_of }
@@ -21,7 +21,11 @@ pub view GuessPanel(id: Text, year: ThisYear, memories: [Memory]) {
   </hgroup>
   <div class="columns" style.column-gap="1.5rem">
     <Clue clue={year.clue} memories={memories}/>
-    if year.is_giver { <DealtCards year={year}/> } else { <GuessForm id={id} year={year}/> }
+    if year.is_giver {
+      <DealtCards year={year} memories={memories}/>
+    } else {
+      <GuessForm id={id} year={year} memories={memories}/>
+    }
   </div>
   <Progress id={id} year={year}/>
 }
@@ -57,7 +61,7 @@ view Clue(clue: [Word], memories: [Memory]) {
   </div>
 }
 
-view GuessForm(id: Text, year: ThisYear) {
+view GuessForm(id: Text, year: ThisYear, memories: [Memory]) {
   var unsent: Place? = none
   live chosen = if @unsent is none { year.own_guess } else { @unsent }
 
@@ -76,7 +80,9 @@ view GuessForm(id: Text, year: ThisYear) {
           thing={thing}
           is_chosen={@chosen == place}
           on.choose={@unsent = Place.of(place)}
-        />
+        >
+          if year.is_anniversary { <EarlierYears thing={thing} memories={memories}/> }
+        </ChoiceCard>
       }
     </Cards>
     <div class="row">

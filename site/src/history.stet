@@ -3,6 +3,21 @@ import ../../src/years { Memory }
 
 pub fn target_of(memory: Memory) -> Text { memory.candidates[memory.target] }
 
+// The numbers of the years whose target this was, oldest first.
+pub fn years_as_target(thing: Str, memories: [Memory]) -> List<Int> {
+  claim every memory in memories {
+    if memory.candidates[memory.target] == thing { result.has(memory.number) }
+  }
+
+  claim every number in result {
+    any memory in memories {
+      memory.number == number and memory.candidates[memory.target] == thing
+    }
+  }
+
+  memories.filter(memory => memory.candidates[memory.target] == thing).map(memory => memory.number)
+}
+
 // The years whose clue had this charm in it, newest first.
 pub fn uses_of(word: Str, memories: [Memory]) -> List<Memory> {
   claim every memory in result { memories.has(memory) and jingles(memory, word) }

@@ -5,6 +5,7 @@ import ../../share/limits { max_years }
 import ../../src/bracelets { Game }
 import ../../src/giving
 import ../../src/years { Memory, ThisYear }
+import ./anniversary { AnniversaryBadge }
 import ./candidates { DealtCards }
 import ./clue_form { ClueForm }
 import ./guess_panel { GuessPanel }
@@ -15,9 +16,17 @@ import ./whole_bracelet { WholeBracelet }
 // `opened_year` is in a dialog. It's left out here, since its story can have only one form.
 pub view PlayTab(game: Game, this_year: ThisYear?, memories: [Memory], opened_year: Int?) {
   <div class="stack" style.gap="1.5rem">
+    if this_year?.is_anniversary == true {
+      <p><AnniversaryBadge/> " This year can only be won with the old charms."</p>
+    }
     match this_year {
       none => <NextYear game={game} number={memories.size + 1}/>
-      some(year) if year.clue.is_empty() => <BeforeClue key={year.id} game={game} year={year}/>
+      some(year) if year.clue.is_empty() => <BeforeClue
+        key={year.id}
+        game={game}
+        year={year}
+        memories={memories}
+      />
       some(year) => <GuessPanel key={year.id} id={game.id} year={year} memories={memories}/>
     }
     if this_year is some(year) and year.is_giver and year.clue.is_empty() {
@@ -48,6 +57,7 @@ view NextYear(game: Game, number: Int) {
         <h2>"Ready for year {number}?"</h2>
         <p>
           if giver.is_you { "You'll be the giver." } else { "{giver.name} will be the giver." }
+          if game.next_anniversary == number { " It's an anniversary." }
         </p>
       </hgroup>
       <button class="primary end" on.click={await Server.giving.begin(game.id)}>
@@ -71,7 +81,7 @@ view Gathering(game: Game) {
   </div>
 }
 
-view BeforeClue(game: Game, year: ThisYear) {
+view BeforeClue(game: Game, year: ThisYear, memories: [Memory]) {
   action pass() {
     skip if running
 
@@ -95,5 +105,5 @@ view BeforeClue(game: Game, year: ThisYear) {
       <button class="end" on.click={pass()}>"Pass the turn"</button>
     }
   </div>
-  <DealtCards year={year}/>
+  <DealtCards year={year} memories={memories}/>
 }

@@ -3,7 +3,7 @@ import router
 import ../../share/limits { candidate_count, first_charm_count }
 import ../../src/anniversaries { Interval }
 import ../../src/bracelets
-import ./anniversary_choice { IntervalField }
+import ./anniversary { IntervalField }
 import ./charms { Chain, Charm, Link }
 import ./layout { Field, Shell }
 import ./packs { ThingsField }

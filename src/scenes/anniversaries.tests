@@ -1,8 +1,11 @@
-import test_tabs
+import test_tabs { css }
 import server/scenarios { becomes_true }
 import ../account { joined }
+import ../anniversaries { friends_after, past_targets, play_years }
+import ../giving
 import ../main { play }
 import ../players { three_friends }
+import ../years { this_year }
 
 with scenarios, test_tabs
 
@@ -34,5 +37,57 @@ test "the host changes the choice, and every player sees when the next is due" {
     expect anns.value("Anniversaries") == "3"
     anns.type("Anniversaries", "None")
     expect becomes_true(5s, () => bos.is_visible("No anniversaries ahead"))
+  })
+}
+
+test "everyone is told of an anniversary, and its three old targets give their years" {
+  play(() => {
+    (id, ann, bo, cy) = friends_after(4)
+    tabs = [ann, bo, cy].map(player => player.open_tab("/bracelets/{id}"))
+    expect tabs[0].is_visible("Bo will be the giver. It's an anniversary.")
+    tabs[0].click("Begin year 5")
+    (dealt, targets) = (this_year(ann, id), past_targets(ann, id))
+    expected =
+      dealt.candidates.filter_map(thing => "Target in year {(try targets.find(thing)) + 1}")
+    expect expected.size == 3
+    for has_clue in [false, true] {
+      if has_clue {
+        bo.send(Server.giving.give_clue(id, dealt.id, "feather", ["night"]))
+      }
+
+      scenarios.wait(3s)
+      for tab in tabs {
+        expect tab.is_visible("Anniversary") and tab.is_visible("Next anniversary: year 10")
+        expect tab.texts(css(".earlier-years")) == expected
+        for card in tab.texts(css(".candidate:has(.earlier-years)")) {
+          expect any i in 0..4 {
+            card.starts_with(targets[i]) and card.ends_with("year {i + 1}")
+          }
+        }
+      }
+    }
+  })
+}
+
+test "once all of a pool of six have been targets, an anniversary's every card gives its years" {
+  set_time_limit(2m)
+  play(() => {
+    (id, ann, bo, cy) = three_friends()
+    var number = 0
+    while Set.of(past_targets(ann, id)).size < 6 or number % 3 != 2 {
+      number += 1
+      play_years(id, [ann, bo, cy], ["charm{number}"])
+    }
+
+    ann.send(Server.anniversaries.choose(id, 3))
+    tab = ann.open_tab("/bracelets/{id}")
+    tab.click("Begin year {number + 1}")
+    targets = past_targets(ann, id)
+    expected = this_year(ann, id).candidates.map(thing => {
+      years = List.filled_by(number, i => i + 1).filter(year => targets[year - 1] == thing)
+      "Target in {if years.size == 1 { "year" } else { "years" }} {years.map(it => "{it}").join(", ")}"
+    })
+
+    expect tab.texts(css(".earlier-years")) == expected
   })
 }

@@ -1,4 +1,4 @@
-// How often anniversaries come, and when the next is due.
+// How often anniversaries come, when the next is due, and the mark of a year that is one.
 import icons { Icon }
 import ../../share/limits { max_interval, min_interval }
 import ../../src/anniversaries { Interval }
@@ -40,4 +40,8 @@ pub view NextAnniversary(game: Game) {
       " No anniversaries ahead"
     }
   </p>
+}
+
+pub view AnniversaryBadge() {
+  <span class="badge anniversary"><Icon name={icons.gift}/>"Anniversary"</span>
 }
