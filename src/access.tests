@@ -39,15 +39,9 @@ test "only staff can tell what a member's email address is" with scenarios {
       () => admin.post_call(Server.people.invite("Ann", "amy@example.com", :member)),
     )
     id = start_bracelet(bo)
-    for call in [
-      Server.anniversaries.choose(id, 5),
-      Server.giving.begin(id),
-      Server.guessing.guess(id, 1, 0),
-      Server.guessing.close(id, 1),
-      Server.people.withdraw(id_of(admin, "bo")),
-    ] {
-      _ = bo.post_call(call)
-    }
+    (cy, _) = (seat(bo, id, "cy"), seat(bo, id, "di"))
+    try_each_move(id, "bo", bo, cy)
+    _ = bo.post_call(Server.people.withdraw(id_of(admin, "bo")))
   })
 }
 
