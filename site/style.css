@@ -8,6 +8,11 @@
   --radius: 0.75rem;
   --spacing: 4.5px;
   --gold: #dcb866;
+
+  /* A parcel's paper, and the same with a ribbon tied both ways. */
+  --paper: #a3203f;
+  --ribbon: transparent calc(50% - 0.25em), #f3dc9b 0 calc(50% + 0.25em), transparent 0;
+  --wrapping: linear-gradient(90deg, var(--ribbon)), linear-gradient(var(--ribbon)), var(--paper);
 }
 
 h1, h2, h3 { font-family: var(--font-heading); letter-spacing: -0.01em; overflow-wrap: anywhere }

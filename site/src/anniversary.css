@@ -1,1 +1,2 @@
-.anniversary { background: #a3203f; color: #fff6dc; font-weight: 600 }
+.anniversary { background: var(--paper); color: #fff6dc; font-weight: 600 }
+select { max-width: 14rem }

@@ -55,6 +55,7 @@ view BraceletScreen(id: Text, edit show: Tab = :play) at "/bracelets/{id}" in Sh
       :play | :pool => {}
       :dictionary => <DictionaryTab
         charms={@game.charms}
+        parcel={@game.parcel}
         memories={@memories}
         on.open_year={@opened_year = value}
       />

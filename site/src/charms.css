@@ -57,6 +57,20 @@
 .enamel-5 { --enamel: #f7bf98 }
 .enamel-6 { --enamel: #cbe09e }
 
+.parcel { border-width: 0.08em; border-radius: 0.3em; background: var(--wrapping) }
+
+.parcel::after {
+  content: "";
+  position: absolute;
+  top: -0.95em;
+  left: calc(50% - 1.3em);
+  width: 2.6em;
+  height: 1.3em;
+  background: url(/bow.svg) center / contain no-repeat;
+}
+
+.parcel-label { padding: 0.1em 0.4em; border-radius: 0.2em; background: #fff6dc; rotate: -5deg }
+
 .jingling { box-shadow: 0 0 0 0.14em #fff6dc, 0 0 1.4em #ffd977b0 }
 
 @media (prefers-reduced-motion: no-preference) {
@@ -73,6 +87,7 @@
 .tags { display: inline-flex; flex-wrap: wrap; gap: 0.25rem }
 
 .tag {
+  display: inline-block;
   padding: 0.1em 0.65em;
   border: 1px solid #b08a3a;
   border-radius: 1em;
@@ -80,3 +95,5 @@
   color: #2b1025;
   font: 700 0.95rem / 1.35 var(--font-heading);
 }
+
+.wrapped-tag { display: inline-flex; align-items: center; gap: 0.3em; border-radius: 0.3em; background: var(--paper); color: #fff6dc }

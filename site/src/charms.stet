@@ -1,5 +1,7 @@
 // Draws charms, on a chain or in a line of text.
+import icons { Icon }
 import ../../share/words { Word }
+import ../../src/bracelets { Parcel }
 
 // A word always gets the same number, and so the same enamel and shape.
 pub fn character_of(word: Str) -> Int {
@@ -21,17 +23,47 @@ pub view Charm(word: Str, is_jingling: Bool = false) {
   </span>
 }
 
-pub view PlainChain(charms: [Word]) {
+// A wrapped charm. Only its giver has a `word`, which is on its label.
+pub view Wrapped(word: Str = "") {
+  if word.is_empty() {
+    <span class="charm parcel" role="img" aria-label="A parcel"></span>
+  } else {
+    <span class="charm parcel"><span class="parcel-label">{word}</span></span>
+  }
+}
+
+pub view ParcelLink(parcel: Parcel?) {
+  wrapped = parcel else return
+
+  <Link>
+    <Wrapped word={wrapped.word else ""}/>
+    <small class="muted">"wrapped"</small>
+  </Link>
+}
+
+pub view PlainChain(charms: [Word], parcel: Parcel? = none) {
   <Chain aria-label="Charms">
     for word in charms { <Link><Charm word={word}/></Link> }
+    <ParcelLink parcel={parcel}/>
   </Chain>
 }
 
 pub view Tags(charms: [Word]) {
   <span class="tags">
     for i, word in charms key i {
-      <span class="tag enamel-{character_of(word) % 7}">{word}</span>
+      <Tag word={word}/>
       " "
     }
+  </span>
+}
+
+pub view Tag(word: Str) {
+  <span class="tag enamel-{character_of(word) % 7}">{word}</span>
+}
+
+pub view WrappedTag(word: Str) {
+  <span class="tag wrapped-tag">
+    <Icon name={icons.gift}/>
+    if word.is_empty() { "wrapped" } else { "{word} (wrapped)" }
   </span>
 }

@@ -7,7 +7,7 @@ import ../../share/words { Word }
 import ../../src/bracelets { Game }
 import ../../src/giving
 import ../../src/years { Memory, ThisYear }
-import ./charms { Chain, Charm, Link, Tags }
+import ./charms { Chain, Charm, Link, Tags, Wrapped }
 import ./whole_bracelet { LatestMeanings }
 
 pub view ClueForm(game: Game, year: ThisYear, memories: [Memory]) {
@@ -25,13 +25,17 @@ pub view ClueForm(game: Game, year: ThisYear, memories: [Memory]) {
     skip if running
 
     (new_charm, chosen) = (@word, @clue)
-    detail = "“{new_charm}” joins the bracelet for good, and the clue can't be changed."
+    wrapping = if year.is_anniversary { " It stays wrapped until the reveal." } else { "" }
+    detail = "“{new_charm}” joins the bracelet for good, and the clue can't be changed.{wrapping}"
     if await dialog.confirm("Jingle {chosen.join(" · ")}?", detail: detail, accept: "Jingle") {
       await Server.giving.give_clue(game.id, year.id, new_charm, chosen)
     }
   }
 
   <form class="velvet dark full-width" key={year.id} on.submit={jingle()}>
+    if year.is_anniversary {
+      <p>"Your new charm will be wrapped until the reveal, so you can't jingle it this year."</p>
+    }
     <div class="step">
       <h3><label for="new-charm">"1. Add this year's charm"</label></h3>
       <input
@@ -51,7 +55,9 @@ pub view ClueForm(game: Game, year: ThisYear, memories: [Memory]) {
         {@problem else "It can't match a charm, or any word in the pool."}
       </small>
     </div>
-    <h3>"2. Pick up to {max_clue_size} charms to jingle"</h3>
+    <h3>
+      "2. Pick up to {max_clue_size} {if year.is_anniversary { "older charms" } else { "charms" }} to jingle"
+    </h3>
     <Chain aria-label="The bracelet">
       for position, charm in game.charms key position {
         <Link>
@@ -60,7 +66,9 @@ pub view ClueForm(game: Game, year: ThisYear, memories: [Memory]) {
         </Link>
       }
       <Link>
-        if @word.is_empty() {
+        if year.is_anniversary {
+          <Wrapped word={@word}/>
+        } else if @word.is_empty() {
           <span class="blank" aria-hidden="true"><Charm word="?"/></span>
         } else {
           <CharmToggle word={@word} position={game.charms.size} picked={edit @picked}/>

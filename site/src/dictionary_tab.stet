@@ -3,19 +3,41 @@ import fields
 import extra/data_table
 import ../../share/limits { first_charm_count }
 import ../../share/words { Word }
+import ../../src/bracelets { Parcel }
 import ../../src/years { Memory }
-import ./charms { Tags }
+import ./charms { Tag, WrappedTag }
 import ./history { meanings_of, target_of, uses_of }
 
-// The table searches and sorts these texts, though some cells draw more.
-data Entry { word: Word, meanings: Text, mistaken_for: Text, jingles: Int, added: Int }
+// The table searches and sorts these texts, though some cells draw more. A parcel's word is blank
+// for all but its giver.
+data Entry {
+  word: Text,
+  is_wrapped: Bool,
+  meanings: Text,
+  mistaken_for: Text,
+  jingles: Int,
+  added: Int,
+}
 
 Entry is fields.Fields
 
-fn entry_for(word: Word, position: Int, memories: [Memory]) -> Entry {
+fn entries_for(charms: [Word], parcel: Parcel?, memories: [Memory]) -> List<Entry> {
+  var entries = List.filled_by(charms.size, i => entry_for(charms[i], i, memories))
+  if parcel is some(wrapped) {
+    entries.push(Entry {
+      ..entry_for(wrapped.word else "", charms.size, memories),
+      is_wrapped: true,
+    })
+  }
+
+  entries
+}
+
+fn entry_for(word: Str, position: Int, memories: [Memory]) -> Entry {
   uses = uses_of(word, memories)
   Entry {
     word,
+    is_wrapped: false,
     meanings: meanings_of(word, memories).join(", "),
     mistaken_for: wrong_guesses(uses).join(", "),
     jingles: uses.size,
@@ -35,8 +57,8 @@ fn wrong_guesses(memories: [Memory]) -> List<Text> {
   things
 }
 
-pub view DictionaryTab(charms: [Word], memories: [Memory], on.open_year: Int) {
-  live entries = List.filled_by(charms.size, i => entry_for(charms[i], i, memories))
+pub view DictionaryTab(charms: [Word], parcel: Parcel?, memories: [Memory], on.open_year: Int) {
+  live entries = entries_for(charms, parcel, memories)
   live columns = [
     data_table.column("word", "Charm"),
     data_table.column("meanings", "Has helped to mean", sortable: false),
@@ -50,7 +72,7 @@ pub view DictionaryTab(charms: [Word], memories: [Memory], on.open_year: Int) {
       searchable: false,
     ),
   ]
-  live table = data_table.table(@entries, entry => entry.word, @columns)
+  live table = data_table.table(@entries, entry => "charm {entry.word}", @columns)
 
   <div class="row">
     <h2>"Your private language"</h2>
@@ -59,7 +81,8 @@ pub view DictionaryTab(charms: [Word], memories: [Memory], on.open_year: Int) {
   <data_table.Table table={@table} label="Dictionary">
     view cell(entry, field) {
       match field {
-        "word" => <Tags charms={[entry.word]}/>
+        "word" if entry.is_wrapped => <WrappedTag word={entry.word}/>
+        "word" => <Tag word={entry.word}/>
         "meanings" => <Meanings
           word={entry.word}
           memories={memories}

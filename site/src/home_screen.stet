@@ -24,14 +24,14 @@ view HomeScreen() at "/" in Shell {
 }
 
 view BraceletCard(summary: Summary) {
-  live count = summary.charms.size
+  live count = summary.charms.size + if summary.parcel is none { 0 } else { 1 }
 
   <li class="velvet dark">
     <hgroup>
       <h2><a href="/bracelets/{summary.id}">{summary.title}</a></h2>
       <p class="muted">{summary.players.join(", ")}</p>
     </hgroup>
-    <PlainChain charms={summary.charms[max(0, @count - 3)..]}/>
+    <PlainChain charms={summary.charms[max(0, @count - 3)..]} parcel={summary.parcel}/>
     <p class="row">
       <span class="waiting-for" class.your-move={is_your_move(summary.status)}>
         {describe(summary.status)}

@@ -1,10 +1,11 @@
 // Every charm, with what it has most recently helped to mean.
 import ../../share/words { Word }
+import ../../src/bracelets { Parcel }
 import ../../src/years { Memory }
-import ./charms { Chain, Charm, Link }
+import ./charms { Chain, Charm, Link, ParcelLink }
 import ./history { meanings_of }
 
-pub view WholeBracelet(charms: [Word], memories: [Memory]) {
+pub view WholeBracelet(charms: [Word], parcel: Parcel?, memories: [Memory]) {
   <div class="velvet dark">
     <h2>"The bracelet"</h2>
     <Chain aria-label="The bracelet">
@@ -14,6 +15,7 @@ pub view WholeBracelet(charms: [Word], memories: [Memory]) {
           <LatestMeanings word={word} memories={memories}/>
         </Link>
       }
+      <ParcelLink parcel={parcel}/>
     </Chain>
   </div>
 }
