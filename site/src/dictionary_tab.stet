@@ -5,6 +5,7 @@ import ../../share/limits { first_charm_count }
 import ../../share/words { Word }
 import ../../src/bracelets { Parcel }
 import ../../src/years { Memory }
+import ./anniversary { AnniversaryBadge }
 import ./charms { Tag, WrappedTag }
 import ./history { meanings_of, target_of, uses_of }
 
@@ -114,6 +115,7 @@ view Meanings(word: Str, memories: [Memory], on.open_year: Int) {
         <small class="muted">
           if others.is_empty() { " on its own" } else { " with {others.join(" and ")}" }
         </small>
+        if memory.is_anniversary { " " <AnniversaryBadge/> }
       </div>
     }
   </div>

@@ -3,9 +3,11 @@ import drafts
 import editing { Draft }
 import ../../src/stories
 import ../../src/years { Memory }
+import ./anniversary { AnniversaryBadge }
 import ./candidates { Card, Cards }
 import ./charms { Tags }
 import ./history { Medal, medal_for, target_of }
+import ./unwrapping { Unwrapping }
 
 pub view Recap(id: Text, memory: Memory) {
   live medal = medal_for(memory)
@@ -13,9 +15,11 @@ pub view Recap(id: Text, memory: Memory) {
   <div class="stack recap">
     <div class="row">
       <h2>"Year {memory.number} was “{target_of(memory)}”"</h2>
+      if memory.is_anniversary { <AnniversaryBadge/> }
       <MedalBadge medal={@medal}/>
       <span class="muted">{@medal.verdict}</span>
     </div>
+    if memory.is_anniversary { <Unwrapping key={memory.number} memory={memory}/> }
     <p>"{memory.giver} jingled " <Tags charms={memory.clue}/></p>
     <Cards>
       for place, thing in memory.candidates key place {

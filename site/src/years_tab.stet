@@ -2,16 +2,24 @@
 import fields
 import extra/data_table
 import ../../src/years { Memory }
+import ./anniversary { AnniversaryBadge }
 import ./charms { Tags }
 import ./history { accuracy, medal_for, target_of }
 import ./recap { MedalBadge }
 
 pub view Score(memories: [Memory]) {
-  live golden_years = memories.count(memory => medal_for(memory) is :golden)
+  live anniversaries = memories.filter(memory => memory.is_anniversary)
 
   <p class="score">
-    "{@golden_years} of {memories.size.with_noun("year", "years")} golden · {accuracy(memories)} guesses right"
+    "{golden_count(memories)} of {memories.size.with_noun("year", "years")} golden · {accuracy(memories)} guesses right"
+    if not @anniversaries.is_empty() {
+      " · {golden_count(@anniversaries)} of {@anniversaries.size.with_noun("anniversary", "anniversaries")} golden"
+    }
   </p>
+}
+
+fn golden_count(memories: [Memory]) -> Int {
+  memories.count(memory => medal_for(memory) is :golden)
 }
 
 // The table searches and sorts these texts, though some cells draw more.
@@ -57,6 +65,10 @@ pub view YearsTab(memories: [Memory], on.open_year: Int) {
         "number" => <button class="link" on.click={on.open_year(line.number)}>
           "Year {line.number}"
         </button>
+        "target" => <span>
+          {line.target}
+          if memory.is_anniversary { " " <AnniversaryBadge/> }
+        </span>
         "clue" => <Tags charms={memory.clue}/>
         "result" => <span>
           <MedalBadge medal={medal_for(memory)}/> <small class="muted">

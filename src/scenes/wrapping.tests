@@ -1,10 +1,10 @@
 import test_tabs { BrowserTab, css }
 import server/scenarios { TestClient, kill, start, wait }
-import ../anniversaries { friends_after }
+import ../anniversaries { friends_after, play_years }
 import ../guessing
 import ../main { play }
 import ../players { seat }
-import ../years { give }
+import ../years { give, other_than, this_year }
 
 with scenarios, test_tabs
 
@@ -75,5 +75,60 @@ test "the host is told why the pool has to wait, and can send the same things af
     wait(3s)
     tab.click("Add to the pool")
     expect tab.is_visible("Added 1 thing.")
+  })
+}
+
+test "the reveal unwraps the charm of a giver who has left, and it's then like any other" {
+  play(() => {
+    (id, ann, bo, cy) = friends_after(4)
+    (year_id, place) = give(bo, id, "feather", ["night", "hush"])
+    target = this_year(bo, id).candidates[place]
+    bo.send(Server.players.leave(id))
+    ann.send(Server.guessing.guess(id, year_id, place))
+    tab = ann.open_tab("/bracelets/{id}")
+    expect tab.count(css(".parcel")) == 1 and not tab.has_text(css(".score"), "anniversar")
+    for button in ["Close the guessing", "Reveal the target"] { tab.click(button) }
+    expect tab.is_visible("Bo's parcel held “feather”") and tab.count(css(".parcel")) == 0
+    expect tab.texts(css(".recap .badge")) == ["Anniversary", "Golden"]
+    expect tab.is_visible("5 of 5 years golden · 9 of 9 guesses right · 1 of 1 anniversary golden")
+
+    tab.click("Years")
+    expect tab.texts(css("td:has(.anniversary)")) == ["{target} Anniversary"]
+    tab.click("Dictionary")
+    expect tab.texts(css(".entry-meanings"))[2..] == [
+      "{target} with hush Anniversary",
+      "nothing yet",
+      "{target} with night Anniversary",
+      "nothing yet",
+      "nothing yet",
+      "nothing yet",
+    ]
+    expect tab.count(css(".entry-meanings .anniversary")) == 2
+    expect tab.texts(css("td.added .muted")).last() == "Year 5, by Bo"
+
+    cys = cy.open_tab("/bracelets/{id}")
+    cys.click("Begin year 6")
+    cys.type("1. Add this year's charm", "feathers")
+    expect cys.is_visible("“feathers” matches the charm “feather”.")
+    cys.type("1. Add this year's charm", "sky")
+    cys.click(css("form button", text: "feather"))
+    for button in ["Give the clue", "Jingle"] { cys.click(button) }
+    expect cys.texts(css(".clue .charm")) == ["feather"]
+  })
+}
+
+test "an anniversary that isn't golden counts in the score as any year does" {
+  play(() => {
+    (id, ann, bo, cy) = friends_after(2, interval: 3)
+    (year_id, target) = give(cy, id, "feather")
+    ann.send(Server.guessing.guess(id, year_id, target))
+    bo.send(Server.guessing.guess(id, year_id, other_than(target)))
+    play_years(id, [ann, bo, cy], ["four", "five", "six"])
+    tab = ann.open_tab("/bracelets/{id}")
+    expect tab.is_visible(
+      "5 of 6 years golden · 11 of 12 guesses right · 1 of 2 anniversaries golden"
+    )
+    tab.click("Unwrap it again")
+    expect tab.texts(css(".unwrapping .charm")) == ["six"]
   })
 }
