@@ -58,32 +58,36 @@ pub view ClueForm(game: Game, year: ThisYear, memories: [Memory]) {
     <h3>
       "2. Pick up to {max_clue_size} {if year.is_anniversary { "older charms" } else { "charms" }} to jingle"
     </h3>
-    <Chain aria-label="The bracelet">
-      for position, charm in game.charms key position {
-        <Link>
-          <CharmToggle word={charm} position={position} picked={edit @picked}/>
-          <LatestMeanings word={charm} memories={memories}/>
-        </Link>
-      }
-      <Link>
-        if year.is_anniversary {
-          <Wrapped word={@word}/>
-        } else if @word.is_empty() {
-          <span class="blank" aria-hidden="true"><Charm word="?"/></span>
-        } else {
-          <CharmToggle word={@word} position={game.charms.size} picked={edit @picked}/>
+
+    // The bar can't leave this box, so it stays clear of the field above.
+    <div class="stack">
+      <Chain aria-label="The bracelet">
+        for position, charm in game.charms key position {
+          <Link>
+            <CharmToggle word={charm} position={position} picked={edit @picked}/>
+            <LatestMeanings word={charm} memories={memories}/>
+          </Link>
         }
-        <small class="muted">"your new charm"</small>
-      </Link>
-    </Chain>
-    <div class="row summary" class.begun={not @picked.is_empty()}>
-      <p>
-        "Your clue: "
-        if @clue.is_empty() { <i class="muted">"nothing yet"</i> } else { <Tags charms={@clue}/> }
-      </p>
-      <button class="primary end" disabled={not @is_ready}>
-        <Icon name={icons.bell_ring}/>"Give the clue"
-      </button>
+        <Link>
+          if year.is_anniversary {
+            <Wrapped word={@word}/>
+          } else if @word.is_empty() {
+            <span class="blank" aria-hidden="true"><Charm word="?"/></span>
+          } else {
+            <CharmToggle word={@word} position={game.charms.size} picked={edit @picked}/>
+          }
+          <small class="muted">"your new charm"</small>
+        </Link>
+      </Chain>
+      <div class="row summary" class.begun={not @picked.is_empty()}>
+        <p>
+          "Your clue: "
+          if @clue.is_empty() { <i class="muted">"nothing yet"</i> } else { <Tags charms={@clue}/> }
+        </p>
+        <button class="primary end" disabled={not @is_ready}>
+          <Icon name={icons.bell_ring}/>"Give the clue"
+        </button>
+      </div>
     </div>
   </form>
 }

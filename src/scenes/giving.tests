@@ -69,3 +69,20 @@ test "a giver passes the turn to the next player" {
     expect tab.is_visible("Year 1: Bo is choosing a charm") and tab.count(css(".target")) == 0
   })
 }
+
+test "on a phone, the clue's bar never covers the new charm's field, and follows the bracelet" {
+  set_time_limit(2m)
+  play(() => {
+    (id, ann, _, _) = three_friends()
+    tab = ann.open_tab("/bracelets/{id}")
+    tab.click("Begin year 1")
+    tab.click("warm")
+    tab.scroll_by(css("h1"), 0.0, -2000.0)
+    for height in 600..1100 by 20 {
+      tab.resize(390, height)
+      (bar, field) = (tab.bounding_box(css(".summary")), tab.bounding_box(css("#new-charm")))
+      expect not bar.overlaps(field)
+      if field.y < F64(height - 300) { expect bar.y + bar.height <= F64(height) }
+    }
+  })
+}
