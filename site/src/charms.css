@@ -8,7 +8,9 @@
   gap: 0.55rem;
   margin: 0;
   padding: 0.5rem 0.25rem 0;
-  background: url(/chain.svg) top / 24px 14px round no-repeat;
+
+  /* Tiled from its edge, the chain always ends between two links, and so meets the next. */
+  background: url(/chain.svg) left top / 24px 14px round no-repeat;
   text-align: center;
 }
 
