@@ -21,6 +21,7 @@ pub data ThisYear {
   is_giver: Bool,
   candidates: Candidates,
   clue: List<Word>,
+  new_charm: Word?,  // This is none before the clue, and while it's wrapped.
   guessers: List<Guesser>,
   target: Place?,  // This is none for all but the giver.
   own_guess: Place?,
@@ -57,6 +58,7 @@ export query current(user: User, db: State, now: Now, id: Text) -> ThisYear? {
     is_giver: open.giver == user.id,
     candidates: open.candidates,
     clue: open.clue,
+    new_charm: if open.has_clue() and not open.is_anniversary { bracelet.charms.last() } else { none },
     guessers: guessers.map(player => Guesser {
       id: player,
       name: name_of(db, player),

@@ -59,6 +59,8 @@
 .enamel-5 { --enamel: #f7bf98 }
 .enamel-6 { --enamel: #cbe09e }
 
+.new-charm { background: var(--gold); color: #2b1025; font-weight: 600 }
+
 .parcel { border-width: 0.08em; border-radius: 0.3em; background: var(--wrapping) }
 
 .parcel::after {

@@ -5,7 +5,7 @@ import ../../share/words { Word }
 import ../../src/guessing
 import ../../src/years { Memory, Place, ThisYear }
 import ./candidates { Cards, ChoiceCard, DealtCards, EarlierYears }
-import ./charms { Chain, Charm, Link }
+import ./charms { Chain, Charm, Link, NewBadge, Tag }
 import ./chimes
 import ./history { meanings_of }
 
@@ -20,7 +20,7 @@ pub view GuessPanel(id: Text, year: ThisYear, memories: [Memory]) {
     }
   </hgroup>
   <div class="columns" style.column-gap="1.5rem">
-    <Clue clue={year.clue} memories={memories}/>
+    <Clue clue={year.clue} new_charm={year.new_charm} memories={memories}/>
     if year.is_giver {
       <DealtCards year={year} memories={memories}/>
     } else {
@@ -30,7 +30,7 @@ pub view GuessPanel(id: Text, year: ThisYear, memories: [Memory]) {
   <Progress id={id} year={year}/>
 }
 
-view Clue(clue: [Word], memories: [Memory]) {
+view Clue(clue: [Word], new_charm: Word?, memories: [Memory]) {
   var shakes = 0
 
   fn shake() {
@@ -45,6 +45,7 @@ view Clue(clue: [Word], memories: [Memory]) {
         meanings = meanings_of(word, memories)
         <Link>
           <Charm word={word} is_jingling={true}/>
+          if word == new_charm { <NewBadge/> }
           <small class="meanings">
             if meanings.is_empty() {
               <i class="muted">"its first jingle"</i>
@@ -55,6 +56,9 @@ view Clue(clue: [Word], memories: [Memory]) {
         </Link>
       }
     </Chain>
+    if new_charm is some(word) and not clue.has(word) {
+      <p class="muted left-out">"New this year, but not in the clue: " <Tag word={word}/></p>
+    }
     <button class="ghost small" on.click={shake()}>
       <Icon name={icons.volume_2}/>"Hear it jingle"
     </button>

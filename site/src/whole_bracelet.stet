@@ -2,16 +2,17 @@
 import ../../share/words { Word }
 import ../../src/bracelets { Parcel }
 import ../../src/years { Memory }
-import ./charms { Chain, Charm, Link, ParcelLink }
+import ./charms { Chain, Charm, Link, NewBadge, ParcelLink }
 import ./history { meanings_of }
 
-pub view WholeBracelet(charms: [Word], parcel: Parcel?, memories: [Memory]) {
+pub view WholeBracelet(charms: [Word], new_charm: Word?, parcel: Parcel?, memories: [Memory]) {
   <div class="velvet dark">
     <h2>"The bracelet"</h2>
     <Chain aria-label="The bracelet">
       for word in charms {
         <Link>
           <Charm word={word}/>
+          if word == new_charm { <NewBadge/> }
           <LatestMeanings word={word} memories={memories}/>
         </Link>
       }

@@ -1,5 +1,6 @@
 import test_tabs { css }
 import server/scenarios { becomes_true, wait }
+import ../giving
 import ../guessing
 import ../main { play }
 import ../players { three_friends }
@@ -72,6 +73,24 @@ test "the reveal shows the target, who guessed what, and the giver's story" {
     wait(3s)
     anns.click("Save the story")
     expect becomes_true(5s, () => cys.is_visible("“Sea air.” — Ann"))
+  })
+}
+
+test "guessers are shown which charm is new, whether or not it's in the clue" {
+  play(() => {
+    (id, ann, bo, cy) = three_friends()
+    is_jingled = each(true, false)
+    (year_id, _) = give(ann, id, "salt", if is_jingled { ["salt", "warm"] } else { ["warm"] })
+    tab = bo.open_tab("/bracelets/{id}")
+    marked = css(".chain-link:has(.new-charm) .charm")
+    expect tab.texts(marked).join(" ") == if is_jingled { "salt salt" } else { "salt" }
+    expect tab.is_visible("New this year, but not in the clue: salt") == not is_jingled
+
+    // It's no longer new once the next year has begun.
+    for player in [copy bo, copy cy] { player.send(Server.guessing.guess(id, year_id, 0)) }
+    expect cy.open_tab("/bracelets/{id}").count(marked) == 0
+    ann.send(Server.giving.begin(id))
+    expect cy.open_tab("/bracelets/{id}").count(marked) == 0
   })
 }
 
