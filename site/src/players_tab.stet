@@ -22,18 +22,29 @@ pub view PlayersTab(game: Game) {
       if game.invitation_code is some(code) {
         <p class="muted">"Anyone who has this link can join, until you replace it."</p>
         <InvitationLink code={code}/>
-        <div class="row">
+        <div>
           <button on.click={await Server.players.replace_link(game.id)}>"Replace the link"</button>
-          <button class="ghost danger end" on.click={delete(game.id, game.title)}>
-            "Delete this bracelet"
-          </button>
         </div>
       } else {
         <p class="muted">"The host has a link that you can pass on."</p>
-        <div><button on.click={leave(game.id, game.title)}>"Leave this bracelet"</button></div>
       }
     </div>
   </div>
+  <section class="row parting">
+    if game.is_host {
+      <hgroup>
+        <h2>"End the game"</h2>
+        <p>"Deleting the bracelet takes its charms and its years away from everyone."</p>
+      </hgroup>
+      <button class="danger end" on.click={delete(game.id, game.title)}>"Delete this bracelet"</button>
+    } else {
+      <hgroup>
+        <h2>"Leave the game"</h2>
+        <p>"The others play on, and your charms stay on the bracelet."</p>
+      </hgroup>
+      <button class="end" on.click={leave(game.id, game.title)}>"Leave this bracelet"</button>
+    }
+  </section>
 }
 
 view PlayerRow(game: Game, player: Player) {

@@ -54,6 +54,7 @@ test "the host removes one player, hands over to another, and leaves" {
     expect anns.address() == "/" and not anns.is_visible("Cousins")
 
     bos = bo.open_tab(address)
+    expect bos.texts(css(".parting :is(h2, button)")) == ["End the game", "Delete this bracelet"]
     bos.click("Delete this bracelet")
     bos.click("Delete")
     expect bos.address() == "/" and not bos.is_visible("Cousins")
