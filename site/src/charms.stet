@@ -23,7 +23,7 @@ pub view Charm(word: Str, is_jingling: Bool = false) {
   </span>
 }
 
-pub view NewBadge() { <span class="badge new-charm">"new this year"</span> }
+pub view NewBadge() { <span class="badge new-charm">"new"</span> }
 
 // A wrapped charm. Only its giver has a `word`, which is on its label.
 pub view Wrapped(word: Str = "") {

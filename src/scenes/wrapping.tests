@@ -34,7 +34,7 @@ fn expect_parcel(player: TestClient, id: Str, word: Str) -> BrowserTab {
   tab.click("Cousins")
   expect tab.texts(css("[aria-label='The bracelet'] .charm")) == seven_charms + [word]
   expect tab.count(css(".chain-link:last-child .parcel")) == 1 and tab.is_visible("wrapped")
-  expect not tab.is_visible("new this year")
+  expect not tab.is_visible("new")
   tab.click("Dictionary")
   tag: Text = if word.is_empty() { "wrapped" } else { "{word} (wrapped)" }
   expect tab.texts(css("td .tag")) == seven_charms + [tag]
