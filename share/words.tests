@@ -118,6 +118,12 @@ test "whatever its last two letters, a word matches its plural, and not a double
   }
 }
 
+test "the limits that README.md gives are so" {
+  (thing, word) =
+    each(("Wolf", "wolves"), ("東京タワー", "東京"), ("Owl", "0wl"), ("Owl", "\u{41e}wl"))
+  expect is_word(word) and not mentions(thing, word)
+}
+
 test "words that only look alike don't match" {
   (word, other) = each(
     ("his", "hi"),

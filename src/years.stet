@@ -58,7 +58,11 @@ export query current(user: User, db: State, now: Now, id: Text) -> ThisYear? {
     is_giver: open.giver == user.id,
     candidates: open.candidates,
     clue: open.clue,
-    new_charm: if open.has_clue() and not open.is_anniversary { bracelet.charms.last() } else { none },
+    new_charm: if open.has_clue() and not open.is_anniversary {
+      bracelet.charms.last()
+    } else {
+      none
+    },
     guessers: guessers.map(player => Guesser {
       id: player,
       name: name_of(db, player),

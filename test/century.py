@@ -1,6 +1,7 @@
 #!/usr/bin/env python3
 """Plays the largest game through the built server, which starts with no data:
-12 players, 100 years, and then a full pool of things that each have as many words as will fit."""
+12 players, 100 years, and then a full pool of things that each have as many words as will fit.
+It then plays another with that pool from the start, and an anniversary every three years."""
 import json, os, re, subprocess, time, urllib.request, uuid
 
 URL = os.environ["URL"]
@@ -58,28 +59,35 @@ def play_year(players, id, number):
     giver.call("giving/begin", id=id)
     year = giver.call("years/current", id=id)
     charm = f"été{number:017}"
-    giver.call("giving/give_clue", id=id, year_id=year["id"], new_charm=charm, clue=[charm, "warm", "tall"])
+    clue = ["night" if year["is_anniversary"] else charm, "warm", "tall"]
+    giver.call("giving/give_clue", id=id, year_id=year["id"], new_charm=charm, clue=clue)
     for player in players:
         if player is not giver:
             player.call("guessing/guess", id=id, year_id=year["id"], place=year["target"])
 
 
-def play_century():
-    players = [Player(f"player{n}") for n in range(12)]
+def play_century(players, first_pool_size, interval):
     host = players[0]
     things = [f"{n:03}" + " é-ü" * 9 for n in range(300)]
-    id = host.call("bracelets/start", title="Century", charms=["warm", "tall", "night"], things="\n".join(things[:6]))
+    id = host.call(
+        "bracelets/start",
+        title="Century",
+        charms=["warm", "tall", "night"],
+        things="\n".join(things[:first_pool_size]),
+        anniversary_interval=interval,
+    )
     code = host.call("bracelets/one", id=id)["invitation_code"]
     for player in players:
         player.call("players/join", code=code)
     for number in range(100):
         play_year(players, id, number)
 
-    assert host.call("pools/add", id=id, things="\n".join(things)) == 294
-    [summary] = host.call("bracelets/mine")
+    assert host.call("pools/add", id=id, things="\n".join(things)) == 300 - first_pool_size
+    [summary] = [it for it in host.call("bracelets/mine") if it["id"] == id]
     assert summary["status"] == "full" and len(summary["charms"]) == 103
     years = host.call("years/past", id=id)
     assert sum(guess["place"] == year["target"] for year in years for guess in year["guesses"]) == 1100
+    return [year["number"] for year in years if year["is_anniversary"]]
 
 
 with open("server.log", "w") as log:
@@ -87,7 +95,9 @@ with open("server.log", "w") as log:
     server = subprocess.Popen([os.environ["PROGRAM"]], env=settings, stdout=log, stderr=log)
 try:
     wait_for(is_serving)
-    play_century()
+    friends = [Player(f"player{n}") for n in range(12)]
+    assert play_century(friends, first_pool_size=6, interval=None) == []
+    assert play_century(friends, first_pool_size=300, interval=3) == list(range(3, 100, 3))
 finally:
     server.terminate()
     server.wait()

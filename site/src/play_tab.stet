@@ -32,7 +32,12 @@ pub view PlayTab(game: Game, this_year: ThisYear?, memories: [Memory], opened_ye
     if this_year is some(year) and year.is_giver and year.clue.is_empty() {
       <ClueForm key={year.id} game={game} year={year} memories={memories}/>
     } else {
-      <WholeBracelet charms={game.charms} new_charm={this_year?.new_charm} parcel={game.parcel} memories={memories}/>
+      <WholeBracelet
+        charms={game.charms}
+        new_charm={this_year?.new_charm}
+        parcel={game.parcel}
+        memories={memories}
+      />
     }
 
     // Between years this is the news, so it's shown first. Only its style changes when the next

@@ -36,7 +36,9 @@ pub view PlayersTab(game: Game) {
         <h2>"End the game"</h2>
         <p>"Deleting the bracelet takes its charms and its years away from everyone."</p>
       </hgroup>
-      <button class="danger end" on.click={delete(game.id, game.title)}>"Delete this bracelet"</button>
+      <button class="danger end" on.click={delete(game.id, game.title)}>
+        "Delete this bracelet"
+      </button>
     } else {
       <hgroup>
         <h2>"Leave the game"</h2>

@@ -91,3 +91,20 @@ test "once all of a pool of six have been targets, an anniversary's every card g
     expect tab.texts(css(".earlier-years")) == expected
   })
 }
+
+// A bracelet from before there were anniversaries is read as one whose host has chosen none.
+test "a year that began with no anniversaries stays ordinary when the host chooses some" {
+  play(() => {
+    (id, ann, bo, cy) = friends_after(4, interval: none)
+    bo.send(Server.giving.begin(id))
+    ann.open_tab("/bracelets/{id}?show=years").type("Anniversaries", "Every 5 years")
+    tabs = [ann, bo, cy].map(player => player.open_tab("/bracelets/{id}"))
+    tabs[1].type("1. Add this year's charm", "feather")
+    for target in ["feather", "Give the clue", "Jingle"] { tabs[1].click(target) }
+    scenarios.wait(3s)
+    for tab in tabs {
+      expect tab.is_visible("Next anniversary: year 10") and not tab.is_visible("Anniversary")
+      expect tab.texts(css(".clue .chain-link")) == ["feather new its first jingle"]
+    }
+  })
+}
