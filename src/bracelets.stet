@@ -9,6 +9,7 @@ import ./game/anniversary { Interval }
 import ./game/bracelet { Bracelet }
 import ./secrets
 import ./state { State }
+import ./valid_state { is_valid }
 
 pub type Title = bracelet.Title
 
@@ -24,6 +25,14 @@ pub type Status =
 
 // A wrapped charm, which comes after the others. Only its giver is sent its word.
 pub data Parcel { word: Word? }
+
+// Every player is sent a parcel just while a charm is wrapped, and its giver's has the word.
+spec fn shows_parcel(db: State, user: User, id: Str, shown: Parcel?) -> Bool {
+  giver = db.bracelets.row(id)?.wrapped_by() else return shown is none
+  parcel = shown else return false
+  if giver != user.id { return parcel.word is none }
+  parcel.word is some(word) and secrets.holds(db.wrapped_charms.row(id), word)
+}
 
 fn parcel_for(user: User, db: State, id: Str) -> Parcel? {
   wrapped = try db.wrapped_charms.get(id)
@@ -45,6 +54,10 @@ export query mine(user: User, db: State) -> List<Summary> {
       and saved.players.has(user.id)
       and summary.title == saved.title
       and summary.charms == saved.charms
+  }
+
+  claim if succeeds and is_valid(db) {
+    every summary in result { shows_parcel(db, user, summary.id, summary.parcel) }
   }
 
   access.own_bracelets(db, user).map(((id, saved)) => Summary {
@@ -86,6 +99,7 @@ pub data Game {
 export query one(user: User, db: State, id: Text) -> Game {
   claim succeeds == access.is_seated(db, user, id)
   claim if succeeds and result.invitation_code is not none { db.bracelets.row(id)?.host == user.id }
+  claim if succeeds and is_valid(db) { shows_parcel(db, user, id, result.parcel) }
 
   saved = access.played(db, user, id)
   Game {

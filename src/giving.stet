@@ -1,10 +1,12 @@
 // The first half of a year: beginning it, and giving its clue.
 import calls
+import unicode
 import server/backend { After, Tx, User }
 import server/private_rows { Private }
 import ../share/limits { candidate_count }
 import ../share/words { Word }
 import ./access
+import ./game/bracelet { Bracelet }
 import ./game/year { Place, Year }
 import ./secrets
 import ./state { State }
@@ -59,6 +61,21 @@ export mutation give_clue(
   new_charm: Text,
   clue: List<Word>,
 ) {
+  // What was typed is wrapped, and leaves no trace on the bracelet, which everyone sees.
+  claim if succeeds
+      and (old db).bracelets.row(id) is some(was)
+      and was.this_year is some(open)
+      and open.is_anniversary {
+    (any word: Word {
+      word == unicode.trim(new_charm) and secrets.holds(db.wrapped_charms.row(id), word)
+    })
+      and db.bracelets.row(id) is some(saved)
+      and identical(saved, Bracelet {
+        ..was,
+        this_year: Year { ..open, clue, waiting_since: tx.now },
+      })
+  }
+
   var bracelet = access.played(db, user, id)
   access.check_giver(user, bracelet, year_id)
   if year.give_clue(edit bracelet, new_charm, clue, tx.now) is some(wrapped) {

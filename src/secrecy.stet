@@ -1,11 +1,13 @@
 // Proofs that no query about the game gives away a secret. Nothing calls these. Each runs the
-// queries, changes a secret that's someone else's, and runs them again.
-import server/backend { Now, User }
+// queries or a move, changes a secret that's someone else's, and runs them again.
+import server/backend { Now, Tx, User }
 import server/private_rows { Private }
+import ../share/words { Word }
 import ./bracelets
 import ./game/year { Place }
 import ./players
 import ./state { State }
+import ./strangers { Call }
 import ./years
 
 pub fn keeps_target(
@@ -40,6 +42,58 @@ pub fn keeps_guess(
   before = copy db
   db.guesses.put(key, Private(guess.owner, other))
   look_alike(before, db, user, now, asked)
+}
+
+pub fn keeps_wrapped_charm(
+  edit db: State,
+  user: User,
+  now: Now,
+  asked: Text,
+  id: Text,
+  other: Word,
+) -> ProofOnly<Bool> fails nothing {
+  claim result
+
+  wrapped = db.wrapped_charms.get(id) else return proof_only(true)
+  if wrapped.owner == user.id { return proof_only(true) }
+  before = copy db
+  db.wrapped_charms.put(id, Private(wrapped.owner, other))
+  look_alike(before, db, user, now, asked)
+}
+
+// Whether a move is refused, and in which words, doesn't depend on a wrapped charm either.
+pub fn refusals_keep_wrapped_charm(
+  edit db: State,
+  edit tx: Tx,
+  user: User,
+  now: Now,
+  id: Text,
+  call: Call,
+  other: Word,
+) -> ProofOnly<Bool> fails nothing {
+  claim result
+
+  wrapped = db.wrapped_charms.get(id) else return proof_only(true)
+  var before = copy db
+  db.wrapped_charms.put(id, Private(wrapped.owner, other))
+
+  // allow(lost-edit): only the reply matters
+  with_first = reply(() => strangers.send(edit before, edit tx, user, now, id, call))
+  with_other = reply(() => strangers.send(edit db, edit tx, user, now, id, call))
+
+  // The proof only finds its way a few moves at a time.
+  prove if call is :one | :current | :past { identical(with_first, with_other) }
+  prove if call is :delete | :choose(_) | :make_host(_) | :replace_link {
+    identical(with_first, with_other)
+  }
+
+  prove if call is :give_clue(_, _, _) { identical(with_first, with_other) }
+  prove if call is :guess(_, _) | :close(_) { identical(with_first, with_other) }
+  prove if call is :leave | :remove_player(_) { identical(with_first, with_other) }
+  prove if call is :add_things(_) { identical(with_first, with_other) }
+  prove if call is :remove_thing(_) { identical(with_first, with_other) }
+  prove if call is :tell(_, _) { identical(with_first, with_other) }
+  proof_only(identical(with_first, with_other))
 }
 
 // Add any new query about the game here.

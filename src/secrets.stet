@@ -5,6 +5,7 @@ import server/private_rows { Private }
 import ./game/bracelet { Bracelet }
 import ./game/year { Guess, Place }
 import ./state { State }
+import ./valid_state { is_valid }
 
 // Returns none if the secret is someone else's.
 pub fn own<T: Copy>(user: User, stored: Private<T>?) -> T? {
@@ -34,6 +35,9 @@ pub spec fn reveals_guesses(before: State, after: State, id: Str, players: [Text
 // Closes the year, and moves its secrets onto the bracelet, where every player sees them.
 pub fn reveal_year(edit db: State, id: Str, take bracelet: Bracelet) {
   claim reveals_guesses(old db, db, id, bracelet.players)
+  claim if is_valid(old db) and identical((old db).bracelets.row(id), some(bracelet)) {
+    is_valid(db)
+  }
 
   var guesses = List<Guess>()
   for done, player in bracelet.players {

@@ -55,7 +55,7 @@ pub fn id_tells_nothing(
   proof_only(actual is :refused(_) and identical(actual, expected))
 }
 
-fn send(edit db: State, edit tx: Tx, user: User, now: Now, id: Text, call: Call) {
+pub fn send(edit db: State, edit tx: Tx, user: User, now: Now, id: Text, call: Call) {
   match call {
     :one => _ = bracelets.one(user, db, id)
     :current => _ = years.current(user, db, now, id)

@@ -11,6 +11,19 @@ pub fn is_due(bracelet: Bracelet) -> Bool {
 
 // The first anniversary among the years that haven't begun, unless the bracelet is full by then.
 pub fn next_due(bracelet: Bracelet) -> Int? {
+  spec open_years = if bracelet.this_year is none { 0 } else { 1 }
+  spec first = bracelet.past_years.size + open_years + 1
+  claim if result is some(due) {
+    bracelet.anniversary_interval is some(years)
+      and due % years == 0
+      and first <= due < first + years
+      and due <= 100
+  }
+
+  claim if result is none and bracelet.anniversary_interval is some(years) {
+    every number in first..=100 { number % years != 0 }
+  }
+
   interval = try bracelet.anniversary_interval
   begun = bracelet.past_years.size + if bracelet.this_year is none { 0 } else { 1 }
   due = (begun / interval + 1) * interval
