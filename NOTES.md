@@ -1,10 +1,10 @@
 # Notes
 
 ## Open questions
-The ticket on anniversaries leaves these open. Each has the answer that the app gives today.
+The ticket on corrections only has cases between years. During one, older rules that always hold refuse some corrections. Each question has the answer that the app gives today.
 
-- **Is a year still an anniversary if its giver leaves before the clue?** It has to be begun again, so it goes by the host's choice at that time. The alternative is to remember what it was first begun as.
-- **Do an ordinary year's cards say when they were targets?** No, only an anniversary's do, while it's open.
+- **Can one of the open year's candidates be corrected?** Not until the year is over, since a year keeps the candidates that it was dealt, and they stay in the pool. The alternative is to change a card while people are guessing.
+- **Can anything be corrected while a charm is wrapped?** No, since the new name might match the charm, and a refusal for that would give it away. The alternative is to allow a change of capitals alone, which can't make a new match.
 
 ## Rules that always hold
 ### Who may see and do what
@@ -12,7 +12,7 @@ The ticket on anniversaries leaves these open. Each has the answer that the app 
 - Anyone who is signed in can start a bracelet, and is then its host.
 - Whoever has a bracelet's invitation link can see its name, its host and how many play, and can join it. There's no other way to a seat.
 - Only its players see anything else of a bracelet, or change it. The site's staff and admins look after accounts, and are no exception.
-- Only the host changes the pool, chooses how often anniversaries come, sees or replaces the link, removes a player, names a new host or deletes the bracelet.
+- Only the host changes the pool or corrects a thing in it, chooses how often anniversaries come, sees or replaces the link, removes a player, names a new host or deletes the bracelet.
 - Only the year's giver adds its charm, gives its clue and tells the story behind it.
 - Everyone else guesses, each for themselves. The giver never does.
 - The giver and the host may hurry a year, by passing the turn on or closing the guessing. So may any player, once the year has waited a day for its clue or its guesses.
@@ -26,7 +26,7 @@ The ticket on anniversaries leaves these open. Each has the answer that the app 
 - A bracelet starts with three charms, and gains exactly one with each year's clue. An anniversary's is wrapped until guessing closes.
 - A charm is never changed or taken off.
 - A new charm never matches another charm, or any word in the pool.
-- Nothing joins the pool if a word in it matches a charm.
+- Nothing joins the pool if a word in it matches a charm, and nor does a corrected name.
 - A clue is one to three different charms, all of them on the bracelet. Once given, it stays as it is.
 - A year has six different candidates, which stay in the pool until it's over.
 - A turn that's passed on goes to someone else.
@@ -35,11 +35,15 @@ The ticket on anniversaries leaves these open. Each has the answer that the app 
 - An open guess is only taken away with its player or its bracelet.
 - A finished year never changes, apart from its story.
 
+### Corrections
+- A correction changes one thing's name, and leaves the pool's size and its other things as they were. One that's refused changes nothing.
+- A corrected thing loses none of its years as a target.
+
 ### Anniversaries
 - They come every 3 to 10 years, or not at all.
 - A year is an anniversary if its number is a multiple of the host's choice at the time it's begun. It stays what it was begun as, even if its turn is passed or the choice changes.
 - An anniversary's clue uses only charms that were on the bracelet before that year.
-- Nothing joins the pool while a charm is wrapped, and the refusal is the same whatever was typed.
+- Nothing joins the pool or is corrected while a charm is wrapped, and the refusal is the same whatever was typed.
 - The reveal unwraps the charm, however guessing closes, and even if its giver has left.
 - The charm that's unwrapped is the one that was wrapped, and it matches no other charm and no word in the pool.
 
@@ -48,13 +52,16 @@ The ticket on anniversaries leaves these open. Each has the answer that the app 
 - Two words match when they differ only in capitals, accents or a regular English plural, so "Cafés" matches "cafe", and "news" matches "new". A single letter has no plural, and nor do two that end in a vowel, so "his" isn't "hi". The marks that a script spells with, such as Hindi's vowels, aren't accents.
 - A thing's words are each of them, and also the whole thing run together. "Ice cream" rules out "ice", "cream" and "icecream", but "Vanilla ice cream" doesn't rule out "icecream".
 - A pool has 6 to 300 things, of up to 40 characters each, and up to 120 once ligatures such as "ﷺ" are spelled out. One that the pool already has is skipped, whatever its capitals, and with a hyphen for a space. An accent, a sign or a plural makes a different thing. If any line is refused, none is added.
+- The host corrects a thing where it's listed, starting from its present name. The new name is one line, with the same limits and trimming as any thing. A change of capitals alone counts, and saving the same name changes nothing.
+- A correction is refused if it's blank, if it repeats another thing, if the thing is no longer there under the name that the host saw, or if it's one of the open year's candidates. The host is told why and keeps what they typed, even if the thing has gone meanwhile.
 - A bracelet has up to 12 players, and takes two to begin a year. A person plays up to 50 bracelets. An account's calls are limited only by Stet's defaults.
 - A game only ends when the bracelet is full, after 100 years.
 - Any player may begin the next year. The host gives first, and a newcomer joins the end of the line. So someone gives two years running if everyone ahead of them leaves.
 - The start screen offers an anniversary every 5 years. A bracelet from before there were anniversaries has none until its host chooses. Every player sees when the next one is due, which is never the year that's open, nor one after the 100th.
 - The candidates are drawn from the things that have been the target least often. The target is any of the six, with equal chance.
-- An anniversary first draws three candidates at random from the pool's things that have been a target, or all of those if there are fewer. The others are drawn as usual from the rest of the pool, and the six are shuffled. Each card that has been a target says in which years.
+- An anniversary first draws three candidates at random from the pool's things that have been a target, or all of those if there are fewer. The others are drawn as usual from the rest of the pool, and the six are shuffled. While it's open, each card that has been a target says in which years. An ordinary year's cards don't.
 - A thing has been a target only under its exact name, so one that's removed and added again with other capitals starts afresh.
+- A corrected thing takes its years to its new name, both for the deal and on an anniversary's card. It also takes up those of a removed thing that had exactly that name. Its old name, added again, starts afresh. Finished years and the dictionary keep the spelling that was played.
 - An ordinary year's clue may use its new charm, and doesn't have to. Once the clue is given, everyone is shown which charm is new.
 - A wrapped charm counts in the number of charms. Its giver sees its word, marked as wrapped, and everyone else sees the same little parcel. Things can still be removed from the pool.
 - During their year, a giver can still edit an earlier story of theirs, and a host who gives can add to the pool unless a charm is wrapped.
@@ -62,7 +69,7 @@ The ticket on anniversaries leaves these open. Each has the answer that the app 
 - A guess can be changed until guessing closes. Everyone sees who has guessed.
 - Guessing closes when everyone but the giver has guessed, or sooner if someone who may hurry the year closes it. It can't close before somebody has guessed.
 - Someone who joins during a year may guess in it. Someone who leaves takes their open guess along, but their charms and past guesses stay.
-- If the giver leaves before the clue, the year has to be begun again.
+- If the giver leaves before the clue, the year has to be begun again. Whether it's an anniversary then goes by the host's choice at that time.
 - Removing a player replaces the invitation link. The host can only leave after naming another.
 - A year is golden if every guess was right, silver if some were, and tarnished if none was. The score is the group's, and nobody has their own.
 - Anniversaries count in the score as any year does, and once one is over, the score also says how many were golden. The reveal, the years and the dictionary's meanings mark them.
