@@ -33,7 +33,7 @@ pub view PlayersTab(game: Game) {
   <section class="row parting">
     if game.is_host {
       <hgroup>
-        <h2>"End the game"</h2>
+        <h2>"Delete the bracelet"</h2>
         <p>"Deleting the bracelet takes its charms and its years away from everyone."</p>
       </hgroup>
       <button class="danger end" on.click={delete(game.id, game.title)}>

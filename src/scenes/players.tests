@@ -54,7 +54,8 @@ test "the host removes one player, hands over to another, and leaves" {
     expect anns.address() == "/" and not anns.is_visible("Cousins")
 
     bos = bo.open_tab(address)
-    expect bos.texts(css(".parting :is(h2, button)")) == ["End the game", "Delete this bracelet"]
+    expect bos.texts(css(".parting :is(h2, button)"))
+      == ["Delete the bracelet", "Delete this bracelet"]
     bos.click("Delete this bracelet")
     bos.click("Delete")
     expect bos.address() == "/" and not bos.is_visible("Cousins")
