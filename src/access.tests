@@ -82,6 +82,7 @@ fn set_up_users(name: Str) -> Customer {
 fn try_each_move(id: Str, name: Str, host: TestClient, friend: TestClient) {
   _ = host.send(Server.pools.add(id, "Nest of the {name}\nKite"))
   host.send(Server.pools.remove(id, "Kite"))
+  host.send(Server.pools.correct(id, "Nest of the {name}", "Home of the {name}"))
   host.send(Server.anniversaries.choose(id, 3))
   host.send(Server.players.make_host(id, player_id(host, id)))
   (year_id, _) = give(host, id, "soft", ["warm", "tall"])

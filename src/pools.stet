@@ -17,3 +17,10 @@ export mutation remove(user: User, edit db: State, id: Text, thing: Text) {
   pool.remove(edit bracelet, thing)
   db.bracelets.put(id, bracelet)
 }
+
+// `thing` is the name that the host saw, and `name` is what they typed in its place.
+export mutation correct(user: User, edit db: State, id: Text, thing: Text, name: Text) {
+  var bracelet = access.hosted(db, user, id)
+  pool.correct(edit bracelet, thing, name)
+  db.bracelets.put(id, bracelet)
+}

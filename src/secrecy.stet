@@ -92,6 +92,7 @@ pub fn refusals_keep_wrapped_charm(
   prove if call is :leave | :remove_player(_) { identical(with_first, with_other) }
   prove if call is :add_things(_) { identical(with_first, with_other) }
   prove if call is :remove_thing(_) { identical(with_first, with_other) }
+  prove if call is :correct_thing(_, _) { identical(with_first, with_other) }
   prove if call is :tell(_, _) { identical(with_first, with_other) }
   proof_only(identical(with_first, with_other))
 }

@@ -44,7 +44,10 @@ test "only the giver can tell which candidate is the target" {
       year_id = this_year(bo, id).id
       ann.send(Server.giving.give_clue(id, year_id, "soft", ["soft"]))
       for place in 0..6 { cy.send(Server.guessing.guess(id, year_id, place)) }
-      for thing in this_year(bo, id).candidates { _ = bo.post_call(Server.pools.remove(id, thing)) }
+      for thing in this_year(bo, id).candidates {
+        _ = bo.post_call(Server.pools.remove(id, thing))
+        _ = bo.post_call(Server.pools.correct(id, thing, "Kite"))
+      }
     },
     except: ["POST /_calls/guessing/close"],
   )
@@ -86,7 +89,10 @@ test "only its giver can tell anything of a wrapped charm's word" {
         () => cy.post_call(Server.giving.give_clue(id, year_id, "x", ["night"])),
       )
 
+      dealt = this_year(ann, id).candidates
+      spare = ann.send(Server.bracelets.one(id)).pool.filter(thing => not dealt.has(thing))
       for word in ["feather", "x"] {
+        _ = ann.post_call(Server.pools.correct(id, spare[0], word))
         _ = ann.post_call(Server.pools.add(id, word))
         _ = ann.post_call(Server.pools.remove(id, word))
         _ = bo.post_call(Server.giving.give_clue(id, year_id, word, ["night"]))

@@ -30,6 +30,7 @@ pub type Call =
   | replace_link
   | add_things(Text)
   | remove_thing(Text)
+  | correct_thing(Text, Text)
   | tell(Int, Edit<Story>)
 
 // They get the same refusal as from a server that has no bracelets at all.
@@ -72,6 +73,7 @@ pub fn send(edit db: State, edit tx: Tx, user: User, now: Now, id: Text, call: C
     :replace_link => players.replace_link(user, edit db, edit tx, id)
     :add_things(things) => _ = pools.add(user, edit db, id, things)
     :remove_thing(thing) => pools.remove(user, edit db, id, thing)
+    :correct_thing(thing, name) => pools.correct(user, edit db, id, thing, name)
     :tell(number, story) => _ = stories.tell(user, edit db, id, number, story)
   }
 }

@@ -30,7 +30,7 @@ pub fn add(edit bracelet: Bracelet, lines: Str) -> Int {
   size_before = bracelet.pool.size
   var known = Set.of(bracelet.pool.map(thing => repeat_key(thing)))
   for line in lines.lines() {
-    thing = read_thing(line) else continue
+    thing = read_thing(line, "things") else continue
     if known.add(repeat_key(thing)) { add_thing(edit bracelet.pool, thing, spelled) }
   }
 
@@ -39,17 +39,43 @@ pub fn add(edit bracelet: Bracelet, lines: Str) -> Int {
 
 pub fn remove(edit bracelet: Bracelet, thing: Str) {
   position = bracelet.pool.find_where(other => other == thing) else return
-
-  // Otherwise the target's own name could become a charm, and be its clue.
-  if bracelet.this_year is some(open) and open.candidates.any(other => other == thing) {
-    fail calls.invalid("“{thing}” is a candidate this year, so it has to stay for now.")
-  }
-
+  check_not_dealt(bracelet, thing)
   if bracelet.pool.size <= candidate_count {
     fail calls.invalid("A pool needs at least {candidate_count} things. Add another first.")
   }
 
   _ = bracelet.pool.remove(position)
+}
+
+// Gives the thing that the host saw as `seen` the name that they typed.
+pub fn correct(edit bracelet: Bracelet, seen: Str, typed: Str) {
+  // As in `add`, this comes first.
+  if bracelet.wrapped_by() is not none {
+    fail calls.invalid(
+      "A charm is wrapped, and a new name might match it. Correct things after the reveal."
+    )
+  }
+
+  position = bracelet.pool.find_where(other => other == seen)
+    else fail calls.invalid("“{seen}” is no longer in the pool under that name.")
+  name = read_name(typed)
+  if name == seen { return }
+  check_not_dealt(bracelet, seen)
+
+  key = repeat_key(name)
+  if bracelet.pool.first_where(other => other != seen and repeat_key(other) == key) is some(twin) {
+    fail calls.invalid("The pool already has “{twin}”.", field: "name")
+  }
+
+  check_no_charm(name, SpelledCharms(bracelet.charms), "name")
+  bracelet.pool[position] = name
+}
+
+// Otherwise the target's own name could become a charm, and be its clue.
+fn check_not_dealt(bracelet: Bracelet, thing: Str) {
+  if bracelet.this_year is some(open) and open.candidates.any(other => other == thing) {
+    fail calls.invalid("“{thing}” is a candidate this year, so it has to stay for now.")
+  }
 }
 
 // Two lines are the same thing if they differ only in capitals, a hyphen for a space, or what can't
@@ -59,15 +85,28 @@ fn repeat_key(thing: Str) -> Text {
   unicode.fold_full(unicode.nfkc(visible)).replace("-", " ")
 }
 
-// Returns none for a blank line.
-fn read_thing(line: Str) -> Thing? {
+fn read_name(typed: Str) -> Thing {
+  lines = unicode.trim(typed).lines()
+  if lines.size > 1 {
+    fail calls.invalid("A thing's name is one line.", field: "name")
+  }
+
+  read_thing(lines.first() else "", "name")
+    else fail calls.invalid("A thing's name can't be blank.", field: "name")
+}
+
+// Returns none for a blank line. A refusal is shown at the form's `field`.
+fn read_thing(line: Str, field: Str) -> Thing? {
   text = unicode.words(line).join(" ")
   if text.is_empty() { return none }
   if Thing.of(text) is some(thing) and unicode.nfkc(thing).char_count() <= max_spelled_out {
     return thing
   }
 
-  fail refusal("“{unicode.truncate(text, 45)}” needs a word, and at most 40 characters.")
+  fail calls.invalid(
+    "“{unicode.truncate(text, 45)}” needs a word, and at most 40 characters.",
+    field: field,
+  )
 }
 
 fn add_thing(edit pool: List<Thing>, thing: Thing, spelled: SpelledCharms) {
@@ -77,12 +116,15 @@ fn add_thing(edit pool: List<Thing>, thing: Thing, spelled: SpelledCharms) {
 
   claim pool == if succeeds { (old pool) + [thing] } else { old pool }
 
-  if spelled.first_in(thing) is some(charm) {
-    fail refusal("“{thing}” can't join the pool, since “{charm}” is a charm.")
-  }
-
+  check_no_charm(thing, spelled, "things")
   if pool.size >= max_pool_size { fail refusal("A pool holds at most {max_pool_size} things.") }
   pool.push(thing)
+}
+
+fn check_no_charm(thing: Thing, spelled: SpelledCharms, field: Str) {
+  if spelled.first_in(thing) is some(charm) {
+    fail calls.invalid("“{thing}” can't join the pool, since “{charm}” is a charm.", field: field)
+  }
 }
 
 fn refusal(message: Str) -> calls.CallError { calls.invalid(message, field: "things") }
