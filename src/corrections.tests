@@ -1,8 +1,9 @@
 // Correcting a thing's name in the pool.
 import tasks
 import server/scenarios { TestClient }
+import ../share/words { Word }
 import ./account { joined }
-import ./anniversaries { friends_after }
+import ./anniversaries { friends_after, past_targets }
 import ./bracelets
 import ./game/pool { numbers }
 import ./giving
@@ -156,5 +157,95 @@ test "of a correction and a call that clashes with it, sent at once, just one ge
 
       expect statuses.sorted() == [200, 400]
     })
+  })
+}
+
+// ## A corrected thing's years
+
+// Plays a year whose target is `thing`, by passing the turn on until that's dealt.
+pub fn play_year_of(thing: Str, id: Str, players: [TestClient], charm: Str, clue: Word = "warm") {
+  host = players[0]
+  host.send(Server.giving.begin(id))
+  loop {
+    giver = players.first_where(player => this_year(player, id).is_giver) else panic("who gives?")
+    open = this_year(giver, id)
+    if open.target is some(target) and open.candidates[target] == thing {
+      giver.send(Server.giving.give_clue(id, open.id, charm, [clue]))
+      for player in players {
+        if player != giver { player.send(Server.guessing.guess(id, open.id, target)) }
+      }
+
+      return
+    }
+
+    host.send(Server.giving.pass(id, open.id))
+  }
+}
+
+// A pool of 20 with an anniversary every 3 years, after two years with these targets. The first
+// one's clue was "tall".
+pub fn friends_after_targets(
+  first: Str,
+  second: Str,
+) -> (Text, TestClient, TestClient, TestClient) {
+  (id, ann, bo, cy) = friends_with("{first}\n{second}\n{numbers(18)}")
+  ann.send(Server.anniversaries.choose(id, 3))
+  play_year_of(first, id, [ann, bo, cy], "salt", clue: "tall")
+  play_year_of(second, id, [ann, bo, cy], "hush")
+  (id, ann, bo, cy)
+}
+
+fn targets_now(player: TestClient, id: Str) -> List<Text> {
+  player.send(Server.years.past(id)).map(year => Text(year.target_now))
+}
+
+test "an ordinary year leaves out a corrected thing that has been a target" {
+  play(() => {
+    (id, ann, bo, cy) = friends_with("Tnet\n{numbers(6)}")
+    play_year_of("Tnet", id, [ann, bo, cy], "salt")
+    ann.send(Server.pools.correct(id, "Tnet", "Tent"))
+    ann.send(Server.giving.begin(id))
+    for _ in 0..10 {
+      dealt = this_year(ann, id)
+      expect dealt.candidates.sorted().join("\n") == numbers(6)
+      ann.send(Server.giving.pass(id, dealt.id))
+    }
+  })
+}
+
+test "a thing's years follow it when two things swap names, and when it's removed and added" {
+  play(() => {
+    (id, ann, _, _) = friends_after_targets("Owl", "Kite")
+    for (thing, name) in [("Owl", "Spare"), ("Kite", "Owl"), ("Spare", "Kite")] {
+      ann.send(Server.pools.correct(id, thing, name))
+    }
+
+    ann.send(Server.pools.remove(id, "Kite"))
+    _ = ann.send(Server.pools.add(id, "Kite"))
+    expect targets_now(ann, id) == ["Kite", "Owl"] and past_targets(ann, id) == ["Owl", "Kite"]
+  })
+}
+
+test "a removed thing's years are only taken up under its exact name, and then go along" {
+  play(() => {
+    (id, ann, _, _) = friends_after_targets("Owl", "Owll")
+    ann.send(Server.pools.remove(id, "Owl"))
+    name = each(Text("Owl"), "owl")
+    ann.send(Server.pools.correct(id, "Owll", name))
+    ann.send(Server.pools.correct(id, name, "Barn owl"))
+    expect targets_now(ann, id) == [if name == "Owl" { "Barn owl" } else { "Owl" }, "Barn owl"]
+  })
+}
+
+test "a thing and its years are corrected together, even if the server crashes or its disk fails" {
+  set_time_limit(2m)
+  play(() => {
+    (id, ann, bo, cy) = friends_with(paris_pool)
+    play_year_of("paris", id, [ann, bo, cy], "salt")
+    same_call = ann.with_header("idempotency-key", "correction")
+    _ = simulate(() => same_call.post_call(Server.pools.correct(id, "paris", "Paris")))
+    same_call.send(Server.pools.correct(id, "paris", "Paris"))
+    expect pool_of(bo, id) == paris_pool.replace("paris", "Paris")
+    expect targets_now(bo, id) == ["Paris"]
   })
 }

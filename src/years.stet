@@ -1,7 +1,7 @@
 // What the players see of the open year, and of those that are over.
 import server/backend { Now, User }
 import ../share/limits { first_charm_count }
-import ../share/words { Word }
+import ../share/words { Thing, Word }
 import ./access
 import ./account { name_of }
 import ./game/year { Candidates, PastYear }
@@ -84,6 +84,7 @@ pub data Memory {
   candidates: Candidates,
   clue: List<Word>,
   target: Place,
+  target_now: Thing,  // The target's name after any corrections. `candidates` are as played.
   guesses: List<NamedGuess>,
   story: Story,
   is_own: Bool,  // The user was its giver.
@@ -106,7 +107,9 @@ export query past(user: User, db: State, id: Text) -> List<Memory> {
     db.bracelets.row(id) is some(saved)
       and result.size == saved.past_years.size
       and every i in 0..result.size {
-        result[i].number == i + 1 and recalls(result[i], saved.past_years[i])
+        result[i].number == i + 1
+          and recalls(result[i], saved.past_years[i])
+          and result[i].target_now == saved.target_now(i)
       }
   }
 
@@ -121,6 +124,7 @@ export query past(user: User, db: State, id: Text) -> List<Memory> {
       candidates: over.candidates,
       clue: over.clue,
       target: over.target,
+      target_now: bracelet.target_now(i),
       guesses: over.guesses.map(it => NamedGuess { name: name_of(db, it.player), place: it.place }),
       story: db.stories.get((id, i + 1)) else "",
       is_own: over.giver == user.id,

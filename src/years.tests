@@ -49,6 +49,7 @@ test "a year is played, and its secrets come out with the last guess" {
         candidates: open.candidates,
         clue: ["night", "soft"],
         target,
+        target_now: open.candidates[target],
         guesses: [
           NamedGuess { name: "Bo", place: target },
           NamedGuess { name: "Cy", place: other_than(target) },

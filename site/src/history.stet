@@ -3,19 +3,17 @@ import ../../src/years { Memory }
 
 pub fn target_of(memory: Memory) -> Text { memory.candidates[memory.target] }
 
-// The numbers of the years whose target this was, oldest first.
+// The numbers of the years whose target this was, even before a correction, oldest first.
 pub fn years_as_target(thing: Str, memories: [Memory]) -> List<Int> {
   claim every memory in memories {
-    if memory.candidates[memory.target] == thing { result.has(memory.number) }
+    if memory.target_now == thing { result.has(memory.number) }
   }
 
   claim every number in result {
-    any memory in memories {
-      memory.number == number and memory.candidates[memory.target] == thing
-    }
+    any memory in memories { memory.number == number and memory.target_now == thing }
   }
 
-  memories.filter(memory => memory.candidates[memory.target] == thing).map(memory => memory.number)
+  memories.filter(memory => memory.target_now == thing).map(memory => memory.number)
 }
 
 // The years whose clue had this charm in it, newest first.

@@ -21,6 +21,10 @@ pub data Bracelet {
   this_year: Year? = none,
   past_years: List<PastYear> = [],
   anniversary_interval: Interval? = none,
+
+  // The latest name of each target that has been corrected since, by its position in `past_years`.
+  // The year itself keeps the spelling that was played.
+  corrected_targets: Map<Int, Thing> = Map(),
 }
 
 spec fn Bracelet.has_no_clash(self) -> Bool {
@@ -101,4 +105,9 @@ pub fn Bracelet.wrapped_by(self) -> Text? {
 // Years are numbered from 1.
 pub fn Bracelet.past_year(self, number: Int) -> PastYear? {
   if number >= 1 { @past_years.get(number - 1) } else { none }
+}
+
+// The thing that counts `past_years[i]` among its years as a target, by its name today.
+pub fn Bracelet.target_now(self, i: Int) -> Thing {
+  @corrected_targets.get(i) else @past_years[i].candidates[@past_years[i].target]
 }

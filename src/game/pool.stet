@@ -47,7 +47,8 @@ pub fn remove(edit bracelet: Bracelet, thing: Str) {
   _ = bracelet.pool.remove(position)
 }
 
-// Gives the thing that the host saw as `seen` the name that they typed.
+// Gives the thing that the host saw as `seen` the name that they typed. Its years as a target
+// go with it.
 pub fn correct(edit bracelet: Bracelet, seen: Str, typed: Str) {
   // As in `add`, this comes first.
   if bracelet.wrapped_by() is not none {
@@ -69,6 +70,9 @@ pub fn correct(edit bracelet: Bracelet, seen: Str, typed: Str) {
 
   check_no_charm(name, SpelledCharms(bracelet.charms), "name")
   bracelet.pool[position] = name
+  for i in 0..bracelet.past_years.size {
+    if bracelet.target_now(i) == seen { bracelet.corrected_targets[i] = name }
+  }
 }
 
 // Otherwise the target's own name could become a charm, and be its clue.

@@ -75,16 +75,13 @@ pub fn deal(edit bracelet: Bracelet, seed: Str, now: Moment, passed: Year? = non
 fn draw_candidates(bracelet: Bracelet, seed: Str, is_anniversary: Bool) -> Candidates {
   var dice = random.new(sha256.sha256(seed).load_le64(0)), things = copy bracelet.pool
   dice.shuffle(edit things)
-  var returning = things.filter(thing => is_anniversary and times_as_target(bracelet, thing) > 0)
+  targets = List.filled_by(bracelet.past_years.size, i => bracelet.target_now(i))
+  var returning = things.filter(thing => is_anniversary and targets.has(thing))
   returning.truncate(returning_count)
-  things.sort_by(thing => if returning.has(thing) { -1 } else { times_as_target(bracelet, thing) })
+  things.sort_by(thing => if returning.has(thing) { -1 } else { targets.count(it => it == thing) })
   things.truncate(candidate_count)
   if is_anniversary { dice.shuffle(edit things) }
   Candidates.of(things) else panic("a pool always has enough things")
-}
-
-fn times_as_target(bracelet: Bracelet, thing: Str) -> Int {
-  bracelet.past_years.count(past => past.candidates[past.target] == thing)
 }
 
 // The new charm and the clue come together, so a year can't have one without the other. An
