@@ -12,4 +12,7 @@
   overflow-wrap: anywhere;
 }
 
-.things button { margin-inline-end: -0.65rem; color: var(--muted-foreground) }
+.things li > button { flex: none; color: var(--muted-foreground) }
+.things li > button:last-child { margin-inline-end: -0.65rem }
+.things li:has(form) { flex-basis: 100%; padding-block: 0.75rem }
+.things form { flex: 1; min-width: 0 }

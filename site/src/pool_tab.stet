@@ -2,11 +2,17 @@
 import icons { Icon }
 import text_search
 import widgets/toasts
+import ../../share/words { Thing }
 import ../../src/bracelets { Game }
 import ../../src/pools
 import ./packs { ThingsField }
 
 pub view PoolTab(game: Game) {
+  var correcting: List<Thing> = []
+
+  // A form outlasts its thing, so that what's typed isn't lost if that goes in another tab.
+  live listed = game.pool + @correcting.filter(thing => not game.pool.has(thing))
+
   <div class="columns">
     <div class="stack wide">
       <hgroup>
@@ -14,17 +20,32 @@ pub view PoolTab(game: Game) {
         <p>"Each year's candidates come from here, and none of these words can be a charm."</p>
       </hgroup>
       <ul class="things" tabindex="-1">
-        for thing in game.pool.sorted_by(it => text_search.fold(it)) {
+        for thing in @listed.sorted_by(it => text_search.fold(it)) {
           <li>
-            {thing}
-            if game.is_host {
-              <button
-                class="ghost icon small"
-                aria-label="Remove {thing}"
-                on.click={await Server.pools.remove(game.id, thing)}
-              >
-                <Icon name={icons.x}/>
-              </button>
+            if @correcting.has(thing) {
+              <CorrectThing
+                id={game.id}
+                thing={thing}
+                on.close={@correcting.retain(other => other != thing)}
+              />
+            } else {
+              {thing}
+              if game.is_host {
+                <button
+                  class="ghost icon small"
+                  aria-label="Correct {thing}"
+                  on.click={@correcting.push(thing)}
+                >
+                  <Icon name={icons.pencil}/>
+                </button>
+                <button
+                  class="ghost icon small"
+                  aria-label="Remove {thing}"
+                  on.click={await Server.pools.remove(game.id, thing)}
+                >
+                  <Icon name={icons.x}/>
+                </button>
+              }
             }
           </li>
         }
@@ -32,6 +53,24 @@ pub view PoolTab(game: Game) {
     </div>
     if game.is_host { <AddThings id={game.id}/> }
   </div>
+}
+
+view CorrectThing(id: Text, thing: Text, on.close) {
+  <form
+    key={thing}
+    on.submit={
+      await Server.pools.correct(id, thing, form)
+      on.close()
+    }
+  >
+    <div>
+      <label>"New name for “{thing}”" <input name="name" value={thing} autocomplete="off" autofocus/></label>
+    </div>
+    <div class="row">
+      <button>"Save"</button>
+      <button type="button" class="ghost" on.click={on.close()}>"Cancel"</button>
+    </div>
+  </form>
 }
 
 view AddThings(id: Text) {

@@ -40,6 +40,7 @@ test "a half-written story is still there after its dialog has been closed" {
 table Field | label: Str                 | typed: Str {
   charm     | "1. Add this year's charm" | "salt"
   things    | "More things"              | "Kite\nTent"
+  name      | "New name for “Owl”"       | "Barn owl"
   story     | "What were you thinking?"  | "Sea air"
 }
 
@@ -50,7 +51,7 @@ fn go_to(tab: BrowserTab, field: Field) {
   tab.press("escape")
   match field {
     :charm => tab.click("Play")
-    :things => tab.click("Pool")
+    :things | :name => tab.click("Pool")
     :story => for target in ["Years", "Year 1"] { tab.click(target) }
   }
 }
@@ -66,6 +67,7 @@ test "each field of a bracelet keeps its text, whatever happens in between" {
     match field {
       :charm => for year_id in [2, 3] { ann.send(Server.giving.pass(id, year_id)) }
       :things => tab.click("Pool")
+      :name => for target in ["Pool", "Correct Owl"] { tab.click(target) }
       :story => tab.click("Say what you were thinking")
     }
 
