@@ -6,7 +6,7 @@ import ./account { signed_in }
 import ./anniversaries { Interval }
 import ./main { play }
 import ./players { link_code, player_id, three_friends }
-import ./years { Place }
+import ./years { Place, this_year }
 import ./bracelets
 import ./giving
 import ./guessing
@@ -18,6 +18,16 @@ table Friend | shown: Str {
   ann        | "Ann"
   bo         | "Bo"
   cy         | "Cy"
+}
+
+// Few names, so that moves meet. The first three are in the pool at the start.
+table Name  | text: Str {
+  owl       | "Owl"
+  volcano   | "Volcano"
+  library   | "Library"
+  small_owl | "owl"
+  kite      | "Kite"
+  night_bus | "Night bus"
 }
 
 type Move =
@@ -33,6 +43,8 @@ type Move =
   | crown(Friend)
   | choose(Interval?)
   | add_thing
+  | remove_thing(Name)
+  | correct(Name, Name)
 
 // Most moves at random would be refused, so `play_on` makes one that the game is waiting for.
 type Step = attempt(Friend, Move) | play_on(Place) | wait_a_day
@@ -52,9 +64,15 @@ data Model {
   interval: Interval? = none,
   anniversaries: List<Int> = [],                   // The numbers of those that are finished.
   charms: List<Text> = ["warm", "tall", "night"],  // These include one that's wrapped.
+  pool: List<Text> = ["Lighthouse", "Ice cream", "Volcano", "Owl", "Full moon", "Library"],
+  years_as_target: Map<Text, List<Int>> = Map(),  // A removed thing's wait here for its name.
+  dealt: List<Text> = [],  // The latest deal is left to chance, so it's copied from the server.
+  target: Text = "",
 }
 
 fn Model.next_charm(self) -> Text { "charm{@charms.size}" }
+fn Model.next_thing(self) -> Text { "Thing {@finished.size}" }
+fn Model.is_candidate(self, thing: Str) -> Bool { @round is not none and @dealt.has(thing) }
 fn Model.is_wrapped(self) -> Bool { @round?.is_anniversary == true and @round?.has_clue == true }
 
 fn Model.next_anniversary(self) -> Int? {
@@ -81,7 +99,17 @@ fn Model.allows(self, who: Friend, move: Move) -> Bool {
     :crown(other) => who == @host and @line.has(other)
     :choose(_) => who == @host
     :add_thing => who == @host and not @is_wrapped()
+    :remove_thing(thing) => who == @host
+      and (not @pool.has(thing.text) or (@pool.size > 6 and not @is_candidate(thing.text)))
+    :correct(thing, name) =>
+      who == @host and not @is_wrapped() and @may_rename(thing.text, name.text)
   }
+}
+
+fn Model.may_rename(self, thing: Str, name: Str) -> Bool {
+  if not @pool.has(thing) { return false }
+  is_repeat = @pool.any(other => other != thing and other.equals_no_case_ascii(name))
+  name == thing or not (is_repeat or @is_candidate(thing) or name.contains("Night"))
 }
 
 fn Model.make(edit self, who: Friend, move: Move) {
@@ -97,7 +125,14 @@ fn Model.make(edit self, who: Friend, move: Move) {
       @charms.push(@next_charm())
     }
     :guess(place) => @guesses[who] = place
-    :close | :add_thing => {}
+    :close => {}
+    :add_thing => if not @pool.has(@next_thing()) { @pool.push(@next_thing()) }
+    :remove_thing(thing) => @pool.retain(other => other != thing.text)
+    :correct(thing, name) => {
+      @pool = @pool.map(other => if other == thing.text { Text(name.text) } else { other })
+      years = @years_as_target.swap_remove(thing.text) else []
+      @years_as_target.get_or_insert(name.text, []).extend(years)
+    }
     :leave => @unseat(who)
     :join => if not @line.has(who) { @line.push(who) }
     :remove(other) => @unseat(other)
@@ -110,6 +145,7 @@ fn Model.make(edit self, who: Friend, move: Move) {
   if @guesses.size > 0 and (all_guessed or move is :close) {
     @finished.push((giver.shown, @guesses.map((by, place) => (Text(by.shown), place)).sorted()))
     if @round?.is_anniversary == true { @anniversaries.push(@finished.size) }
+    @years_as_target.get_or_insert(@target, []).push(@finished.size)
     @round = none
     @guesses = Map()
   }
@@ -147,10 +183,19 @@ fn Party.is_accepted(self, model: Model, who: Friend, move: Move) -> Bool {
     :crown(other) => Server.players.make_host(@id, @accounts[Int(other)])
     :choose(interval) => Server.anniversaries.choose(@id, interval)
     :add_thing =>
-      return is_success(client.post_call(Server.pools.add(@id, "Thing {year_id}")).status())
+      return is_success(client.post_call(Server.pools.add(@id, model.next_thing())).status())
+    :remove_thing(thing) => Server.pools.remove(@id, thing.text)
+    :correct(thing, name) => Server.pools.correct(@id, thing.text, name.text)
   }
 
   is_success(client.post_call(call).status())
+}
+
+fn Party.copy_deal(self, edit model: Model) {
+  giver = model.round?.giver else return
+  open = this_year(@clients[Int(giver)], @id)
+  model.dealt = open.candidates.map(thing => Text(thing))
+  model.target = open.candidates[open.target else panic("a giver sees the target")]
 }
 
 fn is_success(status: Int) -> Bool {
@@ -162,6 +207,7 @@ fn Party.expect_to_show(self, model: Model, who: Friend) {
   client = @clients[Int(who)]
   game = client.send(Server.bracelets.one(@id))
   expect game.players.map(it => it.name) == model.line.map(it => Text(it.shown))
+  expect game.pool.map(thing => Text(thing)) == model.pool
   expect game.is_host == (who == model.host)
   expect game.next_anniversary == model.next_anniversary()
 
@@ -180,6 +226,9 @@ fn Party.expect_to_show(self, model: Model, who: Friend) {
   expect past.map(year => (year.giver, year.guesses.map(it => (it.name, it.place)).sorted()))
     == model.finished
   expect past.filter(year => year.is_anniversary).map(year => year.number) == model.anniversaries
+  for thing, years in model.years_as_target {
+    expect past.filter(year => year.target_now == thing).map(year => year.number) == years.sorted()
+  }
 }
 
 fn compare_with_model(steps: [Step]) {
@@ -203,6 +252,7 @@ fn compare_with_model(steps: [Step]) {
       is_fair = model.allows(who, move)
       expect party.is_accepted(model, who, move) == is_fair
       if is_fair { model.make(who, move) }
+      if is_fair and move is :begin | :pass { party.copy_deal(edit model) }
       for friend in model.line { party.expect_to_show(model, friend) }
     }
   })
@@ -218,6 +268,27 @@ test "it agrees from the eve of an anniversary, its deal or its clue" (lead: Lea
   set_time_limit(5m)
   opening: List<Step> = [:attempt(:ann, :choose(3))]
   compare_with_model(opening + List.filled(lead, Step.play_on(0)) + steps)
+}
+
+type Corrections = List<(Name, Name)> where it.size <= 6
+
+// Nor do they often correct a thing that has been a target.
+test "it agrees when things are corrected before and after each of five years" (
+  corrections: [Corrections; 6],
+  removed: Name,
+) {
+  set_time_limit(5m)
+  var steps = List<Step>()
+  for year, batch in corrections {
+    if year > 0 { steps += List.filled(4, Step.play_on(0)) }
+    if year == 4 {
+      steps += [:attempt(:ann, :add_thing), :attempt(:ann, :remove_thing(removed))]
+    }
+
+    steps += batch.map(((thing, name)) => Step.attempt(:ann, :correct(thing, name)))
+  }
+
+  compare_with_model(steps)
 }
 
 test "it agrees when an anniversary's giver leaves with a charm wrapped, and comes back" {
