@@ -329,6 +329,34 @@ test "the target that's revealed is the one that was dealt, and then never chang
   expect broken == "a finished year never changes"
 }
 
+// Makes an edit once the year in "clued" is over. Its target was "Volcano".
+fn broken_after_a_year(user_id: Str, make_edit: fn(edit Bracelet)) -> Text {
+  var closed = guessed_by(["cy"])
+  close_year(edit closed)
+  broken_by(user_id, before: closed, current => {
+    _ = current.bracelets.update("clued", make_edit)
+  })
+}
+
+test "only the host corrects a thing" {
+  expect broken_after_a_year("ann", it => pool.correct(edit it, "Volcano", "Geyser")) == ""
+  expect broken_after_a_year("bo", it => pool.correct(edit it, "Volcano", "Geyser"))
+    .contains("only the host")
+}
+
+test "a thing keeps its years as a target" {
+  left_behind = broken_after_a_year("ann", it => { it.pool[2] = "Geyser" })
+  given_away = broken_after_a_year(each("ann", "bo"), it => { it.corrected_targets[0] = "Owl" })
+  taken_by_another = broken_after_a_year("ann", it => {
+    it.pool[3] = "Owls"
+    it.corrected_targets[0] = "Owls"
+  })
+
+  for broken in [left_behind, given_away, taken_by_another] {
+    expect broken == "a thing keeps its years as a target"
+  }
+}
+
 test "a target belongs to its year's giver, and stays for as long as that year is open" {
   expect broken_by("bo", it => it.targets.put("clued", Private("ann", 2))).contains("belongs to")
   expect broken_by("bo", it => it.targets.put("clued", Private("bo", 3))).contains("a target stays")

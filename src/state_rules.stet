@@ -116,6 +116,10 @@ pub fn guard_years(before: State, after: State, edit tx: Tx) {
   kept_past = tx.keeps_rule("a finished year never changes", past_stays)
   proved require kept_past
 
+  years_follow = each_change(before, after, rules.years_follow_their_targets)
+  kept_years_follow = tx.keeps_rule("a thing keeps its years as a target", years_follow)
+  proved require kept_years_follow
+
   closed_fairly =
     each_change(before, after, (was, now) => rules.is_closed_fairly(tx.user_id, tx.now, was, now))
   kept_closed_fairly =

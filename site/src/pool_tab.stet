@@ -56,6 +56,7 @@ pub view PoolTab(game: Game) {
 }
 
 view CorrectThing(id: Text, thing: Text, on.close) {
+  // allow(unchecked-edit): the call has the name that was shown, and is refused if that has changed
   <form
     key={thing}
     on.submit={
@@ -64,7 +65,9 @@ view CorrectThing(id: Text, thing: Text, on.close) {
     }
   >
     <div>
-      <label>"New name for “{thing}”" <input name="name" value={thing} autocomplete="off" autofocus/></label>
+      <label>
+        "New name for “{thing}”" <input name="name" value={thing} autocomplete="off" autofocus/>
+      </label>
     </div>
     <div class="row">
       <button>"Save"</button>

@@ -50,6 +50,32 @@ pub fn remove(edit bracelet: Bracelet, thing: Str) {
 // Gives the thing that the host saw as `seen` the name that they typed. Its years as a target
 // go with it.
 pub fn correct(edit bracelet: Bracelet, seen: Str, typed: Str) {
+  spec was = old bracelet
+  claim if fails { identical(bracelet, was) }
+  claim identical(bracelet, Bracelet {
+    ..was,
+    pool: bracelet.pool,
+    corrected_targets: bracelet.corrected_targets,
+  })
+
+  // Just that thing changes. It keeps its years, and every other year stays with its own thing.
+  claim if succeeds {
+    was.pool.find(seen) is some(at)
+      and bracelet.pool.size == was.pool.size
+      and (every other in 0..was.pool.size {
+        other == at or bracelet.pool[other] == was.pool[other]
+      })
+      and every i in 0..was.past_years.size {
+        bracelet.target_now(i)
+          == if was.target_now(i) == seen { bracelet.pool[at] } else { was.target_now(i) }
+      }
+  }
+
+  // Whatever counts as a repeat, two things never end up with one name.
+  claim every thing in bracelet.pool {
+    bracelet.pool.count(it => it == thing) <= max(1, was.pool.count(it => it == thing))
+  }
+
   // As in `add`, this comes first.
   if bracelet.wrapped_by() is not none {
     fail calls.invalid(
@@ -71,6 +97,11 @@ pub fn correct(edit bracelet: Bracelet, seen: Str, typed: Str) {
   check_no_charm(name, SpelledCharms(bracelet.charms), "name")
   bracelet.pool[position] = name
   for i in 0..bracelet.past_years.size {
+    invariant every year in 0..was.past_years.size {
+      bracelet.target_now(year)
+        == if year < i and was.target_now(year) == seen { name } else { was.target_now(year) }
+    }
+
     if bracelet.target_now(i) == seen { bracelet.corrected_targets[i] = name }
   }
 }

@@ -39,6 +39,19 @@ pub fn pool_waits_for_unwrapping(was: Bracelet, now: Bracelet) -> Bool {
   now.wrapped_by() is none or now.pool == was.pool or now.pool.all(thing => was.pool.has(thing))
 }
 
+// A pool that changes and keeps its size has been corrected. Each finished year then stays with its
+// target, under whatever name that has now.
+pub fn years_follow_their_targets(was: Bracelet, now: Bracelet) -> Bool {
+  if now.pool == was.pool or now.pool.size != was.pool.size {
+    return now.corrected_targets == was.corrected_targets
+  }
+
+  was.past_years.size <= now.past_years.size and every i in 0..was.past_years.size {
+    name = was.target_now(i)
+    now.target_now(i) == if was.pool.find(name) is some(at) { now.pool[at] } else { name }
+  }
+}
+
 // ## Players
 
 // Only `player` may have come or gone.
