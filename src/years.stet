@@ -109,7 +109,8 @@ export query past(user: User, db: State, id: Text) -> List<Memory> {
       and every i in 0..result.size {
         result[i].number == i + 1
           and recalls(result[i], saved.past_years[i])
-          and result[i].target_now == saved.target_now(i)
+          and result[i].target_now
+            == (saved.corrected_targets.get(i) else result[i].candidates[result[i].target])
       }
   }
 
