@@ -4,11 +4,13 @@ A cooperative clue game for 2 to 12 friends, to play in one sitting or over week
 
 Every few years comes an anniversary, which can only be won with that language. Three old targets are among the candidates, and the giver's new charm stays wrapped, and out of the clue, until the reveal. The host chooses how often when starting a bracelet, and later on its Years tab.
 
+The host can correct a thing's name on the Pool tab, and it keeps its years as a target. That has to wait while it's one of the open year's candidates, or while a charm is wrapped.
+
     stet run --watch    # serves it at http://127.0.0.1:8081, and prints the mail that it would send
     stet test           # runs the tests. With --scripts, it also tries the built server
     stet prove          # proves the claims
 
-Those need Node 22.15 or later, and one script needs Python 3. Create an account with the code that's printed, start a bracelet, and send friends its link. The built server starts with no settings, but nobody can sign up until it can send mail. On your own machine, SMTP=log prints it instead.
+Those need Node 22.15 or later, and two scripts need Python 3. Create an account with the code that's printed, start a bracelet, and send friends its link. The built server starts with no settings, but nobody can sign up until it can send mail. On your own machine, SMTP=log prints it instead.
 
 NOTES.md has all the rules, and the questions that are still open.
 
@@ -17,7 +19,7 @@ A new charm is refused if it matches a charm or a word in the pool, which is one
 ## What's proved
 For every mutation, including any that's added later:
 - A bracelet starts with three charms and gains exactly one with each clue, or for an anniversary with its reveal. None is changed or taken off.
-- A new charm matches no other charm and no word in the pool, and a new thing has no word that matches a charm. Which words count as a match is only tested, except that today's way of adding a charm is proved never to repeat a charm or a thing exactly.
+- A new charm matches no other charm and no word in the pool, and a new thing or a corrected name has no word that matches a charm. Which words count as a match is only tested, except that today's way of adding a charm is proved never to repeat a charm or a thing exactly.
 - A year is dealt to the first player in line, and a turn that's passed on goes to the first who isn't its giver. A year then keeps its giver and its candidates, in their order, into the reveal. It can only end sooner before its clue, by being passed on or by losing its giver. How the line moves is only tested.
 - An open year always has a target, which belongs to its giver, isn't swapped, and is the one that's revealed.
 - A clue comes from the year's giver, has up to three different charms, uses only those on the bracelet, and then stays as it is.
@@ -30,15 +32,20 @@ For every mutation, including any that's added later:
 For anniversaries, also of every mutation:
 - A year is an anniversary just if its number is a multiple of the host's choice when it's begun. It stays what it was begun as, through a passed turn or a new choice, and into the finished years.
 - An anniversary's clue uses only charms that were on the bracelet before that year.
-- From that clue to the reveal, and at no other time, there's a wrapped charm, which belongs to the giver and isn't swapped. When it's wrapped, it matches no charm and no word in the pool, and nothing joins the pool until it's unwrapped.
+- From that clue to the reveal, and at no other time, there's a wrapped charm, which belongs to the giver and isn't swapped. When it's wrapped, it matches no charm and no word in the pool, and no new name comes into the pool until it's unwrapped.
 - Whatever closes the year puts that same charm on the bracelet. That it still matches nothing is checked again at each reveal.
+
+For corrections:
+- Whichever mutation gives a thing another name in its place in the pool, only the host can do it, and the thing keeps all its years as a target. No other change moves a year from one name to another.
+- Today's way of correcting changes just that thing's name, and takes its years along. The pool's size, its other things and the rest of the bracelet stay as they were, and two things never end up with exactly the same name. If it's refused, nothing changes.
+- Which corrections are accepted, that the name that's saved is the one that was typed, and that the deal goes by a corrected thing's years are only tested.
 
 For a player's own guess, `guess` saves or reveals the candidate that they chose, and closing a year reveals it as it was saved. That's proved of today's functions and not of every mutation, since a year's last guess is never saved for a rule to see.
 
 For what a charm has helped to mean:
 - The server sends every finished year, in order, with the clue, the candidates, the target, the guessed candidates and the mark of an anniversary that were saved.
 - From those, the page works out one meaning for each clue that the charm was in. They include each such year's target, and nothing else (site/src/history.stet). That the newest comes first, and how they're drawn, are only tested.
-- It also works out the years in which a candidate was the target, with none left out and no others.
+- Each year is also sent with its target's corrected name, or else the one that was played. By those names, the page works out the years in which a candidate was the target, with none left out and no others.
 
 For the secrets:
 - Beginning a year and passing a turn each draw a new target, with `Random.below(6)`, and save the one that was drawn.
@@ -69,11 +76,11 @@ A new build also checks that the saved targets, guesses and wrapped charms fit t
 ## What's only tested
 - That fair moves are accepted, whose turn it is, and that the last guess closes the year. src/whole_game.tests plays generated games against a plain model.
 - How the candidates are drawn, an anniversary's too, and the limits on players, pools and years.
-- That the pool's refusal is the same whatever was typed while a charm is wrapped, and that every way of closing an anniversary works.
+- That the refusal of a new thing or a correction is the same whatever was typed while a charm is wrapped, and that every way of closing an anniversary works.
 - That no mutation's reply gives away a secret, apart from the refusals above, and that none copies one to where others can see it.
 - That checking a pool against a bracelet takes little work, however long both are and whatever their letters.
-- That what's being typed outlasts a look at another tab, and that a story outlasts its dialog, the next year and a reload.
-- Races, screens that are out of date, lost replies, crashes and restarts.
+- That what's being typed outlasts a look at another tab, that a correction outlasts its refusal, and that a story outlasts its dialog, the next year and a reload.
+- Races, screens that are out of date, lost replies, crashes and restarts. test/upgrade.py starts the server on data from before there were corrections.
 - Accounts, and the rest of the page, including the names that it shows, what a charm was mistaken for, the parcels and the score. The chimes and the unwrapping's motion are only tested not to break it.
 
 ## Where things are
@@ -96,4 +103,4 @@ For a hosting service, run `stet release --verify --target x86_64-linux-gnu` and
 - ADMIN_EMAIL and ADMIN_PASSWORD add an admin. Use an address that's yours, since its mail can reset the password. If no admin can sign in, a new address adds another.
 - SMTP is the mail relay's HOST:PORT, and SMTP_LOGIN is user:password@HOST if it needs a login. MAIL_FROM is the sender's address, and SITE_URL is where a mail's links lead.
 
-Data from before there were anniversaries opens as it is. A build from then won't start on data that uses them, so take a backup before you upgrade.
+Data from before there were anniversaries or corrections opens as it is. A build from then may not start on data that this one has saved, so take a backup before you upgrade.
