@@ -17,51 +17,68 @@ NOTES.md has all the rules, and the questions that are still open.
 A new charm is refused if it matches a charm or a word in the pool, which is one simple rule: they differ only in capitals, accents or a regular English plural. It has its limits. "wolves" gets past "Wolf", "東京" past "東京タワー", and "0wl" or "Оwl" with a Cyrillic "О" past "Owl".
 
 ## What's proved
-For every mutation, including any that's added later:
-- A bracelet starts with three charms and gains exactly one with each clue, or for an anniversary with its reveal. None is changed or taken off.
-- A new charm matches no other charm and no word in the pool, and a new thing or a corrected name has no word that matches a charm. Which words count as a match is only tested, except that today's way of adding a charm is proved never to repeat a charm or a thing exactly.
-- A year is dealt to the first player in line, and a turn that's passed on goes to the first who isn't its giver. A year then keeps its giver and its candidates, in their order, into the reveal. It can only end sooner before its clue, by being passed on or by losing its giver. How the line moves is only tested.
-- An open year always has a target, which belongs to its giver, isn't swapped, and is the one that's revealed.
-- A clue comes from the year's giver, has up to three different charms, uses only those on the bracelet, and then stays as it is.
-- A guess is saved only by its own player, only once there's a clue, and never by the giver. It stays until it's revealed, or until its player or the bracelet goes.
-- Whoever closes a year can't change, make up or leave out the guess of anyone else who still plays.
-- A turn is passed on, or guessing closes before everyone has guessed, only for the giver or the host, or once the year has waited 24 hours.
-- A finished year never changes. Only its giver writes or clears its story, and only while they still play.
-- Only the host changes the pool, the anniversaries or the link, removes a player or deletes the bracelet. Nobody is seated by someone else, and the only change that an outsider can make to a bracelet is to join it.
+### Of every change to a game
+These hold of each call that changes anything, including any that's added later.
 
-For anniversaries, also of every mutation:
-- A year is an anniversary just if its number is a multiple of the host's choice when it's begun. It stays what it was begun as, through a passed turn or a new choice, and into the finished years.
+Charms and clues:
+- A bracelet starts with three charms and gains exactly one with each clue, or for an anniversary with its reveal. None is changed or taken off.
+- A new charm matches no other charm and no word in the pool. A new thing, or a corrected name, has no word that matches a charm.
+- A clue comes from the year's giver, has up to three different charms, uses only those on the bracelet, and then stays as it is.
+
+Years and guesses:
+- A year is dealt to the first player in line, and a turn that's passed on goes to the first who isn't its giver. How the line moves is only tested.
+- A year keeps its giver and its candidates, in their order, into the reveal. Before its clue, it can instead be passed on, or end because its giver has left.
+- An open year always has a target, which belongs to its giver, isn't swapped, and is the one that's revealed.
+- A guess is made or changed only by its own player, only once there's a clue, and never by the giver. It stays until it's revealed, or until its player or the bracelet goes.
+- Whoever closes a year can't change, make up or leave out the guess of anyone else who still plays.
+- Only the giver or the host can pass a turn on, or close the guessing before everyone has guessed, until the year has waited 24 hours.
+- A finished year never changes. Only its giver writes or clears its story, and only while they still play.
+
+Anniversaries:
+- A year is an anniversary just if its number is a multiple of the host's choice when it's begun. A passed turn, a new choice and the reveal don't change that.
 - An anniversary's clue uses only charms that were on the bracelet before that year.
-- From that clue to the reveal, and at no other time, there's a wrapped charm, which belongs to the giver and isn't swapped. When it's wrapped, it matches no charm and no word in the pool, and no new name comes into the pool until it's unwrapped.
+- From that clue to the reveal, and at no other time, there's a wrapped charm, which belongs to the giver and isn't swapped.
+- When it's wrapped, it matches no charm and no word in the pool. No new name comes into the pool until it's unwrapped.
 - Whatever closes the year puts that same charm on the bracelet. That it still matches nothing is checked again at each reveal.
 
-For corrections:
-- Whichever mutation gives a thing another name in its place in the pool, only the host can do it, and the thing keeps all its years as a target. No other change moves a year from one name to another.
-- Today's way of correcting changes just that thing's name, and takes its years along. The pool's size, its other things and the rest of the bracelet stay as they were, and two things never end up with exactly the same name. If it's refused, nothing changes.
-- Which corrections are accepted, that the name that's saved is the one that was typed, and that the deal goes by a corrected thing's years are only tested.
+The host:
+- Only the host changes the pool, corrects a thing, chooses the anniversaries, replaces the link, removes a player or deletes the bracelet.
+- Nobody is seated by someone else, and the only change that an outsider can make to a bracelet is to join it.
+- A corrected thing keeps all its years as a target, and no other change moves a year from one name to another. This is proved of a correction that leaves the pool's size alone, as today's does. It wouldn't cover a new call that also added or removed a thing.
 
-For a player's own guess, `guess` saves or reveals the candidate that they chose, and closing a year reveals it as it was saved. That's proved of today's functions and not of every mutation, since a year's last guess is never saved for a rule to see.
+### Of today's calls
+A call that's added later isn't covered until it's added to these proofs.
 
-For what a charm has helped to mean:
-- The server sends every finished year, in order, with the clue, the candidates, the target, the guessed candidates and the mark of an anniversary that were saved.
-- From those, the page works out one meaning for each clue that the charm was in. They include each such year's target, and nothing else (site/src/history.stet). That the newest comes first, and how they're drawn, are only tested.
-- Each year is also sent with its target's corrected name, or else the one that was played. By those names, the page works out the years in which a candidate was the target, with none left out and no others.
+Moves:
+- A new charm is never exactly the same as another charm, or as a thing in the pool.
+- Each deal, including a passed turn's, draws its target at random from the six, and saves the one that was drawn.
+- The candidate that a player guesses is the one that's saved for them, and the one that's revealed.
+- A correction changes just that thing's name, and takes its years along. It never leaves two things with exactly the same name, and one that's refused changes nothing. That's proved of the function that corrects a pool. That it's given the thing that the host picked, and that the name they typed is saved, are only tested.
 
-For the secrets:
-- Beginning a year and passing a turn each draw a new target, with `Random.below(6)`, and save the one that was drawn.
-- The giver is sent the target that was dealt, and nobody else is sent any. Every player is sent the year's candidates and clue.
-- Giving an anniversary's clue wraps the word that was typed, and leaves no trace of it on the bracelet. Every player is then sent a parcel, and only the giver's has the word.
-- None of the game's five queries answers anyone but its owner differently if an open target, a guess or a wrapped word changes (src/secrecy.stet).
-- Whether a call that takes a bracelet's id is refused, and in which words, doesn't depend on its wrapped word. That leaves out beginning a year and passing a turn, which can't read one.
-- Only three functions can read a saved target, guess or wrapped word: the one that shows it to its owner, the one that closes the year, and the rules. The compiler checks that.
+Secrets:
+- Looking at the open year gives every player its candidates and its clue. It gives the giver the target that was dealt, and gives nobody else any.
+- An anniversary's clue wraps the word that was typed, and leaves no trace of it on the bracelet. Every player is then sent a parcel, and only the giver's has the word.
+- No look at a game depends on someone else's saved secret, which is an open target, an open guess or a wrapped word (src/secrecy.stet).
+- Whether a call about a bracelet is refused, and in which words, doesn't depend on its wrapped word. That leaves out beginning a year and passing a turn, which can't read one.
+- Only three functions can read a saved secret: the one that shows it to its owner, the one that closes the year, and the rules. The compiler checks that.
+- Apart from the above, it's only tested that a move doesn't give a secret away, in its reply or in what it saves for all to see, such as the order of the cards.
 
-For strangers, in today's exports. One that's added later is only tested, until it's added to these proofs:
-- Someone who doesn't play a bracelet is refused by each call that takes its id, just as if it didn't exist (src/strangers.stet). Beginning a year and passing a turn are proved to refuse them, but not in which words. A player is never refused a look.
-- Opening a bracelet or its years shows nothing of any other bracelet.
+Strangers:
+- Someone who doesn't play a bracelet is refused by each call that takes its id, just as if it didn't exist (src/strangers.stet). Beginning a year and passing a turn are proved to refuse them, but not in which words.
+- A player can always open their bracelet and its years, and those show nothing of any other bracelet.
 - A person's list has only bracelets that they play. That it has all of those is only tested.
-- Joining a bracelet takes its current link, and so does seeing its invitation, which has just its name, its host and how many play. Of those who open a bracelet, only the host is sent the link.
+- Joining a bracelet takes its current link. So does seeing its invitation, which has just its name, its host and how many play. Of those who open a bracelet, only the host is sent the link.
 
-The proofs assume that Stet's store works as it says, and say nothing of a call that panics or of how long a reply takes. Keeping strangers out also relies on Stet's ids being unguessable.
+What a charm has helped to mean:
+- The server sends every finished year, in order, with its clue, its candidates, its target, what was guessed and whether it was an anniversary, as they were saved. It also sends the name that the target has after any corrections.
+- From those, the page works out a charm's meanings: the target of each clue that it was in, and nothing else (site/src/history.stet).
+- The page also works out the years in which a candidate was the target, by the corrected names, with none left out and no others.
+
+### What the proofs leave out
+- Which words count as a match is only tested, in every rule above that speaks of one.
+- The proofs don't say that a fair move or a fair correction is accepted, or that the page shows what it's sent and sends what was picked. Those are only tested.
+- They assume that Stet's store and sign-in work as they say, and that its ids, which make the invitation links, can't be guessed.
+- They say nothing of a call that panics, or of how long a reply takes.
 
 ## What's checked on every change
 These aren't proved, but a change that breaks one isn't saved:
@@ -74,14 +91,14 @@ These aren't proved, but a change that breaks one isn't saved:
 A new build also checks that the saved targets, guesses and wrapped charms fit their open years, and doesn't start if they don't.
 
 ## What's only tested
-- That fair moves are accepted, whose turn it is, and that the last guess closes the year. src/whole_game.tests plays generated games against a plain model.
-- How the candidates are drawn, an anniversary's too, and the limits on players, pools and years.
+- Which moves and corrections are accepted, whose turn it is, and that the last guess closes the year. src/whole_game.tests plays generated games against a plain model.
+- How the candidates are drawn, including an anniversary's and by a corrected thing's years, and the limits on players, pools and years.
+- That an ordinary year's new charm is the word that was typed, and that an opened bracelet is sent with the charms and the pool that were saved.
 - That the refusal of a new thing or a correction is the same whatever was typed while a charm is wrapped, and that every way of closing an anniversary works.
-- That no mutation's reply gives away a secret, apart from the refusals above, and that none copies one to where others can see it.
 - That checking a pool against a bracelet takes little work, however long both are and whatever their letters.
 - That what's being typed outlasts a look at another tab, that a correction outlasts its refusal, and that a story outlasts its dialog, the next year and a reload.
 - Races, screens that are out of date, lost replies, crashes and restarts. test/upgrade.py starts the server on data from before there were corrections.
-- Accounts, and the rest of the page, including the names that it shows, what a charm was mistaken for, the parcels and the score. The chimes and the unwrapping's motion are only tested not to break it.
+- Accounts, and the rest of the page, including the names that it shows, the order of a charm's meanings, what a charm was mistaken for, the parcels and the score. The chimes and the unwrapping's motion are only tested not to break it.
 
 ## Where things are
 - src/game/ is the game, as plain functions on a bracelet. share/words.stet says when two words match.
