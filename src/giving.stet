@@ -76,6 +76,13 @@ export mutation give_clue(
       })
   }
 
+  // In any other year, the whole of what was typed goes on the bracelet.
+  claim if succeeds
+      and (old db).bracelets.row(id) is some(was)
+      and was.this_year?.is_anniversary == false {
+    db.bracelets.row(id) is some(saved) and saved.charms[was.charms.size] == unicode.trim(new_charm)
+  }
+
   var bracelet = access.played(db, user, id)
   access.check_giver(user, bracelet, year_id)
   if year.give_clue(edit bracelet, new_charm, clue, tx.now) is some(wrapped) {

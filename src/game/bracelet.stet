@@ -39,6 +39,11 @@ pub fn start(title: Title, host: Str, first_charms: [Text], things: Str) -> Brac
     result.charms.size == first_charm_count and result.has_no_clash()
   }
 
+  // Each charm is the whole of what was typed.
+  claim if succeeds {
+    every i in 0..first_charm_count { result.charms[i] == unicode.trim(first_charms[i]) }
+  }
+
   claim if succeeds {
     identical(result, Bracelet {
       title,

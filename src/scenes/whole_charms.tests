@@ -64,3 +64,48 @@ test "a word of 21 letters is refused with the reason, and stays in its field" {
     expect tab.is_disabled("Give the clue")
   })
 }
+
+// These take from one to four bytes a letter, and the last two take two of a browser's units.
+table Alphabet | first: Char {
+  latin        | 'a'
+  cyrillic     | 'а'
+  chinese      | '一'
+  adlam        | '\u{1e922}'
+  rare_chinese | '\u{20000}'
+}
+
+// A word is one or more runs of letters, each from its own alphabet.
+type RunLength = Int where 1 <= it <= 21
+type Runs = List<(Alphabet, RunLength)> where 1 <= it.size <= 3
+
+test "any word is taken whole in both fields, or else refused and left as typed" (runs: Runs) {
+  set_time_limit(5m)
+  word = runs.map(((alphabet, count)) => letters_from(alphabet.first, count)).join("")
+  fits = runs.sum(((_, count)) => count) <= 20
+  play(() => {
+    (id, ann, _, _) = three_friends()
+    tab = ann.open_tab("/start")
+    tab.type("Name", "Scribes")
+    tab.type("Things to guess", six_things)
+    tab.type("Charm 3", word)
+    tab.click("Start the bracelet")
+    if fits {
+      expect tab.texts(css(".charm")) == ["warm", "night", word]
+    } else {
+      expect tab.is_visible(too_long) and tab.value("Charm 3") == word
+    }
+
+    expect ann.send(Server.bracelets.mine()).size == if fits { 2 } else { 1 }
+
+    tab.visit("/bracelets/{id}")
+    for button in ["Begin year 1", "warm"] { tab.click(button) }
+    tab.type(givers_field, word)
+    if fits {
+      for button in ["Give the clue", "Jingle"] { tab.click(button) }
+      expect ann.send(Server.bracelets.one(id)).charms[3] == word
+    } else {
+      expect tab.is_visible(too_long) and tab.value(givers_field) == word
+      expect tab.is_disabled("Give the clue")
+    }
+  })
+}
