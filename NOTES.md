@@ -24,6 +24,7 @@ The ticket on corrections only has cases between years. During one, older rules 
 
 ### The bracelet
 - A bracelet starts with three charms, and gains exactly one with each year's clue. An anniversary's is wrapped until guessing closes.
+- A charm is the whole word that was typed, or it's refused.
 - A charm is never changed or taken off.
 - A new charm never matches another charm, or any word in the pool.
 - Nothing joins the pool if a word in it matches a charm, and nor does a corrected name.
@@ -48,7 +49,7 @@ The ticket on corrections only has cases between years. During one, older rules 
 - The charm that's unwrapped is the one that was wrapped, and it matches no other charm and no word in the pool.
 
 ## Other rules that a player would notice
-- A charm is one word of up to 20 letters or digits, in any script. The first three follow the same rules as later ones.
+- A charm is one word of up to 20 letters or digits, in any script. A longer one is refused with the reason, and stays in its field. The first three follow the same rules as later ones.
 - Two words match when they differ only in capitals, accents or a regular English plural, so "Cafés" matches "cafe", and "news" matches "new". A single letter has no plural, and nor do two that end in a vowel, so "his" isn't "hi". The marks that a script spells with, such as Hindi's vowels, aren't accents.
 - A thing's words are each of them, and also the whole thing run together. "Ice cream" rules out "ice", "cream" and "icecream", but "Vanilla ice cream" doesn't rule out "icecream".
 - A pool has 6 to 300 things, of up to 40 characters each, and up to 120 once ligatures such as "ﷺ" are spelled out. One that the pool already has is skipped, whatever its capitals, and with a hyphen for a space. An accent, a sign or a plural makes a different thing. If any line is refused, none is added.

@@ -42,7 +42,6 @@ pub view ClueForm(game: Game, year: ThisYear, memories: [Memory]) {
         id="new-charm"
         value={edit @typed}
         placeholder="One word"
-        maxlength="20"
         autocomplete="off"
         autocapitalize="none"
         aria-describedby="charm-advice"

@@ -60,7 +60,6 @@ view StartScreen() at "/start" in Shell {
                   aria-label="Charm {i + 1}"
                   value={edit @first_charms[i]}
                   required
-                  maxlength="20"
                   size="5"
                   autocapitalize="none"
                   style.width="100%"
