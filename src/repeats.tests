@@ -1,0 +1,42 @@
+// Which lines repeat a thing in the pool, on starting, adding and correcting.
+import server/scenarios
+import ./account { joined }
+import ./bracelets
+import ./corrections { friends_with, pool_of }
+import ./main { play }
+import ./pools
+
+with scenarios
+
+pub const usual_pool = "Owl\nKite\nTent\nDrum\nFog\nSoup"
+pub const two_boats = "Bo's boat\nBo’s boat\nOwl\nKite\nTent\nDrum"
+
+test "two boats that differ by an apostrophe are one thing" {
+  play(() => {
+    ann = joined("Ann")
+    expect ann.send(Server.bracelets.start("Cousins", ["warm", "tall", "night"], two_boats)) fails e
+      and e.message == "The pool needs 6 different things."
+  })
+}
+
+test "the first of them is the one that's kept" {
+  play(() => {
+    (id, ann, _, _) = friends_with("{two_boats}\nFog")
+    expect pool_of(ann, id) == "Bo's boat\nOwl\nKite\nTent\nDrum\nFog"
+  })
+}
+
+test "another i or a dash doesn't make a new thing, though a lost space or a plural does" {
+  play(() => {
+    first = "{usual_pool}\nİzmir\nışık\nIce cream"
+    (id, ann, _, _) = friends_with(first)
+    lines = "izmir\nIŞIK\nIce\u{2011}cream\nIce–cream\nIcecream\nOwls"
+    expect ann.send(Server.pools.add(id, lines)) == 2
+    expect pool_of(ann, id) == "{first}\nIcecream\nOwls"
+
+    expect ann.send(Server.pools.correct(id, "Kite", "izmir")) fails e
+      and e.message == "The pool already has “İzmir”."
+    ann.send(Server.pools.correct(id, "İzmir", "Izmir"))
+    expect pool_of(ann, id) == "{usual_pool}\nIzmir\nışık\nIce cream\nIcecream\nOwls"
+  })
+}
