@@ -1,7 +1,7 @@
 // These tests break each rule in `State.rules` on purpose. The mutations never do, so nothing else
 // would notice if a rule were weakened or removed.
 import sim
-import /share/words { Word }
+import /share/words { Thing, Word }
 import ./game/anniversary { Interval }
 import ./game/pool { dear_charms, numbers }
 import ./game/year { Guess, PastYear, Year }
@@ -182,6 +182,37 @@ test "a new charm matches no charm, and no word in the pool" {
 
 test "no word of a new thing matches a charm" {
   expect broken_in("dealt", "ann", it => it.pool.push("Night train")).contains("a new thing")
+}
+
+test "a new name in the pool repeats no other" {
+  name: Thing = each("Owl", "OWL", "Ice–cream", "Lıbrary", "Bo’s boat")
+  var before = sample_state()
+  _ = before.bracelets.update("dealt", it => it.pool.extend(["Bo's boat", "Kite"]))
+  broken = broken_by("ann", before: before, current => {
+    _ = current.bracelets.update("dealt", it => {
+      if each(true, false) { it.pool.push(name) } else { it.pool[7] = name }
+    })
+  })
+
+  expect broken.contains("repeats no other")
+}
+
+test "a pool that was saved with repeats can keep them as it changes" {
+  var before = sample_state()
+  _ = before.bracelets.update("dealt", it => it.pool.extend(["Bo's boat", "Bo’s boat", "Kite"]))
+  broken = broken_by("ann", before: before, current => {
+    _ = current.bracelets.update("dealt", it => {
+      match each(0..3) {
+        0 => _ = pool.add(edit it, "Sled")
+        1 => pool.correct(edit it, "Kite", "Sled")
+        else => pool.remove(edit it, "Kite")
+      }
+
+      expect it.pool[6..8] == ["Bo's boat", "Bo’s boat"]
+    })
+  })
+
+  expect broken == ""
 }
 
 // Changes are made one at a time, so a slow one holds up every bracelet.

@@ -74,6 +74,10 @@ pub fn guard_charms(before: State, after: State, edit tx: Tx) {
   things_are_free = each_change(before, after, rules.new_things_are_free)
   kept_things_free = tx.keeps_rule("no word of a new thing matches a charm", things_are_free)
   proved require kept_things_free
+
+  things_differ = each_change(before, after, rules.new_things_are_different)
+  kept_things_differ = tx.keeps_rule("a new name in the pool repeats no other", things_differ)
+  proved require kept_things_differ
 }
 
 pub fn guard_years(before: State, after: State, edit tx: Tx) {

@@ -4,6 +4,7 @@ import unicode
 import /share/limits { candidate_count, max_pool_size }
 import /share/words { SpelledCharms, Thing, mentions }
 import ./bracelet { Bracelet }
+import ./repeats { repeat_key }
 
 // This many bytes is more than a full pool of the longest things, in any script.
 const max_text_size = max_pool_size * 200
@@ -111,13 +112,6 @@ fn check_not_dealt(bracelet: Bracelet, thing: Str) {
   if bracelet.this_year is some(open) and open.candidates.any(other => other == thing) {
     fail calls.invalid("“{thing}” is a candidate this year, so it has to stay for now.")
   }
-}
-
-// Two lines are the same thing if they differ only in capitals, a hyphen for a space, or what can't
-// be seen. That's stricter than a charm's match, since "C++" isn't "C", and "Rosé" isn't "Rose".
-fn repeat_key(thing: Str) -> Text {
-  visible = unicode.split_where(thing, unicode.is_default_ignorable).join("")
-  unicode.fold_full(unicode.nfkc(visible)).replace("-", " ")
 }
 
 fn read_name(typed: Str) -> Thing {

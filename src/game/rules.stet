@@ -2,6 +2,7 @@
 // whichever mutation made it. For a new bracelet, `was` is a blank one.
 import /share/words { SpelledCharms, matches, mentions }
 import ./bracelet { Bracelet }
+import ./repeats { repeat_key }
 import ./year { PastYear }
 
 // ## Charms and the pool
@@ -32,6 +33,16 @@ pub fn new_things_are_free(was: Bracelet, now: Bracelet) -> Bool {
   if now.pool == was.pool { return true }
   charms = SpelledCharms(now.charms)
   now.pool.all(thing => was.pool.has(thing) or charms.first_in(thing) is none)
+}
+
+// Things that were saved before they counted as repeats may stay.
+pub fn new_things_are_different(was: Bracelet, now: Bracelet) -> Bool {
+  if now.pool == was.pool { return true }
+  keys = now.pool.map(thing => repeat_key(thing))
+  every i in 0..now.pool.size {
+    now.pool.count(it => it == now.pool[i]) <= was.pool.count(it => it == now.pool[i])
+      or every other in 0..now.pool.size { other == i or keys[other] != keys[i] }
+  }
 }
 
 // A new thing can't be checked against a wrapped charm without giving it away.
