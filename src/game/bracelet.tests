@@ -26,7 +26,12 @@ fn is_added(thing: Str, beside: Thing) -> Bool {
 test "any character that shows makes a different thing" (word: Word, extra: Char) {
   shows = unicode.is_word_char(extra) or unicode.is_punctuation_or_symbol(extra)
   if not shows or unicode.is_default_ignorable(extra) { return }
-  expect is_added(each("{extra}{word}", "{word}{extra}"), beside: word)
+  expect is_added("{extra}{word}", beside: word)
+
+  // A dot on an "I" makes "İ", which is the same letter.
+  letters = unicode.trim_where(unicode.nfkd(word), c => unicode.mark_category(c) is not none)
+  dots_an_i = extra == '\u{307}' and ["i", "I", "ı"].any(letter => letters.ends_with(letter))
+  expect is_added("{word}{extra}", beside: word) == not dots_an_i
 }
 
 test "capitals, hyphens and the way that a letter is typed don't" {
