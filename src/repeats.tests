@@ -40,3 +40,28 @@ test "another i or a dash doesn't make a new thing, though a lost space or a plu
     expect pool_of(ann, id) == "{usual_pool}\nIzmir\nışık\nIce cream\nIcecream\nOwls"
   })
 }
+
+const england = "🏴\u{e0067}\u{e0062}\u{e0065}\u{e006e}\u{e0067}\u{e007f}"
+pub const scotland = "🏴\u{e0067}\u{e0062}\u{e0073}\u{e0063}\u{e0074}\u{e007f}"
+const wales = "🏴\u{e0067}\u{e0062}\u{e0077}\u{e006c}\u{e0073}\u{e007f}"
+
+pub const ten_things =
+  "Owl\nKite\nTent\nDrum\nFog\n{england} Rugby\n{scotland} Rugby\n{wales} Rugby\n2⁵\n25"
+
+test "three flags make three things, and what can't be seen still makes none" {
+  play(() => {
+    (id, ann, _, _) = friends_with(ten_things)
+    expect pool_of(ann, id) == ten_things
+    for line in ["{scotland} Rugby", "OWL", "K\u{200b}ite"] {
+      expect ann.send(Server.pools.add(id, line)) == 0
+    }
+  })
+}
+
+test "a thing can be corrected to 25 beside 2⁵" {
+  play(() => {
+    (id, ann, _, _) = friends_with("{usual_pool}\n2⁵")
+    ann.send(Server.pools.correct(id, "Kite", "25"))
+    expect pool_of(ann, id) == "Owl\n25\nTent\nDrum\nFog\nSoup\n2⁵"
+  })
+}
