@@ -19,6 +19,13 @@ fn is_repeat(thing: Str, line: Str) -> Bool {
   added == before
 }
 
+// These invisible letters say whose a black flag is, if they end with a cancel tag.
+fn tags(code: Str) -> Text {
+  code.bytes.map(byte => "{Char.of(0xe0000 + Int(byte)) else never}").join("")
+}
+
+pub fn flag(code: Str) -> Text { "🏴{tags(code)}\u{e007f}" }
+
 // A piece of a thing's name, and the ways to type it.
 table Piece      | spellings: List<Text> {
   a              | ["a", "A", "ａ", "𝐚", "a\u{200b}", "\u{ad}a"]
@@ -32,10 +39,20 @@ table Piece      | spellings: List<Text> {
   one_word       | ["oo", "o\u{ad}o"]
   apostrophe     | ["'", "’", "‘", "‚", "‛", "ʼ", "＇"]
   quotation_mark | ["\"", "“", "”", "„", "\u{201f}", "\u{ff02}"]
+  two            | ["2", "２", "𝟐", "②"]
+  raised_two     | ["²", "\u{200b}²"]
+  lowered_two    | ["₂"]
+  square_meter   | ["m²", "M²", "㎡"]
+  half           | ["½", "1\u{2044}2"]
+  black_flag     | ["🏴", "🏴\u{fe0f}", "🏴{tags("gb")}", "🏴\u{e007f}"]
+  england        | [flag("gbeng"), "{flag("gbeng")}\u{fe0f}", "{flag("gbeng")}{tags("x")}\u{e007f}"]
+  scotland       | [flag("gbsct"), "🏴\u{fe0f}{tags("gbsct")}\u{e007f}"]
+  france         | ["🇫🇷", "🇫🇷{tags("gbsct")}\u{e007f}"]
+  italy          | ["🇮🇹"]
 }
 
-// Each piece comes with two choices of how to type it.
-type Name = List<(Piece, u8, u8)> where it.size <= 8
+// Each piece comes with two choices of how to type it. Four of the longest fit in a name.
+type Name = List<(Piece, u8, u8)> where it.size <= 4
 
 fn Piece.typed(self, choice: u8) -> Text { @spellings[choice % @spellings.size] }
 
@@ -43,6 +60,24 @@ test "a name is a repeat however each piece of it is typed" (name: Name) {
   first = name.map(((piece, choice, _)) => piece.typed(choice)).join("")
   second = name.map(((piece, _, choice)) => piece.typed(choice)).join("")
   expect is_repeat("X{first}", "X{second}")
+}
+
+test "a name is another thing if any piece of it is swapped or moved" (
+  name: Name,
+  at: u8,
+  other: Piece,
+) {
+  if name.is_empty() { return }
+  var changed = copy name
+  if each(true, false) {
+    changed[at % name.size].0 = other
+  } else {
+    changed.swap(0, at % name.size)
+  }
+
+  first = name.map(((piece, choice, _)) => piece.typed(choice)).join("")
+  second = changed.map(((piece, _, choice)) => piece.typed(choice)).join("")
+  expect is_repeat("X{first}", "X{second}") == (changed.map(it => it.0) == name.map(it => it.0))
 }
 
 test "two pieces are repeats just if they're the same piece" {
@@ -67,5 +102,22 @@ test "every letter in Unicode repeats its capital and its small form" {
     for other in [unicode.upper("{letter}"), unicode.lower("{letter}")] {
       expect other == "{letter}" or is_repeat("X{letter}X", "X{other}X")
     }
+  }
+}
+
+test "every fancy character repeats its plain form, unless it has a raised or lowered digit" {
+  off_the_line = "⁰¹²³⁴⁵⁶⁷⁸⁹₀₁₂₃₄₅₆₇₈₉㍸㍹㎟㎠㎡㎢㎣㎤㎥㎦㎨㎯"
+  for c in every_char_where(c => unicode.nfkc("{c}") != "{c}") {
+    expect is_repeat("X{c}X", "X{unicode.nfkc("{c}")}X") == not off_the_line.chars.has(c)
+  }
+}
+
+test "no invisible character makes a new thing, even beside a flag or a raised digit" {
+  (before, after) =
+    each((Text("S"), "oup"), ("2", "5"), ("2⁵", ""), ("🏴", "X"), (flag("gbwls"), "X"))
+
+  // A byte order mark is saved as a space, which shows.
+  for c in every_char_where(c => unicode.is_default_ignorable(c) and c != '\u{feff}') {
+    expect is_repeat("{before}{after}", "{before}{c}{after}")
   }
 }
