@@ -56,7 +56,7 @@ The ticket on corrections only has cases between years. During one, older rules 
 - A thing's words are each of them, and also the whole thing run together. "Ice cream" rules out "ice", "cream" and "icecream", but "Vanilla ice cream" doesn't rule out "icecream".
 - A pool has 6 to 300 things, of up to 40 characters each, and up to 120 once ligatures such as "ﷺ" are spelled out. A line that repeats a thing in the pool, or an earlier line, is skipped. If any line is refused, none is added.
 - A repeat differs only in capitals, in fancy letters or in what can't be seen. Any hyphen or dash counts as a space, and several spaces in a row as one. A curly apostrophe or quotation mark counts as the straight one, and I, i, İ and ı are one letter.
-- An accent, a sign or a plural makes a different thing. So does a dash at either end, as in "-15".
+- An accent, a sign or a plural makes a different thing. So does another flag, a digit that's raised or lowered, or a dash at either end, as in "-15".
 - The host corrects a thing where it's listed, starting from its present name. The new name is one line, with the same limits and trimming as any thing. A change of capitals alone counts, and saving the same name changes nothing.
 - A correction is refused if it's blank, if it repeats another thing, if the thing is no longer there under the name that the host saw, or if it's one of the open year's candidates. The host is told why and keeps what they typed, even if the thing has gone meanwhile.
 - A bracelet has up to 12 players, and takes two to begin a year. A person plays up to 50 bracelets. An account's calls are limited only by Stet's defaults.

@@ -3,6 +3,7 @@ import server/scenarios
 import ./account { joined }
 import ./bracelets
 import ./corrections { friends_with, pool_of }
+import ./game/repeats { flag }
 import ./main { play }
 import ./pools
 
@@ -41,18 +42,16 @@ test "another i or a dash doesn't make a new thing, though a lost space or a plu
   })
 }
 
-const england = "🏴\u{e0067}\u{e0062}\u{e0065}\u{e006e}\u{e0067}\u{e007f}"
-pub const scotland = "🏴\u{e0067}\u{e0062}\u{e0073}\u{e0063}\u{e0074}\u{e007f}"
-const wales = "🏴\u{e0067}\u{e0062}\u{e0077}\u{e006c}\u{e0073}\u{e007f}"
+pub const scotland = "{flag("gbsct")} Rugby"
 
 pub const ten_things =
-  "Owl\nKite\nTent\nDrum\nFog\n{england} Rugby\n{scotland} Rugby\n{wales} Rugby\n2⁵\n25"
+  "Owl\nKite\nTent\nDrum\nFog\n{flag("gbeng")} Rugby\n{scotland}\n{flag("gbwls")} Rugby\n2⁵\n25"
 
 test "three flags make three things, and what can't be seen still makes none" {
   play(() => {
     (id, ann, _, _) = friends_with(ten_things)
     expect pool_of(ann, id) == ten_things
-    for line in ["{scotland} Rugby", "OWL", "K\u{200b}ite"] {
+    for line in [scotland, "OWL", "K\u{200b}ite"] {
       expect ann.send(Server.pools.add(id, line)) == 0
     }
   })

@@ -5,11 +5,11 @@ import unicode
 // Two lines have one key if they differ only in capitals, in how a letter, a space or a quotation
 // mark is typed, or in what can't be seen.
 pub fn repeat_key(thing: Str) -> Text {
-  visible = unicode.split_where(thing, unicode.is_default_ignorable).join("")
+  folded = unicode.fold_full(unicode.nfkc(what_shows(thing)))
 
   // `letter` is the last character that wasn't an accent.
   var key = "", letter: Char? = none
-  for typed in unicode.nfd(unicode.fold_full(unicode.nfkc(visible))).chars {
+  for typed in unicode.nfd(folded).chars {
     c = plain_form(typed)
     if c == ' ' and key.ends_with(" ") { continue }
     if c == dot_above and letter == 'i' { continue }
@@ -31,4 +31,33 @@ fn plain_form(c: Char) -> Char {
     '\u{2212}' | '\u{2053}' => ' '  // Unicode files the minus and the swung dash elsewhere.
     else => if unicode.category(c) is :dash_punctuation { ' ' } else { c }
   }
+}
+
+// Leaves out what's invisible, apart from the tags that say whose a black flag is. A raised or
+// lowered digit gets a sign after it, since `nfkc` will make it a plain one.
+fn what_shows(thing: Str) -> Text {
+  var kept = "", tags = ""
+  for c in thing.chars {
+    if c is '\u{e0020}'..='\u{e007e}' {
+      tags.push_char(c)
+    } else if c == end_of_tags {
+      if kept.ends_with("🏴") { kept.add(tags) }
+      tags.clear()
+    } else if not unicode.is_default_ignorable(c) {
+      kept.add("{c}{height_sign(c)}")
+      tags.clear()
+    }
+  }
+
+  kept
+}
+
+const end_of_tags: Char = '\u{e007f}'
+
+// The signs are invisible characters, so they can't have come from what was typed.
+table height_sign(c: Char) -> Str {
+  '⁰' or '¹' or '²' or '³' or '⁴'..='⁹'       => "\u{2063}"
+  '㍸' or '㍹' or '㎟'..='㎦' or '㎨' or '㎯' => "\u{2063}"  // These units end in a ² or a ³.
+  '₀'..='₉'                                   => "\u{2064}"
+  else                                        => ""
 }

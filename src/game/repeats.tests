@@ -121,3 +121,8 @@ test "no invisible character makes a new thing, even beside a flag or a raised d
     expect is_repeat("{before}{after}", "{before}{c}{after}")
   }
 }
+
+test "the limits that README.md gives are so" {
+  expect is_repeat("kir", "kır") and is_repeat("Floor 1", "Floor -1")
+  expect not is_repeat("H2O", "H₂O")
+}
