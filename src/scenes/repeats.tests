@@ -66,3 +66,68 @@ test "nothing is said to be skipped until something is" {
     expect tab.is_visible("Skipped 1 line as a repeat: “{scotland}”.")
   })
 }
+
+// Few things, so that lines meet. The usual pool has the owl.
+table Line   | text: Str   | thing: Str? {
+  owl        | "OWL"       | "owl"
+  owls       | "Owls"      | "owls"
+  boat       | "Bo's boat" | "boat"
+  curly_boat | "Bo’s boat" | "boat"
+  yo_yo      | "Yo-yo"     | "yo-yo"
+  yo_dash_yo | "yo–yo"     | "yo-yo"
+  blank      | " "         | none
+}
+
+type Lines = List<Line> where it.size <= 12
+
+test "each line either joins the pool or is counted as skipped, whatever the network does" (
+  lines: Lines,
+  is_starting: Bool,
+  loses_reply: Bool,
+) {
+  set_time_limit(5m)
+  var things: List<Str> = ["owl"], joining = List<Str>(), skipped = List<Text>()
+  for line in lines {
+    thing = line.thing else continue
+    if things.has(thing) { skipped.push("“{line.text}”") } else { joining.push(line.text) }
+    things.push(thing)
+  }
+
+  typed = (["Sled"] + lines.map(line => line.text)).join("\n")
+  play(() => {
+    (id, ann, _, _) = friends_with(usual_pool)
+    tab = ann.open_tab(if is_starting { "/start" } else { "/bracelets/{id}?show=pool" })
+    if loses_reply { tab.set_network(:lost_reply(1)) }
+    if is_starting {
+      tab.type("Name", "Choir")
+      tab.paste("Things to guess", "{usual_pool}\n{typed}")
+      tab.click("Start the bracelet")
+    } else {
+      tab.paste("More things", typed)
+      tab.click("Add to the pool")
+    }
+
+    wait(30s)
+    (shown_id, _) = tab.address().cut_last('/').1.map(last => last.cut('?')) else never
+    expect pool_of(ann, shown_id) == ([usual_pool, "Sled"] + joining).join("\n")
+    told = tab.screen().cut_text("Skipped ").1
+    expect (told is none) == skipped.is_empty()
+    if told is some(notice) {
+      expect notice.starts_with("{skipped.size} line")
+      expect notice.contains(": {skipped[..min(3, skipped.size)].join(", ")}")
+    }
+  })
+}
+
+test "a host who goes elsewhere while their lines are on the way is still told" {
+  play(() => {
+    (id, ann, _, _) = friends_with(usual_pool)
+    tab = ann.open_tab("/bracelets/{id}?show=pool")
+    tab.paste("More things", "Sled\nOWL")
+    tab.set_network(:late_request(5s), only: "pools/add")
+    tab.click("Add to the pool")
+    tab.click("One Charm a Year")
+    wait(10s)
+    expect tab.address() == "/" and tab.is_visible("Skipped 1 line as a repeat: “OWL”.")
+  })
+}
