@@ -29,6 +29,7 @@ The ticket on corrections only has cases between years. During one, older rules 
 - A new charm never matches another charm, or any word in the pool.
 - Nothing joins the pool if a word in it matches a charm, and nor does a corrected name.
 - Nothing joins the pool, or is corrected, so as to repeat another thing.
+- No line is skipped without the host being told.
 - A saved pool keeps all its things, even two that now count as repeats, and its game can go on.
 - A clue is one to three different charms, all of them on the bracelet. Once given, it stays as it is.
 - A year has six different candidates, which stay in the pool until it's over.
@@ -55,6 +56,7 @@ The ticket on corrections only has cases between years. During one, older rules 
 - Two words match when they differ only in capitals, accents or a regular English plural, so "Cafés" matches "cafe", and "news" matches "new". A single letter has no plural, and nor do two that end in a vowel, so "his" isn't "hi". The marks that a script spells with, such as Hindi's vowels, aren't accents.
 - A thing's words are each of them, and also the whole thing run together. "Ice cream" rules out "ice", "cream" and "icecream", but "Vanilla ice cream" doesn't rule out "icecream".
 - A pool has 6 to 300 things, of up to 40 characters each, and up to 120 once ligatures such as "ﷺ" are spelled out. A line that repeats a thing in the pool, or an earlier line, is skipped. If any line is refused, none is added.
+- The host is told how many lines were skipped, and the first three of them, in a notice that stays until it's dismissed. A start that's refused for too few things names its repeats too.
 - A repeat differs only in capitals, in fancy letters or in what can't be seen. Any hyphen or dash counts as a space, and several spaces in a row as one. A curly apostrophe or quotation mark counts as the straight one, and I, i, İ and ı are one letter.
 - An accent, a sign or a plural makes a different thing. So does another flag, a digit that's raised or lowered, or a dash at either end, as in "-15".
 - The host corrects a thing where it's listed, starting from its present name. The new name is one line, with the same limits and trimming as any thing. A change of capitals alone counts, and saving the same name changes nothing.

@@ -16,7 +16,7 @@ NOTES.md has all the rules, and the questions that are still open.
 
 A new charm is refused if it matches a charm or a word in the pool, which is one simple rule: they differ only in capitals, accents or a regular English plural. It has its limits. "wolves" gets past "Wolf", "東京" past "東京タワー", and "0wl" or "Оwl" with a Cyrillic "О" past "Owl".
 
-A line that repeats a thing in the pool is skipped. Capitals don't make a new thing, and nor does a dash for a space, a curly quotation mark for a straight one, or any of I, i, İ and ı for another. Accents, flags and raised or lowered digits do. No rule can always tell: "kır" repeats "kir" and "Floor -1" repeats "Floor 1", but "H₂O" doesn't repeat "H2O".
+A line that repeats a thing in the pool is skipped, and the host is told. Capitals don't make a new thing, and nor does a dash for a space, a curly quotation mark for a straight one, or any of I, i, İ and ı for another. Accents, flags and raised or lowered digits do. No rule can always tell: "kır" repeats "kir" and "Floor -1" repeats "Floor 1", but "H₂O" doesn't repeat "H2O".
 
 ## What's proved
 ### Of every change to a game

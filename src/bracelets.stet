@@ -7,6 +7,7 @@ import ./access
 import ./account
 import ./game/anniversary { Interval }
 import ./game/bracelet { Bracelet }
+import ./game/repeats
 import ./secrets
 import ./state { State }
 import ./valid_state { is_valid }
@@ -121,7 +122,9 @@ export query one(user: User, db: State, id: Text) -> Game {
   }
 }
 
-// `things` is the pool, with one on each line. This returns the new id.
+pub data Started { id: Text, repeats_notice: Text? }
+
+// `things` is the pool, with one on each line.
 export mutation start(
   user: User,
   edit db: State,
@@ -130,14 +133,14 @@ export mutation start(
   charms: List<Text>,
   things: Text,
   anniversary_interval: Interval? = none,
-) -> Text {
+) -> Started {
   check_room_for_another(db, user)
-  var started = bracelet.start(title, user.id, charms, things)
+  var (started, skipped) = bracelet.start(title, user.id, charms, things)
   started.anniversary_interval = anniversary_interval
   started.invitation_code = tx.new_id()
   id = tx.new_id()
   db.bracelets.insert(id, started)
-  id
+  Started { id, repeats_notice: repeats.notice_of(skipped) }
 }
 
 pub fn check_room_for_another(db: State, user: User) {

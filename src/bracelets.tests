@@ -21,7 +21,7 @@ pub fn start_bracelet(
       six_things,
       anniversary_interval: interval,
     )
-  )
+  ).id
 }
 
 fn statuses(players: [TestClient]) -> List<Status> {

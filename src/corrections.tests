@@ -20,7 +20,7 @@ pub const paris_pool = "paris\nOwl\nKite\nTent\nDrum\nFog"
 // Ann hosts Bo and Cy, with these things and no anniversaries.
 pub fn friends_with(things: Str) -> (Text, TestClient, TestClient, TestClient) {
   ann = joined("Ann")
-  id = ann.send(Server.bracelets.start("Cousins", ["warm", "tall", "night"], things))
+  id = ann.send(Server.bracelets.start("Cousins", ["warm", "tall", "night"], things)).id
   (bo, cy) = (seat(ann, id, "Bo"), seat(ann, id, "Cy"))
   (id, ann, bo, cy)
 }

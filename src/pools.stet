@@ -2,14 +2,20 @@
 import server/backend { User }
 import ./access
 import ./game/pool
+import ./game/repeats
 import ./state { State }
 
-// `things` has one on each line. This returns how many the pool didn't have yet.
-export mutation add(user: User, edit db: State, id: Text, things: Text) -> Int {
+// `count` is how many things the pool didn't have yet.
+pub data Added { count: Int, repeats_notice: Text? }
+
+// `things` has one on each line.
+export mutation add(user: User, edit db: State, id: Text, things: Text) -> Added {
   var bracelet = access.hosted(db, user, id)
-  added = pool.add(edit bracelet, things)
+  size_before = bracelet.pool.size
+  skipped = pool.add(edit bracelet, things)
+  count = bracelet.pool.size - size_before
   db.bracelets.put(id, bracelet)
-  added
+  Added { count, repeats_notice: repeats.notice_of(skipped) }
 }
 
 export mutation remove(user: User, edit db: State, id: Text, thing: Text) {

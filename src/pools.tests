@@ -11,7 +11,7 @@ test "only the host changes the pool, which keeps at least six things" {
   play(() => {
     (id, ann, bo, _) = three_friends()
     expect bo.send(Server.pools.add(id, "Kite")) fails e and e.kind is :forbidden
-    expect ann.send(Server.pools.add(id, "Kite\nowl")) == 1
+    expect ann.send(Server.pools.add(id, "Kite\nowl")).count == 1
     expect bo.send(Server.pools.remove(id, "Owl")) fails e and e.kind is :forbidden
     for _ in 0..2 { ann.send(Server.pools.remove(id, "Owl")) }
     expect ann.send(Server.pools.remove(id, "Kite")) fails e and e.message.contains("at least 6")

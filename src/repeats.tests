@@ -16,7 +16,7 @@ test "two boats that differ by an apostrophe are one thing" {
   play(() => {
     ann = joined("Ann")
     expect ann.send(Server.bracelets.start("Cousins", ["warm", "tall", "night"], two_boats)) fails e
-      and e.message == "The pool needs 6 different things."
+      and e.message == "The pool needs 6 different things. Skipped 1 line as a repeat: “Bo’s boat”."
   })
 }
 
@@ -32,7 +32,7 @@ test "another i or a dash doesn't make a new thing, though a lost space or a plu
     first = "{usual_pool}\nİzmir\nışık\nIce cream"
     (id, ann, _, _) = friends_with(first)
     lines = "izmir\nIŞIK\nIce\u{2011}cream\nIce–cream\nIcecream\nOwls"
-    expect ann.send(Server.pools.add(id, lines)) == 2
+    expect ann.send(Server.pools.add(id, lines)).count == 2
     expect pool_of(ann, id) == "{first}\nIcecream\nOwls"
 
     expect ann.send(Server.pools.correct(id, "Kite", "izmir")) fails e
@@ -52,7 +52,7 @@ test "three flags make three things, and what can't be seen still makes none" {
     (id, ann, _, _) = friends_with(ten_things)
     expect pool_of(ann, id) == ten_things
     for line in [scotland, "OWL", "K\u{200b}ite"] {
-      expect ann.send(Server.pools.add(id, line)) == 0
+      expect ann.send(Server.pools.add(id, line)).count == 0
     }
   })
 }

@@ -67,7 +67,7 @@ test "while a charm is wrapped, whatever is added to the pool gets the same refu
     expect ann.send(Server.bracelets.one(id)).pool.size == 19
 
     for player in [copy ann, cy] { player.send(Server.guessing.guess(id, year_id, 0)) }
-    expect ann.send(Server.pools.add(id, "Canoe")) == 1
+    expect ann.send(Server.pools.add(id, "Canoe")).count == 1
     expect ann.send(Server.pools.add(id, "Feather boa")) fails e
       and e.message == "“Feather boa” can't join the pool, since “feather” is a charm."
   })

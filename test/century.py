@@ -27,14 +27,23 @@ def play_century(players, first_pool_size, interval):
         charms=["warm", "tall", "night"],
         things="\n".join(things[:first_pool_size]),
         anniversary_interval=interval,
-    )
+    )["id"]
     code = host.call("bracelets/one", id=id)["invitation_code"]
     for player in players:
         player.call("players/join", code=code)
     for number in range(100):
         play_year(players, id, number)
 
-    assert host.call("pools/add", id=id, things="\n".join(things)) == 300 - first_pool_size
+    added = host.call("pools/add", id=id, things="\n".join(things))
+    assert added["count"] == 300 - first_pool_size
+    assert added["repeats_notice"].startswith(f"Skipped {first_pool_size} lines as repeats: “{things[0]}”")
+
+    # This is the most lines that can be sent at once.
+    host.call("pools/correct", id=id, thing=things[0], name="x")
+    added = host.call("pools/add", id=id, things="X\n" * 30_000)
+    assert added == {"count": 0, "repeats_notice": "Skipped 30000 lines as repeats: “X”, “X”, “X” and 29997 more."}
+    host.call("pools/correct", id=id, thing="x", name=things[0])
+
     [summary] = [it for it in host.call("bracelets/mine") if it["id"] == id]
     assert summary["status"] == "full" and len(summary["charms"]) == 103
     years = host.call("years/past", id=id)

@@ -1,4 +1,5 @@
 // Ready-made things, so that a host needn't think of a whole pool.
+import widgets/toasts
 
 table Pack  | title: Str {
   places    | "Places"
@@ -60,4 +61,10 @@ pub view ThingsField(label: Str, edit things: Text) {
       <button type="button" class="small" on.click={add(pack)}>"+ {pack.title}"</button>
     }
   </div>
+}
+
+// Says which of a ThingsField's lines were skipped. It stays until it's dismissed, since one of
+// them may be a different thing after all.
+pub fn tell_of_repeats(notice: Text?) {
+  if notice is some(text) { toasts.show(text, kind: :warning, duration: 0s) }
 }

@@ -5,7 +5,7 @@ import widgets/toasts
 import ../../share/words { Thing }
 import ../../src/bracelets { Game }
 import ../../src/pools
-import ./packs { ThingsField }
+import ./packs { ThingsField, tell_of_repeats }
 
 pub view PoolTab(game: Game) {
   var correcting: List<Thing> = []
@@ -86,12 +86,13 @@ view AddThings(id: Text) {
     added = await Server.pools.add(id, sent)
     if @things == sent { @things = "" }  // They may have typed more since.
     toasts.show(
-      if added == 0 {
+      if added.count == 0 {
         "There was nothing new to add."
       } else {
-        "Added {added.with_noun("thing", "things")}."
+        "Added {added.count.with_noun("thing", "things")}."
       }
     )
+    tell_of_repeats(added.repeats_notice)
   }
 
   <form key={id} on.submit={add()}>

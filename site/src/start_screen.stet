@@ -6,7 +6,7 @@ import ../../src/bracelets
 import ./anniversary { IntervalField }
 import ./charms { Chain, Charm, Link }
 import ./layout { Field, Shell }
-import ./packs { ThingsField }
+import ./packs { ThingsField, tell_of_repeats }
 
 // None of these is in a pack.
 const suggestions: List<Text> = [
@@ -26,13 +26,10 @@ view StartScreen() at "/start" in Shell {
   action start(title: bracelets.Title) {
     skip if running
 
-    id = await Server.bracelets.start(
-      title,
-      @first_charms,
-      @things,
-      anniversary_interval: @interval,
-    )
-    router.replace("/bracelets/{id}")
+    started =
+      await Server.bracelets.start(title, @first_charms, @things, anniversary_interval: @interval)
+    tell_of_repeats(started.repeats_notice)
+    router.replace("/bracelets/{started.id}")
   }
 
   <title>"Start a bracelet"</title>

@@ -5,6 +5,7 @@ import /share/limits { candidate_count, first_charm_count }
 import /share/words { Thing, Word, matches, mentions }
 import ./anniversary { Interval }
 import ./pool
+import ./repeats
 import ./year { PastYear, Year }
 
 pub type Title = Text
@@ -34,23 +35,29 @@ spec fn Bracelet.has_no_clash(self) -> Bool {
   }
 }
 
-pub fn start(title: Title, host: Str, first_charms: [Text], things: Str) -> Bracelet {
+// Returns the new bracelet, and the lines of `things` that were skipped as repeats.
+pub fn start(
+  title: Title,
+  host: Str,
+  first_charms: [Text],
+  things: Str,
+) -> (Bracelet, List<Thing>) {
   claim if succeeds {
-    result.charms.size == first_charm_count and result.has_no_clash()
+    result.0.charms.size == first_charm_count and result.0.has_no_clash()
   }
 
   // Each charm is the whole of what was typed.
   claim if succeeds {
-    every i in 0..first_charm_count { result.charms[i] == unicode.trim(first_charms[i]) }
+    every i in 0..first_charm_count { result.0.charms[i] == unicode.trim(first_charms[i]) }
   }
 
   claim if succeeds {
-    identical(result, Bracelet {
+    identical(result.0, Bracelet {
       title,
       host,
       players: [host],
-      pool: result.pool,
-      charms: result.charms,
+      pool: result.0.pool,
+      charms: result.0.charms,
     })
   }
 
@@ -59,9 +66,10 @@ pub fn start(title: Title, host: Str, first_charms: [Text], things: Str) -> Brac
   }
 
   var bracelet = Bracelet { title, host, players: [host] }
-  _ = pool.add(edit bracelet, things)
+  skipped = pool.add(edit bracelet, things)
   if bracelet.pool.size < candidate_count {
-    fail calls.invalid("The pool needs {candidate_count} different things.", field: "things")
+    why = if repeats.notice_of(skipped) is some(notice) { " {notice}" } else { "" }
+    fail calls.invalid("The pool needs {candidate_count} different things.{why}", field: "things")
   }
 
   for typed in first_charms {
@@ -70,7 +78,7 @@ pub fn start(title: Title, host: Str, first_charms: [Text], things: Str) -> Brac
     bracelet.add_charm(read_charm(typed))
   }
 
-  bracelet
+  (bracelet, skipped)
 }
 
 pub fn read_charm(typed: Str) -> Word {

@@ -1,7 +1,7 @@
 pub const six_things = "Lighthouse\nIce cream\nVolcano\nOwl\nFull moon\nLibrary"
 
 fn start_with(charms: [Text], things: Str = six_things) -> Bracelet {
-  start("Ours", "ann", charms, things)
+  start("Ours", "ann", charms, things).0
 }
 
 test "a bracelet starts with its three charms, and a tidied pool" {
@@ -20,7 +20,8 @@ test "things that differ by an accent, a sign or a picture are all kept" {
 
 fn is_added(thing: Str, beside: Thing) -> Bool {
   var ours = Bracelet { title: "Ours", host: "ann", players: ["ann"], pool: [beside] }
-  pool.add(edit ours, thing) == 1
+  _ = pool.add(edit ours, thing)
+  ours.pool.size == 2
 }
 
 test "any character that shows makes a different thing" (word: Word, extra: Char) {
@@ -59,7 +60,11 @@ test "a pool is refused if it's too small, too large or has a line that isn't a 
   numbers = List.filled_by(300, i => "{i}").join("\n")
   expect start_with(["a", "b", "c"], things: numbers).pool.size == 300
   (things, reason) = each(
-    (Text("1\n2\n3\n4\n5\n5"), "The pool needs 6 different things."),
+    (
+      Text("1\n2\n3\n4\n5\n5"),
+      "The pool needs 6 different things. Skipped 1 line as a repeat: “5”.",
+    ),
+    ("1\n2\n3\n4\n5", "The pool needs 6 different things."),
     ("Owl\n".repeat(20_000), "That's more text than a pool can hold."),
     ("{numbers}\nOwl", "A pool holds at most 300 things."),
     ("{six_things}\n???", "“???” needs a word, and at most 40 characters."),

@@ -12,12 +12,20 @@ const max_text_size = max_pool_size * 200
 // A ligature can stand for eighteen characters, and every new charm is checked against them all.
 const max_spelled_out = 120
 
-// Adds a thing for each line, unless the pool already has it. Returns how many were new.
-pub fn add(edit bracelet: Bracelet, lines: Str) -> Int {
+// Adds a thing for each line, unless the pool already has it. Returns those that were skipped.
+pub fn add(edit bracelet: Bracelet, lines: Str) -> List<Thing> {
   claim identical(bracelet, Bracelet { ..old bracelet, pool: bracelet.pool })
   claim every thing in old bracelet.pool { bracelet.pool.has(thing) }
   claim every thing in bracelet.pool {
     (old bracelet.pool).has(thing) or every charm in bracelet.charms { not mentions(thing, charm) }
+  }
+
+  // Each line that isn't blank either joins the pool or is returned, and then it's a repeat.
+  claim if succeeds {
+    bracelet.pool.size + result.size == old bracelet.pool.size + lines.lines().count(has_text)
+      and every line in result {
+        any thing in bracelet.pool { repeat_key(thing) == repeat_key(line) }
+      }
   }
 
   // This comes first, since an answer that depended on what was typed could give the word away.
@@ -28,15 +36,20 @@ pub fn add(edit bracelet: Bracelet, lines: Str) -> Int {
   if lines.size > max_text_size { fail refusal("That's more text than a pool can hold.") }
 
   spelled = SpelledCharms(bracelet.charms)
-  size_before = bracelet.pool.size
-  var known = Set.of(bracelet.pool.map(thing => repeat_key(thing)))
+  var known = Set.of(bracelet.pool.map(thing => repeat_key(thing))), skipped = List<Thing>()
   for line in lines.lines() {
     thing = read_thing(line, "things") else continue
-    if known.add(repeat_key(thing)) { add_thing(edit bracelet.pool, thing, spelled) }
+    if known.add(repeat_key(thing)) {
+      add_thing(edit bracelet.pool, thing, spelled)
+    } else {
+      skipped.push(thing)
+    }
   }
 
-  bracelet.pool.size - size_before
+  skipped
 }
+
+spec fn has_text(line: Str) -> Bool { not unicode.words(line).join(" ").is_empty() }
 
 pub fn remove(edit bracelet: Bracelet, thing: Str) {
   position = bracelet.pool.find_where(other => other == thing) else return

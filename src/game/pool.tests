@@ -22,7 +22,7 @@ test "many things cost little more than one to check against a long bracelet" {
 fn work_for(thing: Str) -> Int {
   var ours = Bracelet { title: "Ours", host: "ann", players: ["ann"] }
   sim.bytes_allocated(() => {
-    _ = add(edit ours, thing) catch _ { 0 }
+    _ = add(edit ours, thing) catch _ { [] }
     ours.add_charm("warm")
   })
 }
@@ -44,5 +44,5 @@ test "and so does a thing of any character that's spelled as several" {
 test "a thing can still have a ligature, or be as long as it may with many" {
   thing = each(Text("محمد ﷺ"), "a" + "…".repeat(39), "ﬃ".repeat(40))
   var ours = Bracelet { title: "Ours", host: "ann", players: ["ann"] }
-  expect add(edit ours, thing) == 1
+  expect add(edit ours, thing).is_empty() and ours.pool.size == 1
 }

@@ -1,6 +1,7 @@
 // When two lines are the same thing. That's stricter than a charm's match, since "C++" isn't "C",
 // and "Rosé" isn't "Rose".
 import unicode
+import /share/words { Thing }
 
 // Two lines have one key if they differ only in capitals, in how a letter, a space or a quotation
 // mark is typed, or in what can't be seen.
@@ -60,4 +61,17 @@ table height_sign(c: Char) -> Str {
   '㍸' or '㍹' or '㎟'..='㎦' or '㎨' or '㎯' => "\u{2063}"  // These units end in a ² or a ³.
   '₀'..='₉'                                   => "\u{2064}"
   else                                        => ""
+}
+
+const most_named = 3
+
+// What the host is told of the lines that were skipped.
+pub fn notice_of(skipped: [Thing]) -> Text? {
+  claim (result is none) == skipped.is_empty()
+
+  if skipped.is_empty() { return none }
+  count = skipped.size.with_noun("line as a repeat", "lines as repeats")
+  named = skipped[..min(skipped.size, most_named)].map(line => "“{line}”")
+  rest = skipped.size - named.size
+  "Skipped {count}: {named.join(", ")}{if rest > 0 { " and {rest} more" } else { "" }}."
 }

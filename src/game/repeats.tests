@@ -7,15 +7,16 @@ const five_things = "Owl\nKite\nTent\nDrum\nFog"
 // Whether `line` repeats `thing`, on which starting, adding and correcting have to agree.
 fn is_repeat(thing: Str, line: Str) -> Bool {
   charms: List<Text> = ["warm", "tall", "night"]
-  both = bracelet.start("Ours", "ann", charms, "{five_things}\n{thing}\n{line}")
-  before = bracelet.start("Ours", "ann", charms, "{five_things}\n{thing}")
+  (both, skipped) = bracelet.start("Ours", "ann", charms, "{five_things}\n{thing}\n{line}")
+  (before, _) = bracelet.start("Ours", "ann", charms, "{five_things}\n{thing}")
   var added = copy before, corrected = copy before
-  _ = pool.add(edit added, line)
+  expect pool.add(edit added, line) == skipped
   pool.correct(edit corrected, "Kite", line) catch e {
     expect e.message == "The pool already has “{before.pool[5]}”."
   }
 
   expect both == added and (added == before) == (corrected == before)
+  expect (added == before) == (skipped.size == 1)
   added == before
 }
 

@@ -4,7 +4,7 @@ import ./pool
 const noon = Moment.epoch() + 12h
 
 pub fn three_players(things: Str = six_things) -> Bracelet {
-  var ours = start("Ours", "ann", ["warm", "tall", "night"], things)
+  var ours = start("Ours", "ann", ["warm", "tall", "night"], things).0
   ours.players = ["ann", "bo", "cy"]
   ours
 }

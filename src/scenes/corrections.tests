@@ -149,7 +149,10 @@ test "a thing that's corrected twice comes back with its year, which its old nam
     ann.send(Server.pools.correct(id, "Lighthous", "Lighthouse"))
     kill()
     start([])
-    if each(false, true) { expect ann.send(Server.pools.add(id, "Lighthuose")) == 1 }
+    if each(false, true) {
+      expect ann.send(Server.pools.add(id, "Lighthuose")).count == 1
+    }
+
     expect_old_targets(ann, id, ["Lighthouse: Target in year 1", "Owl: Target in year 2"])
 
     tab = bo.open_tab("/bracelets/{id}")
