@@ -80,6 +80,7 @@ test "only its giver can tell anything of a wrapped charm's word" {
       reset_a_password()
       (id, ann, bo, cy) = friends_after(2, interval: 3)
       (di, _) = (seat(ann, id, "Di"), seat(ann, id, "Ed"))
+      ann.send(Server.pools.correct(id, "Robot", "Robots"))  // so that it has a request that works
       cy.send(Server.giving.begin(id))
       year_id = this_year(cy, id).id
       _ = worlds.secretly_either(
