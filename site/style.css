@@ -15,17 +15,29 @@
   --wrapping: linear-gradient(90deg, var(--ribbon)), linear-gradient(var(--ribbon)), var(--paper);
 }
 
-h1, h2, h3 { font-family: var(--font-heading); letter-spacing: -0.01em; overflow-wrap: anywhere }
+/* A name, a charm or a thing can be one word that's wider than a phone. */
+body { overflow-wrap: anywhere }
+
+h1, h2, h3 { font-family: var(--font-heading); letter-spacing: -0.01em }
 h1 { font-size: 2.2rem }
 h2 { font-size: 1.6rem }
 h3 { font-size: 1.25rem }
 .full-width { max-width: none }
 .columns { --column-width: 20rem; column-gap: 3rem }
-.brand { font-family: var(--font-heading); font-size: 1.2rem; white-space: nowrap }
+
+/* The header stays one row, in which the game's name wraps and a person's is shortened. */
+.brand { font: 600 clamp(1rem, 4.5vw, 1.2rem) / 1.1 var(--font-heading); white-space: normal }
+.shell > header > .row { flex-wrap: nowrap; gap: 0.25rem }
+.own-name { max-width: 25vw; overflow: hidden; text-overflow: ellipsis }
+
+/* A table's cells wrap, so that it needn't scroll, but a long one doesn't break a short charm. */
+.shell td { min-width: 5rem; white-space: normal }
+.shell td .tag { width: max-content; max-width: max(9rem, 18vw) }
 
 /* The lining of a jewelry box, which is dark in either theme. Use it with the class `dark`. */
 .velvet {
   display: grid;
+  grid-template-columns: minmax(0, 1fr);
   gap: 1rem;
   padding: 1.25rem;
   border-radius: calc(var(--radius) * 1.5);

@@ -15,7 +15,6 @@
   border-radius: var(--radius);
   background: var(--card);
   text-align: center;
-  overflow-wrap: anywhere;
 }
 
 .candidate strong { font: 700 clamp(1.05rem, 3.5vw, 1.25rem) / 1.2 var(--font-heading) }

@@ -6,6 +6,7 @@
   flex-direction: column;
   align-items: center;
   gap: 0.55rem;
+  max-width: 100%;
   margin: 0;
   padding: 0.5rem 0.25rem 0;
 
@@ -14,14 +15,18 @@
   text-align: center;
 }
 
-.chain-link :global(small) { font-size: clamp(0.78rem, 2.5vw, 0.9rem); line-height: 1.3; overflow-wrap: anywhere }
+/* A charm widens its link, and only wraps when the whole chain is too narrow for it. */
+.chain-link > :global(*) { max-width: 100% }
+.chain-link :global(small) { font-size: clamp(0.78rem, 2.5vw, 0.9rem); line-height: 1.3 }
 
 .charm {
   position: relative;
   display: grid;
   place-items: center;
+  width: max-content;
   min-width: 4em;
-  height: 4em;
+  max-width: 100%;
+  min-height: 4em;
   margin-top: 1.2em;
   padding-inline: 0.6em;
   border: 0.18em solid var(--gold);
@@ -29,7 +34,6 @@
   box-shadow: 0 0.3em 0.6em #0007, inset 0 -0.2em 0.4em #0003;
   color: #2b1025;
   font: 700 var(--charm-size, 1rem) var(--font-heading);
-  white-space: nowrap;
   transform-origin: 50% -1.2em;
 }
 

@@ -9,7 +9,6 @@
   border: 1px solid var(--border);
   border-radius: var(--radius);
   background: var(--card);
-  overflow-wrap: anywhere;
 }
 
 .things li > button { flex: none; color: var(--muted-foreground) }

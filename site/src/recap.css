@@ -7,5 +7,4 @@
   padding-inline-start: 0.9rem;
   border-inline-start: 3px solid var(--gold);
   font: italic 1.15rem var(--font-heading);
-  overflow-wrap: anywhere;
 }

@@ -57,6 +57,7 @@ pub view YearsTab(memories: [Memory], on.open_year: Int) {
   <data_table.Table
     table={@table}
     label="Finished years"
+    class="in-pane"
     empty="Each year is written here once its target is revealed."
   >
     view cell(line, field) {
