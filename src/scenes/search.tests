@@ -1,10 +1,13 @@
 // Searching the years and the dictionary.
 import test_tabs { BrowserTab, css }
 import server/scenarios { wait }
+import /share/words { Word }
 import ../anniversaries { play_years }
 import ../corrections { friends_with }
+import ../guessing
 import ../main { play }
 import ../repeats { usual_pool }
+import ../years { give, other_than }
 
 with scenarios, test_tabs
 
@@ -57,5 +60,56 @@ test "both tables sort their years by number" {
     expect years_found(tab, "") == List.filled_by(10, i => "Year {i + 1}")
     for target in ["Dictionary", "Added", "Added"] { tab.click(target) }
     expect charms_found(tab, "")[..10].join(" ") == ten_charms.reversed().join(" ")
+  })
+}
+
+// The texts of `part` in the table's row at this position.
+fn shown_in(tab: BrowserTab, row: Size, part: Str) -> List<Text> {
+  tab.texts(css("tbody tr:nth-child({row + 1}) {part}"))
+}
+
+// Each year's clue is the charm before its own, and Cy always guesses wrong. The last is left open.
+fn during_year(number: Size) -> BrowserTab {
+  (id, ann, bo, cy) = friends_with(usual_pool)
+  ann.send(Server.anniversaries.choose(id, 3))
+  friends = [copy ann, bo, copy cy]
+  for i in 0..number {
+    clue = Word.of(if i == 0 { "warm" } else { ten_charms[i - 1] }) else never
+    (year_id, target) = give(friends[i % 3], id, ten_charms[i], [clue])
+    for place, friend in friends {
+      if place == i % 3 or i == number - 1 { continue }
+      guess = if friend == cy { other_than(target) } else { target }
+      friend.send(Server.guessing.guess(id, year_id, guess))
+    }
+  }
+
+  ann.open_tab("/bracelets/{id}")
+}
+
+test "every year is found by each of its cells, apart from its count of guesses" {
+  set_time_limit(2m)
+  play(() => {
+    tab = during_year(7)
+    tab.click("Years")
+    rows = List.filled_by(6, row => shown_in(tab, row, ":is(td:not(:has(.medal)), .medal)"))
+    for cells in rows {
+      expect cells.size == 6
+      for cell in cells { expect years_found(tab, cell).has(cells[0]) }
+      expect years_found(tab, cells.join(" ")) == [cells[0]]
+    }
+  })
+}
+
+test "every charm is found by its word, its meanings, its mistakes and its origin" {
+  set_time_limit(2m)
+  play(() => {
+    tab = during_year(5)
+    tab.click("Dictionary")
+    parts = ":is(.tag, .entry-meanings .link, .mistakes .muted, .added .muted)"
+    for cells in List.filled_by(8, row => shown_in(tab, row, parts)) {
+      expect cells.size >= 3
+      for cell in cells { expect charms_found(tab, cell).has(cells[0]) }
+      expect charms_found(tab, cells.join(" ")) == [cells[0]]
+    }
   })
 }
