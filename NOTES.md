@@ -81,5 +81,6 @@ The ticket on corrections only has cases between years. During one, older rules 
 - A year is golden if every guess was right, silver if some were, and tarnished if none was. The score is the group's, and nobody has their own.
 - Anniversaries count in the score as any year does, and once one is over, the score also says how many were golden. The reveal, the years and the dictionary's meanings mark them.
 - A charm has helped to mean the target of each finished year whose clue it was in, whether or not anyone guessed it.
+- A search finds the rows that have each of its words, even within a longer one, so "Year 2" also finds year 12. A year is found by all that its row shows, apart from its count of guesses. A charm is found by its word, the things that it has meant or was mistaken for, and what its Added column says.
 - At any width from 320 pixels, the header is whole and no screen scrolls sideways, though the row of tabs may scroll by itself. A word that's too wide wraps, and the header shortens a long name.
 - A giver's story has up to 280 characters, and can only be told once the year is over. They can edit it later. One that's left unfinished stays on their device, for their account, until they save or discard it.

@@ -42,6 +42,8 @@ pub view NextAnniversary(game: Game) {
   </p>
 }
 
+pub const anniversary_mark = "Anniversary"
+
 pub view AnniversaryBadge() {
-  <span class="badge anniversary"><Icon name={icons.gift}/>"Anniversary"</span>
+  <span class="badge anniversary"><Icon name={icons.gift}/>{anniversary_mark}</span>
 }

@@ -18,6 +18,7 @@ data Entry {
   mistaken_for: Text,
   jingles: Int,
   added: Int,
+  origin: Text,
 }
 
 Entry is fields.Fields
@@ -36,13 +37,15 @@ fn entries_for(charms: [Word], parcel: Parcel?, memories: [Memory]) -> List<Entr
 
 fn entry_for(word: Str, position: Int, memories: [Memory]) -> Entry {
   uses = uses_of(word, memories)
+  added = max(0, position + 1 - first_charm_count)
   Entry {
     word,
     is_wrapped: false,
     meanings: meanings_of(word, memories).join(", "),
     mistaken_for: wrong_guesses(uses).join(", "),
     jingles: uses.size,
-    added: max(0, position + 1 - first_charm_count),
+    added,
+    origin: origin(added, memories),
   }
 }
 
@@ -64,7 +67,7 @@ pub view DictionaryTab(charms: [Word], parcel: Parcel?, memories: [Memory], on.o
     data_table.column("word", "Charm"),
     data_table.column("meanings", "Has helped to mean", sortable: false),
     data_table.column("mistaken_for", "Mistaken for", sortable: false, cell_class: "mistakes"),
-    data_table.column("added", "Added", cell_class: "added", searchable: false),
+    data_table.column("added", "Added", cell_class: "added", searchable: false, also_shows: ["origin"]),
     data_table.column(
       "jingles",
       "Jingles",
@@ -89,7 +92,7 @@ pub view DictionaryTab(charms: [Word], parcel: Parcel?, memories: [Memory], on.o
           memories={memories}
           on.open_year={on.open_year(value)}
         />
-        "added" => <span class="muted">{origin(entry.added, memories)}</span>
+        "added" => <span class="muted">{entry.origin}</span>
         else => <span class="muted">{@table.cell_text(entry, field)}</span>
       }
     }

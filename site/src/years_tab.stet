@@ -2,7 +2,7 @@
 import fields
 import extra/data_table
 import ../../src/years { Memory }
-import ./anniversary { AnniversaryBadge }
+import ./anniversary { AnniversaryBadge, anniversary_mark }
 import ./charms { Tags }
 import ./history { accuracy, medal_for, target_of }
 import ./recap { MedalBadge }
@@ -23,14 +23,16 @@ fn golden_count(memories: [Memory]) -> Int {
 }
 
 // The table searches and sorts these texts, though some cells draw more.
-data Line { number: Int, target: Text, clue: Text, giver: Text, new_charm: Text, result: Text }
+data Line { number: Int, name: Text, target: Text, mark: Text, clue: Text, giver: Text, new_charm: Text, result: Text }
 
 Line is fields.Fields
 
 fn line_for(memory: Memory) -> Line {
   Line {
     number: memory.number,
+    name: "Year {memory.number}",
     target: target_of(memory),
+    mark: if memory.is_anniversary { anniversary_mark } else { "" },
     clue: memory.clue.join(" "),
     giver: memory.giver,
     new_charm: memory.new_charm,
@@ -41,8 +43,8 @@ fn line_for(memory: Memory) -> Line {
 pub view YearsTab(memories: [Memory], on.open_year: Int) {
   live lines = memories.map(line_for).reversed()
   live columns = [
-    data_table.column("number", "Year"),
-    data_table.column("target", "Target"),
+    data_table.column("number", "Year", also_shows: ["name"]),
+    data_table.column("target", "Target", also_shows: ["mark"]),
     data_table.column("clue", "Clue", sortable: false),
     data_table.column("giver", "Giver"),
     data_table.column("new_charm", "New charm"),
@@ -64,7 +66,7 @@ pub view YearsTab(memories: [Memory], on.open_year: Int) {
       memory = memories.get(line.number - 1) else return
       match field {
         "number" => <button class="link" on.click={on.open_year(line.number)}>
-          "Year {line.number}"
+          {line.name}
         </button>
         "target" => <span>
           {line.target}
