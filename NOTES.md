@@ -1,10 +1,10 @@
 # Notes
 
 ## Open questions
-The ticket on corrections only has cases between years. During one, older rules that always hold refuse some corrections. Each question has the answer that the app gives today.
+Each has the answer that the app gives today.
 
-- **Can one of the open year's candidates be corrected?** Not until the year is over, since a year keeps the candidates that it was dealt, and they stay in the pool. The alternative is to change a card while people are guessing.
-- **Can anything be corrected while a charm is wrapped?** No, since the new name might match the charm, and a refusal for that would give it away. The alternative is to allow a change of capitals alone, which can't make a new match.
+- **Does a mark count toward a charm's 20 letters?** Yes, if it's a character of its own, as Hindi's vowel signs are. So a long word in such a script can be refused with fewer than 20 full letters. The alternative is to leave marks out of the count, which would need a limit on them.
+- **Is a dash a space when it's a minus sign?** At either end of a thing it's a sign, so "-15" isn't "15". Inside it's a space, so "Ice – cream" repeats "Ice cream", but "Floor -1" repeats "Floor 1" too.
 
 ## Rules that always hold
 ### Who may see and do what
