@@ -46,6 +46,8 @@ pub fn start(
     result.0.charms.size == first_charm_count and result.0.has_no_clash()
   }
 
+  claim if succeeds { pool.are_new_things_different([], result.0.pool) }
+
   // Each charm is the whole of what was typed.
   claim if succeeds {
     every i in 0..first_charm_count { result.0.charms[i] == unicode.trim(first_charms[i]) }

@@ -20,6 +20,8 @@ pub fn add(edit bracelet: Bracelet, lines: Str) -> List<Thing> {
     (old bracelet.pool).has(thing) or every charm in bracelet.charms { not mentions(thing, charm) }
   }
 
+  claim are_new_things_different(old bracelet.pool, bracelet.pool)
+
   // Each line that isn't blank either joins the pool or is returned, and then it's a repeat.
   claim if succeeds {
     bracelet.pool.size + result.size == old bracelet.pool.size + lines.lines().count(has_text)
@@ -37,7 +39,16 @@ pub fn add(edit bracelet: Bracelet, lines: Str) -> List<Thing> {
 
   spelled = SpelledCharms(bracelet.charms)
   var known = Set.of(bracelet.pool.map(thing => repeat_key(thing))), skipped = List<Thing>()
-  for line in lines.lines() {
+  for at, line in lines.lines() {
+    invariant are_new_things_different(old bracelet.pool, bracelet.pool)
+    invariant every key: Text {
+      known.has(key) == any thing in bracelet.pool { repeat_key(thing) == key }
+    }
+
+    invariant every repeat in skipped { known.has(repeat_key(repeat)) }
+    invariant bracelet.pool.size + skipped.size
+      == old bracelet.pool.size + lines.lines()[..at].count(has_text)
+
     thing = read_thing(line, "things") else continue
     if known.add(repeat_key(thing)) {
       add_thing(edit bracelet.pool, thing, spelled)
@@ -47,6 +58,14 @@ pub fn add(edit bracelet: Bracelet, lines: Str) -> List<Thing> {
   }
 
   skipped
+}
+
+// Each thing either was there already, as many times, or repeats no other.
+pub spec fn are_new_things_different(was: [Thing], now: [Thing]) -> Bool {
+  every i in 0..now.size {
+    now.count(it => it == now[i]) <= was.count(it => it == now[i])
+      or every other in 0..now.size { other == i or repeat_key(now[other]) != repeat_key(now[i]) }
+  }
 }
 
 spec fn has_text(line: Str) -> Bool { not unicode.words(line).join(" ").is_empty() }
@@ -90,6 +109,8 @@ pub fn correct(edit bracelet: Bracelet, seen: Str, typed: Str) {
     bracelet.pool.count(it => it == thing) <= max(1, was.pool.count(it => it == thing))
   }
 
+  claim are_new_things_different(was.pool, bracelet.pool)
+
   // As in `add`, this comes first.
   if bracelet.wrapped_by() is not none {
     fail calls.invalid(
@@ -104,8 +125,10 @@ pub fn correct(edit bracelet: Bracelet, seen: Str, typed: Str) {
   check_not_dealt(bracelet, seen)
 
   key = repeat_key(name)
-  if bracelet.pool.first_where(other => other != seen and repeat_key(other) == key) is some(twin) {
-    fail calls.invalid("The pool already has “{twin}”.", field: "name")
+  for at, other in bracelet.pool {
+    if at != position and repeat_key(other) == key {
+      fail calls.invalid("The pool already has “{other}”.", field: "name")
+    }
   }
 
   check_no_charm(name, SpelledCharms(bracelet.charms), "name")
@@ -139,6 +162,8 @@ fn read_name(typed: Str) -> Thing {
 
 // Returns none for a blank line. A refusal is shown at the form's `field`.
 fn read_thing(line: Str, field: Str) -> Thing? {
+  claim if succeeds { (result is not none) == has_text(line) }
+
   text = unicode.words(line).join(" ")
   if text.is_empty() { return none }
   if Thing.of(text) is some(thing) and unicode.nfkc(thing).char_count() <= max_spelled_out {

@@ -2,6 +2,7 @@
 // whichever mutation made it. For a new bracelet, `was` is a blank one.
 import /share/words { SpelledCharms, matches, mentions }
 import ./bracelet { Bracelet }
+import ./pool
 import ./repeats { repeat_key }
 import ./year { PastYear }
 
@@ -37,8 +38,11 @@ pub fn new_things_are_free(was: Bracelet, now: Bracelet) -> Bool {
 
 // Things that were saved before they counted as repeats may stay.
 pub fn new_things_are_different(was: Bracelet, now: Bracelet) -> Bool {
+  claim result == pool.are_new_things_different(was.pool, now.pool)
+
   if now.pool == was.pool { return true }
   keys = now.pool.map(thing => repeat_key(thing))
+  prove every i in 0..now.pool.size { keys[i] == repeat_key(now.pool[i]) }
   every i in 0..now.pool.size {
     now.pool.count(it => it == now.pool[i]) <= was.pool.count(it => it == now.pool[i])
       or every other in 0..now.pool.size { other == i or keys[other] != keys[i] }
