@@ -10,7 +10,7 @@ The host can correct a thing's name on the Pool tab, and it keeps its years as a
     stet test           # runs the tests. With --scripts, it also tries the built server
     stet prove          # proves the claims
 
-Those need Node 22.15 or later, and two scripts need Python 3. Create an account with the code that's printed, start a bracelet, and send friends its link. The built server starts with no settings, but nobody can sign up until it can send mail. On your own machine, SMTP=log prints it instead.
+Those need Node 22.15 or later, and three scripts need Python 3. Create an account with the code that's printed, start a bracelet, and send friends its link. The built server starts with no settings, but nobody can sign up until it can send mail. On your own machine, SMTP=log prints it instead.
 
 NOTES.md has all the rules, and the questions that are still open.
 
@@ -25,6 +25,7 @@ These hold of each call that changes anything, including any that's added later.
 Charms and clues:
 - A bracelet starts with three charms and gains exactly one with each clue, or for an anniversary with its reveal. None is changed or taken off.
 - A new charm matches no other charm and no word in the pool. A new thing, or a corrected name, has no word that matches a charm.
+- A new thing, or a corrected name, repeats nothing else in the pool.
 - A clue comes from the year's giver, has up to three different charms, uses only those on the bracelet, and then stays as it is.
 
 Years and guesses:
@@ -52,6 +53,8 @@ The host:
 A call that's added later isn't covered until it's added to these proofs.
 
 Moves:
+- Each of the first charms, and an ordinary year's new one, is the whole word that the server was sent, less any spaces around it.
+- Adding to a pool takes nothing out of it. Of the lines that aren't blank, as many as don't join it are listed as skipped, and each of those repeats a thing in it. That's proved of the function that adds to a pool, which starting uses too. That the list reaches the host is only tested.
 - A new charm is never exactly the same as another charm, or as a thing in the pool.
 - Each deal, including a passed turn's, draws its target at random from the six, and saves the one that was drawn.
 - The candidate that a player guesses is the one that's saved for them, and the one that's revealed.
@@ -77,7 +80,7 @@ What a charm has helped to mean:
 - The page also works out the years in which a candidate was the target, by the corrected names, with none left out and no others.
 
 ### What the proofs leave out
-- Which words count as a match is only tested, in every rule above that speaks of one.
+- Which words count as a match, and which lines as a repeat, are only tested, in every rule above that speaks of one.
 - The proofs don't say that a fair move or a fair correction is accepted, or that the page shows what it's sent and sends what was picked. Those are only tested.
 - They assume that Stet's store and sign-in work as they say, and that its ids, which make the invitation links, can't be guessed.
 - They say nothing of a call that panics, or of how long a reply takes.
@@ -95,15 +98,16 @@ A new build also checks that the saved targets, guesses and wrapped charms fit t
 ## What's only tested
 - Which moves and corrections are accepted, whose turn it is, and that the last guess closes the year. src/whole_game.tests plays generated games against a plain model.
 - How the candidates are drawn, including an anniversary's and by a corrected thing's years, and the limits on players, pools and years.
-- That an ordinary year's new charm is the word that was typed, and that an opened bracelet is sent with the charms and the pool that were saved.
+- That the page sends a charm whole in any script, or keeps it in its field if it's refused, and that an opened bracelet is sent with the charms and the pool that were saved.
 - That the refusal of a new thing or a correction is the same whatever was typed while a charm is wrapped, and that every way of closing an anniversary works.
 - That checking a pool against a bracelet takes little work, however long both are and whatever their letters.
 - That what's being typed outlasts a look at another tab, that a correction outlasts its refusal, and that a story outlasts its dialog, the next year and a reload.
-- Races, screens that are out of date, lost replies, crashes and restarts. test/upgrade.py starts the server on data from before there were corrections.
+- Races, screens that are out of date, lost replies, crashes and restarts. test/upgrade.py starts the server on data from before there were corrections, and test/saved_repeats.py on a pool with two things that now count as repeats.
+- That each screen fits widths from 320 pixels up, in Chromium, even with the longest names, and what each table's search finds.
 - Accounts, and the rest of the page, including the names that it shows, the order of a charm's meanings, what a charm was mistaken for, the parcels and the score. The chimes and the unwrapping's motion are only tested not to break it.
 
 ## Where things are
-- src/game/ is the game, as plain functions on a bracelet. share/words.stet says when two words match.
+- src/game/ is the game, as plain functions on a bracelet. share/words.stet says when two words match, and src/game/repeats.stet when two things are the same.
 - src/state.stet has the saved tables, src/state_rules.stet the rules for changing them, and src/valid_state.stet how they agree. After changing a saved type, run `stet accept`.
 - src/access.stet and src/secrets.stet say who may see and do what. Most other files in src/ export the calls that the page makes.
 - site/ is the page, which starts in site/src/app.stet. Its tests are in src/scenes/.
