@@ -41,7 +41,7 @@ def play_century(players, first_pool_size, interval):
     # This is the most lines that can be sent at once.
     host.call("pools/correct", id=id, thing=things[0], name="x")
     added = host.call("pools/add", id=id, things="X\n" * 30_000)
-    assert added == {"count": 0, "repeats_notice": "Skipped 30000 lines as repeats: “X”, “X”, “X” and 29997 more."}
+    assert added == {"count": 0, "repeats_notice": "Skipped 30,000 lines as repeats: “X”, “X”, “X” and 29,997 more."}
     host.call("pools/correct", id=id, thing="x", name=things[0])
 
     [summary] = [it for it in host.call("bracelets/mine") if it["id"] == id]

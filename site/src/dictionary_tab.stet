@@ -67,7 +67,9 @@ pub view DictionaryTab(charms: [Word], parcel: Parcel?, memories: [Memory], on.o
     data_table.column("word", "Charm"),
     data_table.column("meanings", "Has helped to mean", sortable: false),
     data_table.column("mistaken_for", "Mistaken for", sortable: false, cell_class: "mistakes"),
-    data_table.column("added", "Added", cell_class: "added", searchable: false, also_shows: ["origin"]),
+    data_table.column("added", "Added", cell_class: "added", searchable: false, also_shows: [
+      "origin",
+    ]),
     data_table.column(
       "jingles",
       "Jingles",

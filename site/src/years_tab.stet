@@ -23,7 +23,16 @@ fn golden_count(memories: [Memory]) -> Int {
 }
 
 // The table searches and sorts these texts, though some cells draw more.
-data Line { number: Int, name: Text, target: Text, mark: Text, clue: Text, giver: Text, new_charm: Text, result: Text }
+data Line {
+  number: Int,
+  name: Text,
+  target: Text,
+  mark: Text,
+  clue: Text,
+  giver: Text,
+  new_charm: Text,
+  result: Text,
+}
 
 Line is fields.Fields
 
@@ -65,9 +74,7 @@ pub view YearsTab(memories: [Memory], on.open_year: Int) {
     view cell(line, field) {
       memory = memories.get(line.number - 1) else return
       match field {
-        "number" => <button class="link" on.click={on.open_year(line.number)}>
-          {line.name}
-        </button>
+        "number" => <button class="link" on.click={on.open_year(line.number)}>{line.name}</button>
         "target" => <span>
           {line.target}
           if memory.is_anniversary { " " <AnniversaryBadge/> }

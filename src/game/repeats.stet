@@ -73,5 +73,5 @@ pub fn notice_of(skipped: [Thing]) -> Text? {
   count = skipped.size.with_noun("line as a repeat", "lines as repeats")
   named = skipped[..min(skipped.size, most_named)].map(line => "“{line}”")
   rest = skipped.size - named.size
-  "Skipped {count}: {named.join(", ")}{if rest > 0 { " and {rest} more" } else { "" }}."
+  "Skipped {count}: {named.join(", ")}{if rest > 0 { " and {rest.with_commas()} more" } else { "" }}."
 }
