@@ -1,4 +1,5 @@
 // Which lines repeat a thing in the pool, on starting, adding and correcting.
+import tasks
 import server/scenarios
 import ./account { joined }
 import ./bracelets
@@ -62,5 +63,19 @@ test "a thing can be corrected to 25 beside 2⁵" {
     (id, ann, _, _) = friends_with("{usual_pool}\n2⁵")
     ann.send(Server.pools.correct(id, "Kite", "25"))
     expect pool_of(ann, id) == "Owl\n25\nTent\nDrum\nFog\nSoup\n2⁵"
+  })
+}
+
+test "of two boats that are added at once, one joins and the other is said to be skipped" {
+  play(() => {
+    (id, ann, _, _) = friends_with(usual_pool)
+    boats = ["Bo's boat", "Bo’s boat"]
+    simulate(only: [], () => {
+      replies = tasks.map_index(2, i => ann.send(Server.pools.add(id, boats[i])))
+      first = replies.find_where(reply => reply.count == 1) else panic("one of them joins")
+      expect pool_of(ann, id) == "{usual_pool}\n{boats[first]}"
+      expect replies[1 - first].repeats_notice
+        == "Skipped 1 line as a repeat: “{boats[1 - first]}”."
+    })
   })
 }
