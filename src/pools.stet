@@ -1,6 +1,7 @@
 // The host's changes to a pool.
 import server/backend { User }
 import ./access
+import ./game/bracelet { Bracelet }
 import ./game/pool
 import ./game/repeats
 import ./state { State }
@@ -11,11 +12,15 @@ pub data Added { count: Int, repeats_notice: Text? }
 // `things` has one on each line.
 export mutation add(user: User, edit db: State, id: Text, things: Text) -> Added {
   var bracelet = access.hosted(db, user, id)
+  added = add_to(edit bracelet, things)
+  db.bracelets.put(id, bracelet)
+  added
+}
+
+fn add_to(edit bracelet: Bracelet, things: Str) -> Added {
   size_before = bracelet.pool.size
   skipped = pool.add(edit bracelet, things)
-  count = bracelet.pool.size - size_before
-  db.bracelets.put(id, bracelet)
-  Added { count, repeats_notice: repeats.notice_of(skipped) }
+  Added { count: bracelet.pool.size - size_before, repeats_notice: repeats.notice_of(skipped) }
 }
 
 export mutation remove(user: User, edit db: State, id: Text, thing: Text) {
