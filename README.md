@@ -1,6 +1,6 @@
 # One Charm a Year
 
-A cooperative clue game for 2 to 12 friends, to play in one sitting or over weeks. You share a bracelet that starts with three words. Each year, one of you gets a secret target, adds one word for good, and jingles up to three charms as the clue. The others choose from six candidates. A dictionary keeps what every charm has helped to mean, so the group grows a private language.
+A cooperative clue game for 2 to 12 friends, to play in one sitting or over weeks, for up to 100 years. You share a bracelet that starts with three words. Each year, one of you gets a secret target, adds one word for good, and jingles up to three charms as the clue. The others choose from six candidates. A dictionary keeps what every charm has helped to mean, so the group grows a private language.
 
 Every few years comes an anniversary, which can only be won with that language. Three old targets are among the candidates, and the giver's new charm stays wrapped, and out of the clue, until the reveal. The host chooses how often when starting a bracelet, and later on its Years tab.
 
@@ -12,7 +12,7 @@ The host can correct a thing's name on the Pool tab, and it keeps its years as a
 
 Those need Node 22.15 or later, and three scripts need Python 3. Create an account with the code that's printed, start a bracelet, and send friends its link. The built server starts with no settings, but nobody can sign up until it can send mail. On your own machine, SMTP=log prints it instead.
 
-NOTES.md has all the rules, and the questions that are still open.
+NOTES.md has the rest of the rules.
 
 A new charm is refused if it matches a charm or a word in the pool, which is one simple rule: they differ only in capitals, accents or a regular English plural. It has its limits. "wolves" gets past "Wolf", "東京" past "東京タワー", and "0wl" or "Оwl" with a Cyrillic "О" past "Owl".
 
