@@ -1,3 +1,5 @@
+import ../src/helpers/samples { every_char_where }
+
 test "a charm is one word, in any script" {
   expect is_word(each("moon", "Café", "cafe\u{301}", "R2D2", "луна", "月", "चाँद", "1999"))
   expect is_word("a".repeat(20)) and not is_word("a".repeat(21))
@@ -24,15 +26,6 @@ test "nor do rare accents, or rare capitals" {
   expect matches("owl", each("ow\u{1dc0}l", "owl\u{20d2}", "owl\u{5c4}"))
   expect mentions("Lucky 7\u{fe0f}\u{20e3}", "7")
   expect matches("ᏣᎳᎩ", "ꮳꮃꭹ") and matches("Ɫa", "ɫa")
-}
-
-pub fn every_char_where(is_wanted: fn(Char) -> Bool) -> List<Char> {
-  var found = List<Char>()
-  for code in 0..0x110000 {
-    if Char.of(code) is some(c) and is_wanted(c) { found.push(c) }
-  }
-
-  found
 }
 
 test "no mark in Unicode makes a new word of a Latin, Greek or Cyrillic one, or of a number" {

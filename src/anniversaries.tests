@@ -2,6 +2,7 @@ import server/scenarios { TestClient }
 import ./bracelets
 import ./giving
 import ./guessing
+import ./helpers/samples { ten_charms }
 import ./pools
 import ./main { play }
 import ./players { player_id, three_friends }
@@ -21,7 +22,7 @@ pub fn friends_after(
   (id, ann, bo, cy) = three_friends()
   _ = ann.send(Server.pools.add(id, fourteen_more.replace(" ", "\n")))
   ann.send(Server.anniversaries.choose(id, interval))
-  play_years(id, [ann, bo, cy], ["salt", "hush", "glow", "far"][..years])
+  play_years(id, [ann, bo, cy], ten_charms[..years])
   (id, ann, bo, cy)
 }
 

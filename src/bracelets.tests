@@ -1,6 +1,6 @@
 import server/scenarios { TestClient }
 import ./account { joined, signed_in }
-import ./game/bracelet { six_things }
+import ./helpers/samples { six_things }
 import ./main { play }
 import ./players { three_friends }
 import ./years { give, this_year }

@@ -5,17 +5,15 @@ import ../share/words { Word }
 import ./account { joined }
 import ./anniversaries { friends_after, past_targets }
 import ./bracelets
-import ./game/pool { numbers }
 import ./giving
 import ./guessing
+import ./helpers/samples { numbers, paris_pool }
 import ./main { play }
 import ./players { seat }
 import ./pools
 import ./years { give, this_year }
 
 with scenarios
-
-pub const paris_pool = "paris\nOwl\nKite\nTent\nDrum\nFog"
 
 // Ann hosts Bo and Cy, with these things and no anniversaries.
 pub fn friends_with(things: Str) -> (Text, TestClient, TestClient, TestClient) {

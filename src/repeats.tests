@@ -4,14 +4,11 @@ import server/scenarios
 import ./account { joined }
 import ./bracelets
 import ./corrections { friends_with, pool_of }
-import ./game/repeats { flag }
+import ./helpers/samples { scotland, ten_things, two_boats, usual_pool }
 import ./main { play }
 import ./pools
 
 with scenarios
-
-pub const usual_pool = "Owl\nKite\nTent\nDrum\nFog\nSoup"
-pub const two_boats = "Bo's boat\nBo’s boat\nOwl\nKite\nTent\nDrum"
 
 test "two boats that differ by an apostrophe are one thing" {
   play(() => {
@@ -42,11 +39,6 @@ test "another i or a dash doesn't make a new thing, though a lost space or a plu
     expect pool_of(ann, id) == "{usual_pool}\nIzmir\nışık\nIce cream\nIcecream\nOwls"
   })
 }
-
-pub const scotland = "{flag("gbsct")} Rugby"
-
-pub const ten_things =
-  "Owl\nKite\nTent\nDrum\nFog\n{flag("gbeng")} Rugby\n{scotland}\n{flag("gbwls")} Rugby\n2⁵\n25"
 
 test "three flags make three things, and what can't be seen still makes none" {
   play(() => {

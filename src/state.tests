@@ -3,8 +3,9 @@
 import sim
 import /share/words { Thing, Word }
 import ./game/anniversary { Interval }
-import ./game/pool { dear_charms, numbers }
+import ./game/pool
 import ./game/year { Guess, PastYear, Year }
+import ./helpers/samples { dear_charms, numbers }
 import ./secrets
 
 // Ann hosts two bracelets, and Bo is the giver in each. Only "clued" has its clue.

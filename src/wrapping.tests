@@ -6,6 +6,7 @@ import ./anniversaries { friends_after }
 import ./bracelets { Parcel }
 import ./giving
 import ./guessing
+import ./helpers/samples { seven_charms }
 import ./main { play }
 import ./players { player_id }
 import ./pools
@@ -13,13 +14,11 @@ import ./years { give, this_year }
 
 with scenarios
 
-const seven_charms: List<Word> = ["warm", "tall", "night", "salt", "hush", "glow", "far"]
-
-fn charms_for(player: TestClient, id: Str) -> (List<Word>, Parcel?) {
+fn charms_for(player: TestClient, id: Str) -> (List<Text>, Parcel?) {
   game = player.send(Server.bracelets.one(id))
   summary = player.send(Server.bracelets.mine())[0]
   expect summary.charms == game.charms and summary.parcel == game.parcel
-  (game.charms, game.parcel)
+  (game.charms.map(charm => Text(charm)), game.parcel)
 }
 
 test "an anniversary's charm is refused as any is, and also if it's jingled" {

@@ -1,4 +1,5 @@
-import ./year { play_year, three_players }
+import ../helpers/samples { sample_bracelet }
+import ./year
 
 test "the next anniversary is the first multiple that hasn't begun, up to year 100" {
   (interval, finished, due) = each(
@@ -10,16 +11,14 @@ test "the next anniversary is the first multiple that hasn't begun, up to year 1
     (10, 100, none),
     (7, 98, none),
   )
-  var ours = three_players()
-  for _ in 0..finished { play_year(edit ours) }
+  var ours = sample_bracelet(years: finished)
   expect next_due(ours) is none
   ours.anniversary_interval = interval
   expect next_due(ours) == due
 }
 
 test "it's never the year that's open" {
-  var ours = three_players()
-  for _ in 0..4 { play_year(edit ours) }
+  var ours = sample_bracelet(years: 4)
   _ = year.deal(edit ours, "seed", Moment.epoch())
   ours.anniversary_interval = 5
   expect next_due(ours) == 10

@@ -1,4 +1,4 @@
-pub const six_things = "Lighthouse\nIce cream\nVolcano\nOwl\nFull moon\nLibrary"
+import ../helpers/samples { numbers, six_things }
 
 fn start_with(charms: [Text], things: Str = six_things) -> Bracelet {
   start("Ours", "ann", charms, things).0
@@ -57,8 +57,7 @@ test "the first charms follow the same rules as later ones" {
 }
 
 test "a pool is refused if it's too small, too large or has a line that isn't a thing" {
-  numbers = List.filled_by(300, i => "{i}").join("\n")
-  expect start_with(["a", "b", "c"], things: numbers).pool.size == 300
+  expect start_with(["a", "b", "c"], things: numbers(300)).pool.size == 300
   (things, reason) = each(
     (
       Text("1\n2\n3\n4\n5\n5"),
@@ -66,7 +65,7 @@ test "a pool is refused if it's too small, too large or has a line that isn't a 
     ),
     ("1\n2\n3\n4\n5", "The pool needs 6 different things."),
     ("Owl\n".repeat(20_000), "That's more text than a pool can hold."),
-    ("{numbers}\nOwl", "A pool holds at most 300 things."),
+    ("{numbers(300)}\nOwl", "A pool holds at most 300 things."),
     ("{six_things}\n???", "“???” needs a word, and at most 40 characters."),
   )
   expect start_with(["a", "b", "c"], things: things) fails e and e.message == reason

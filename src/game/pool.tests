@@ -1,12 +1,5 @@
 import sim
-import /share/words { Word, every_char_where }
-
-// Each of these letters stands for eighteen, which makes it the dearest to spell.
-pub fn dear_charms(count: Size) -> List<Word> {
-  List.filled_by(count, i => Word.of("{"ﷺ".repeat(17)}{i}") else panic("that's a word"))
-}
-
-pub fn numbers(count: Size) -> Text { List.filled_by(count, i => "{i}").join("\n") }
+import ../helpers/samples { dear_charms, every_char_where, numbers }
 
 // Spelling a word allocates, so this measures work without a clock.
 fn work_to_add(things: Size, charms: Size) -> Int {

@@ -1,14 +1,13 @@
-import /share/words { Thing, every_char_where }
 import ./bracelet { Bracelet }
 import ./pool
+import ../helpers/samples { every_char_where, first_charms, flag, tags }
 
 const five_things = "Owl\nKite\nTent\nDrum\nFog"
 
 // Whether `line` repeats `thing`, on which starting, adding and correcting have to agree.
 fn is_repeat(thing: Str, line: Str) -> Bool {
-  charms: List<Text> = ["warm", "tall", "night"]
-  (both, skipped) = bracelet.start("Ours", "ann", charms, "{five_things}\n{thing}\n{line}")
-  (before, _) = bracelet.start("Ours", "ann", charms, "{five_things}\n{thing}")
+  (both, skipped) = bracelet.start("Ours", "ann", first_charms, "{five_things}\n{thing}\n{line}")
+  (before, _) = bracelet.start("Ours", "ann", first_charms, "{five_things}\n{thing}")
   var added = copy before, corrected = copy before
   expect pool.add(edit added, line) == skipped
   pool.correct(edit corrected, "Kite", line) catch e {
@@ -19,13 +18,6 @@ fn is_repeat(thing: Str, line: Str) -> Bool {
   expect (added == before) == (skipped.size == 1)
   added == before
 }
-
-// These invisible letters say whose a black flag is, if they end with a cancel tag.
-fn tags(code: Str) -> Text {
-  code.bytes.map(byte => "{Char.of(0xe0000 + Int(byte)) else never}").join("")
-}
-
-pub fn flag(code: Str) -> Text { "🏴{tags(code)}\u{e007f}" }
 
 // A piece of a thing's name, and the ways to type it.
 table Piece      | spellings: List<Text> {

@@ -1,51 +1,33 @@
-import ./bracelet { six_things, start }
-import ./pool
-
-const noon = Moment.epoch() + 12h
-
-pub fn three_players(things: Str = six_things) -> Bracelet {
-  var ours = start("Ours", "ann", ["warm", "tall", "night"], things).0
-  ours.players = ["ann", "bo", "cy"]
-  ours
-}
+import ../helpers/samples { add_past_year, noon, numbers, sample_bracelet, six_things }
 
 fn dealt() -> Bracelet {
-  var ours = three_players()
+  var ours = sample_bracelet()
   _ = deal(edit ours, "seed", noon)
   ours
-}
-
-pub fn play_year(edit ours: Bracelet, target: Place = 0) {
-  number = ours.past_years.size + 1
-  _ = deal(edit ours, "seed", noon)
-  _ = give_clue(edit ours, "word{number}", ["warm"], noon)
-  close(edit ours, target, [])
 }
 
 test "the players give in turn" {
-  var ours = three_players()
-  for _ in 0..4 { play_year(edit ours) }
+  ours = sample_bracelet(years: 4)
   expect ours.past_years.map(past => past.giver) == ["ann", "bo", "cy", "ann"]
 }
 
 test "a year isn't dealt to someone alone, twice, or once the bracelet is full" {
-  var alone = three_players(), begun = dealt(), full = three_players()
+  var alone = sample_bracelet(), begun = dealt(), full = sample_bracelet(years: 100)
   alone.players.truncate(1)
   expect deal(edit alone, "seed", noon) fails e and e.message.starts_with("It takes two")
   expect deal(edit begun, "seed", noon) fails e and e.message == "This year has already begun."
-  for _ in 0..100 { play_year(edit full) }
   expect deal(edit full, "seed", noon) fails e and e.message == "This bracelet is full."
 }
 
 test "the candidates are six different things from the pool" (seed: Text) {
-  ours = three_players("{six_things}\nKite\nTent")
+  ours = sample_bracelet("{six_things}\nKite\nTent")
   candidates = draw_candidates(ours, seed, false)
   expect Set.of(candidates).size == 6 and candidates.all(thing => ours.pool.has(thing))
 }
 
 test "no target comes up again while six things haven't had their turn" (targets: [Place; 5]) {
-  var ours = three_players("{six_things}\nKite\nTent\nDrum\nFog")
-  for target in targets { play_year(edit ours, target) }
+  var ours = sample_bracelet("{six_things}\nKite\nTent\nDrum\nFog")
+  for target in targets { add_past_year(edit ours, target) }
   expect Set.of(ours.past_years.map(past => past.candidates[past.target])).size == 5
 }
 
@@ -75,7 +57,7 @@ test "a giver's mistakes are explained" {
 
 // A pool of `size` numbers, in which each of `targets` has been a year's target.
 fn after_targets(size: Size, targets: [Thing]) -> Bracelet {
-  var ours = three_players(pool.numbers(size))
+  var ours = sample_bracelet(numbers(size))
   for thing in targets {
     candidates: Candidates = [thing, "a", "b", "c", "d", "e"]
     ours.past_years.push(PastYear { giver: "bo", candidates, clue: [], target: 0, guesses: [] })

@@ -1,8 +1,9 @@
 import test_tabs { BrowserTab, css }
 import server/scenarios { TestClient, kill, start, wait }
-import ../corrections { friends_after_targets, friends_with, paris_pool, pool_of }
+import ../corrections { friends_after_targets, friends_with, pool_of }
 import ../giving
 import ../guessing
+import ../helpers/samples { paris_pool }
 import ../main { play }
 import ../pools
 import ../years { give, this_year }

@@ -4,8 +4,8 @@ import server/scenarios { TestClient, wait }
 import ../account { joined }
 import ../bracelets
 import ../corrections { friends_with, pool_of }
+import ../helpers/samples { scotland, ten_things, two_boats, usual_pool }
 import ../main { play }
-import ../repeats { scotland, ten_things, two_boats, usual_pool }
 
 with scenarios, test_tabs
 

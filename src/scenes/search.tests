@@ -5,13 +5,11 @@ import /share/words { Word }
 import ../anniversaries { play_years }
 import ../corrections { friends_with }
 import ../guessing
+import ../helpers/samples { ten_charms, usual_pool }
 import ../main { play }
-import ../repeats { usual_pool }
 import ../years { give, other_than }
 
 with scenarios, test_tabs
-
-const ten_charms: [Str] = ["salt", "hush", "glow", "far", "red", "wet", "big", "old", "shy", "tin"]
 
 // Ann's page, after this many years with an anniversary every three. She, Bo and Cy give in turn.
 fn after_years(count: Size) -> BrowserTab {

@@ -3,7 +3,7 @@ import test_tabs { css }
 import server/scenarios
 import ../account { joined }
 import ../bracelets
-import ../game/bracelet { six_things }
+import ../helpers/samples { six_things }
 import ../main { play }
 import ../players { three_friends }
 

@@ -2,13 +2,12 @@ import test_tabs { BrowserTab, css }
 import server/scenarios { TestClient, kill, start, wait }
 import ../anniversaries { friends_after, play_years }
 import ../guessing
+import ../helpers/samples { seven_charms }
 import ../main { play }
 import ../players { seat }
 import ../years { give, other_than, this_year }
 
 with scenarios, test_tabs
-
-const seven_charms: List<Text> = ["warm", "tall", "night", "salt", "hush", "glow", "far"]
 
 test "an anniversary's form says that the new charm can't be jingled, and doesn't offer it" {
   play(() => {
