@@ -3,16 +3,15 @@ import server/scenarios { TestClient, anonymous }
 import server/two_worlds
 import ./account { joined, signed_in }
 import ./anniversaries
-import ./bracelets { start_bracelet }
 import ./game/bracelet { Title }
+import ./giving
+import ./guessing
+import ./helpers/games { give, link_code, player_id, seat, start_bracelet, this_year }
 import ./main { play }
 import ./people { id_of, invited }
-import ./players { link_code, player_id, seat }
-import ./years { give, this_year }
+import ./players
 import ./pools
-import ./guessing
 import ./stories
-import ./giving
 
 // This fails if a user can see or change what's another's, or use what's only for staff. It finds
 // each export by itself. If the app is meant to share something, list that here.

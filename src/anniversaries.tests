@@ -2,45 +2,13 @@ import server/scenarios { TestClient }
 import ./bracelets
 import ./giving
 import ./guessing
-import ./helpers/samples { ten_charms }
-import ./pools
+import ./helpers/games { friends_after, past_targets, play_years, this_year, three_friends }
 import ./main { play }
-import ./players { player_id, three_friends }
-import ./years { give, this_year }
+import ./players
+import ./pools
+import ./years
 
 with scenarios
-
-const fourteen_more =
-  "Kite Tent Drum Fog Bridge Cactus Piano Rocket Tiger Anchor Mirror Castle Pizza Robot"
-
-// Ann, Bo and Cy, with a pool of 20 things, once this many years have had different targets.
-// Years 1 to 4 add salt, hush, glow and far, and leave Bo to give next.
-pub fn friends_after(
-  years: Size,
-  interval: Interval? = 5,
-) -> (Text, TestClient, TestClient, TestClient) {
-  (id, ann, bo, cy) = three_friends()
-  _ = ann.send(Server.pools.add(id, fourteen_more.replace(" ", "\n")))
-  ann.send(Server.anniversaries.choose(id, interval))
-  play_years(id, [ann, bo, cy], ten_charms[..years])
-  (id, ann, bo, cy)
-}
-
-// Plays a golden year for each of these charms, with the clue "warm".
-pub fn play_years(id: Str, players: [TestClient], charms: [Str]) {
-  for charm in charms {
-    next = players[0].send(Server.bracelets.one(id)).players[0].id
-    giver = players.first_where(player => player_id(player, id) == next) else panic("who's next?")
-    (year_id, target) = give(giver, id, charm)
-    for player in players {
-      if player != giver { player.send(Server.guessing.guess(id, year_id, target)) }
-    }
-  }
-}
-
-pub fn past_targets(player: TestClient, id: Str) -> List<Text> {
-  player.send(Server.years.past(id)).map(year => Text(year.candidates[year.target]))
-}
 
 fn old_targets_dealt(player: TestClient, id: Str) -> Int {
   targets = past_targets(player, id)

@@ -1,28 +1,11 @@
 import server/scenarios { TestClient }
 import ./account { joined, signed_in }
-import ./helpers/samples { six_things }
-import ./main { play }
-import ./players { three_friends }
-import ./years { give, this_year }
 import ./giving
 import ./guessing
+import ./helpers/games { give, this_year, three_friends }
+import ./main { play }
 import ./stories
-
-// Returns the new bracelet's id.
-pub fn start_bracelet(
-  host: TestClient,
-  title: Title = "Cousins",
-  interval: Interval? = none,
-) -> Text {
-  host.send(
-    Server.bracelets.start(
-      title,
-      ["warm", "tall", "night"],
-      six_things,
-      anniversary_interval: interval,
-    )
-  ).id
-}
+import ./years
 
 fn statuses(players: [TestClient]) -> List<Status> {
   players.map(player => player.send(Server.bracelets.mine())[0].status)

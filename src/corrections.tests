@@ -1,41 +1,22 @@
 // Correcting a thing's name in the pool.
 import tasks
 import server/scenarios { TestClient }
-import ../share/words { Word }
-import ./account { joined }
-import ./anniversaries { friends_after, past_targets }
-import ./bracelets
 import ./giving
 import ./guessing
+import ./helpers/games {
+  friends_after, friends_after_targets, give, past_targets, play_year_of, pool_of, spare_thing,
+  this_year, three_friends,
+}
 import ./helpers/samples { numbers, paris_pool }
 import ./main { play }
-import ./players { seat }
 import ./pools
-import ./years { give, this_year }
+import ./years
 
 with scenarios
 
-// Ann hosts Bo and Cy, with these things and no anniversaries.
-pub fn friends_with(things: Str) -> (Text, TestClient, TestClient, TestClient) {
-  ann = joined("Ann")
-  id = ann.send(Server.bracelets.start("Cousins", ["warm", "tall", "night"], things)).id
-  (bo, cy) = (seat(ann, id, "Bo"), seat(ann, id, "Cy"))
-  (id, ann, bo, cy)
-}
-
-pub fn pool_of(player: TestClient, id: Str) -> Text {
-  player.send(Server.bracelets.one(id)).pool.join("\n")
-}
-
-// A thing that isn't among the open year's candidates.
-fn spare_thing(player: TestClient, id: Str) -> Text {
-  dealt = this_year(player, id).candidates
-  player.send(Server.bracelets.one(id)).pool.filter(thing => not dealt.has(thing))[0]
-}
-
 test "only the host corrects a thing, even by its capitals in a pool of six" {
   play(() => {
-    (id, ann, bo, cy) = friends_with(paris_pool)
+    (id, ann, bo, cy) = three_friends(paris_pool)
     expect bo.send(Server.pools.correct(id, "paris", "Rome")) fails e and e.kind is :forbidden
     ann.send(Server.pools.correct(id, "paris", "  Paris "))
     for player in [copy ann, bo, cy] {
@@ -49,7 +30,7 @@ test "only the host corrects a thing, even by its capitals in a pool of six" {
 
 test "a correction that's refused says why, and changes nothing" {
   play(() => {
-    (id, ann, _, _) = friends_with("{paris_pool}\nYo-yo")
+    (id, ann, _, _) = three_friends("{paris_pool}\nYo-yo")
     (too_long, spelled_too_long) = ("k".repeat(41), "ﷺ".repeat(7))
     mistakes: List<(Text, Text, Text)> = [
       ("Kite", "owl", "The pool already has “Owl”."),
@@ -73,7 +54,7 @@ test "a correction that's refused says why, and changes nothing" {
 
 test "a thing can keep its name, or take one that differs from another's by a plural or an accent" {
   play(() => {
-    (id, ann, _, _) = friends_with(paris_pool)
+    (id, ann, _, _) = three_friends(paris_pool)
     longest = "é".repeat(40)
     names: List<(Text, Text)> = [
       ("Kite", "Kite"),
@@ -90,7 +71,7 @@ test "a thing can keep its name, or take one that differs from another's by a pl
 
 test "a thing can be corrected in a full pool" {
   play(() => {
-    (id, ann, _, _) = friends_with("Drum\n{numbers(299)}")
+    (id, ann, _, _) = three_friends("Drum\n{numbers(299)}")
     ann.send(Server.pools.correct(id, "Drum", "Drums"))
     expect pool_of(ann, id) == "Drums\n{numbers(299)}"
   })
@@ -98,7 +79,7 @@ test "a thing can be corrected in a full pool" {
 
 test "during a year, its candidates keep their names, and the other things can be corrected" {
   play(() => {
-    (id, ann, _, _) = friends_with("{paris_pool}\nSled")
+    (id, ann, _, _) = three_friends("{paris_pool}\nSled")
     ann.send(Server.giving.begin(id))
     dealt = this_year(ann, id)
     if each(false, true) {
@@ -138,7 +119,7 @@ type Rival = same_thing | same_name | matching_charm
 
 test "of a correction and a call that clashes with it, sent at once, just one gets in" {
   play(() => {
-    (id, ann, _, _) = friends_with(paris_pool)
+    (id, ann, _, _) = three_friends(paris_pool)
     ann.send(Server.giving.begin(id))
     _ = ann.send(Server.pools.add(id, "Canoo\nKayak"))
     rival = match each(Rival.all) {
@@ -160,46 +141,13 @@ test "of a correction and a call that clashes with it, sent at once, just one ge
 
 // ## A corrected thing's years
 
-// Plays a year whose target is `thing`, by passing the turn on until that's dealt.
-pub fn play_year_of(thing: Str, id: Str, players: [TestClient], charm: Str, clue: Word = "warm") {
-  host = players[0]
-  host.send(Server.giving.begin(id))
-  loop {
-    giver = players.first_where(player => this_year(player, id).is_giver) else panic("who gives?")
-    open = this_year(giver, id)
-    if open.target is some(target) and open.candidates[target] == thing {
-      giver.send(Server.giving.give_clue(id, open.id, charm, [clue]))
-      for player in players {
-        if player != giver { player.send(Server.guessing.guess(id, open.id, target)) }
-      }
-
-      return
-    }
-
-    host.send(Server.giving.pass(id, open.id))
-  }
-}
-
-// A pool of 20 with an anniversary every 3 years, after two years with these targets. The first
-// one's clue was "tall".
-pub fn friends_after_targets(
-  first: Str,
-  second: Str,
-) -> (Text, TestClient, TestClient, TestClient) {
-  (id, ann, bo, cy) = friends_with("{first}\n{second}\n{numbers(18)}")
-  ann.send(Server.anniversaries.choose(id, 3))
-  play_year_of(first, id, [ann, bo, cy], "salt", clue: "tall")
-  play_year_of(second, id, [ann, bo, cy], "hush")
-  (id, ann, bo, cy)
-}
-
 fn targets_now(player: TestClient, id: Str) -> List<Text> {
   player.send(Server.years.past(id)).map(year => Text(year.target_now))
 }
 
 test "an ordinary year leaves out a corrected thing that has been a target" {
   play(() => {
-    (id, ann, bo, cy) = friends_with("Tnet\n{numbers(6)}")
+    (id, ann, bo, cy) = three_friends("Tnet\n{numbers(6)}")
     play_year_of("Tnet", id, [ann, bo, cy], "salt")
     ann.send(Server.pools.correct(id, "Tnet", "Tent"))
     ann.send(Server.giving.begin(id))
@@ -238,7 +186,7 @@ test "a removed thing's years are only taken up under its exact name, and then g
 test "a thing and its years are corrected together, even if the server crashes or its disk fails" {
   set_time_limit(2m)
   play(() => {
-    (id, ann, bo, cy) = friends_with(paris_pool)
+    (id, ann, bo, cy) = three_friends(paris_pool)
     play_year_of("paris", id, [ann, bo, cy], "salt")
     same_call = ann.with_header("idempotency-key", "correction")
     _ = simulate(() => same_call.post_call(Server.pools.correct(id, "paris", "Paris")))

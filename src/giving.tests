@@ -1,10 +1,10 @@
 import tasks
 import server/scenarios { kill, start }
 import ./account { joined }
+import ./bracelets
+import ./helpers/games { give, seat, start_bracelet, this_year, three_friends }
 import ./main { play }
-import ./players { seat, three_friends }
-import ./years { give, this_year }
-import ./bracelets { start_bracelet }
+import ./players
 
 with scenarios
 

@@ -1,9 +1,9 @@
 import tasks
 import server/scenarios { wait }
-import ./main { play }
-import ./players { three_friends }
-import ./years { give, this_year }
 import ./giving
+import ./helpers/games { give, this_year, three_friends }
+import ./main { play }
+import ./years
 
 with scenarios
 

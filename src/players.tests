@@ -1,36 +1,16 @@
 import tasks
 import server/scenarios { TestClient }
 import ./account { joined }
-import ./bracelets { start_bracelet }
-import ./main { play }
-import ./years { give, this_year }
+import ./bracelets
 import ./giving
+import ./guessing
+import ./helpers/games {
+  give, link_code, player_id, seat, start_bracelet, this_year, three_friends,
+}
+import ./main { play }
+import ./years
 
 with scenarios
-
-pub fn link_code(host: TestClient, id: Str) -> Text {
-  host.send(Server.bracelets.one(id)).invitation_code else panic("that isn't the host")
-}
-
-// Makes an account, which then joins by the host's link.
-pub fn seat(host: TestClient, id: Str, name: Str) -> TestClient {
-  player = joined(name)
-  _ = player.send(Server.players.join(link_code(host, id)))
-  player
-}
-
-pub fn player_id(player: TestClient, id: Str) -> Text {
-  everyone = player.send(Server.bracelets.one(id)).players
-  copy (everyone.first_where(it => it.is_you) else panic("a player is listed")).id
-}
-
-// Returns a bracelet's id, its host Ann, and Bo and Cy.
-pub fn three_friends() -> (Text, TestClient, TestClient, TestClient) {
-  ann = joined("Ann")
-  id = start_bracelet(ann)
-  (bo, cy) = (seat(ann, id, "Bo"), seat(ann, id, "Cy"))
-  (id, ann, bo, cy)
-}
 
 fn names(player: TestClient, id: Str) -> List<Text> {
   player.send(Server.bracelets.one(id)).players.map(it => it.name)

@@ -1,9 +1,8 @@
 import server/scenarios
-import ./main { play }
-import ./players { three_friends }
-import ./years { give, this_year }
 import ./bracelets
 import ./giving
+import ./helpers/games { give, this_year, three_friends }
+import ./main { play }
 
 with scenarios
 

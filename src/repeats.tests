@@ -2,8 +2,7 @@
 import tasks
 import server/scenarios
 import ./account { joined }
-import ./bracelets
-import ./corrections { friends_with, pool_of }
+import ./helpers/games { pool_of, start_bracelet, three_friends }
 import ./helpers/samples { scotland, ten_things, two_boats, usual_pool }
 import ./main { play }
 import ./pools
@@ -12,15 +11,14 @@ with scenarios
 
 test "two boats that differ by an apostrophe are one thing" {
   play(() => {
-    ann = joined("Ann")
-    expect ann.send(Server.bracelets.start("Cousins", ["warm", "tall", "night"], two_boats)) fails e
+    expect start_bracelet(joined("Ann"), things: two_boats) fails e
       and e.message == "The pool needs 6 different things. Skipped 1 line as a repeat: “Bo’s boat”."
   })
 }
 
 test "the first of them is the one that's kept" {
   play(() => {
-    (id, ann, _, _) = friends_with("{two_boats}\nFog")
+    (id, ann, _, _) = three_friends("{two_boats}\nFog")
     expect pool_of(ann, id) == "Bo's boat\nOwl\nKite\nTent\nDrum\nFog"
   })
 }
@@ -28,7 +26,7 @@ test "the first of them is the one that's kept" {
 test "another i or a dash doesn't make a new thing, though a lost space or a plural does" {
   play(() => {
     first = "{usual_pool}\nİzmir\nışık\nIce cream"
-    (id, ann, _, _) = friends_with(first)
+    (id, ann, _, _) = three_friends(first)
     lines = "izmir\nIŞIK\nIce\u{2011}cream\nIce–cream\nIcecream\nOwls"
     expect ann.send(Server.pools.add(id, lines)).count == 2
     expect pool_of(ann, id) == "{first}\nIcecream\nOwls"
@@ -42,7 +40,7 @@ test "another i or a dash doesn't make a new thing, though a lost space or a plu
 
 test "three flags make three things, and what can't be seen still makes none" {
   play(() => {
-    (id, ann, _, _) = friends_with(ten_things)
+    (id, ann, _, _) = three_friends(ten_things)
     expect pool_of(ann, id) == ten_things
     for line in [scotland, "OWL", "K\u{200b}ite"] {
       expect ann.send(Server.pools.add(id, line)).count == 0
@@ -52,7 +50,7 @@ test "three flags make three things, and what can't be seen still makes none" {
 
 test "a thing can be corrected to 25 beside 2⁵" {
   play(() => {
-    (id, ann, _, _) = friends_with("{usual_pool}\n2⁵")
+    (id, ann, _, _) = three_friends("{usual_pool}\n2⁵")
     ann.send(Server.pools.correct(id, "Kite", "25"))
     expect pool_of(ann, id) == "Owl\n25\nTent\nDrum\nFog\nSoup\n2⁵"
   })
@@ -60,7 +58,7 @@ test "a thing can be corrected to 25 beside 2⁵" {
 
 test "of two boats that are added at once, one joins and the other is said to be skipped" {
   play(() => {
-    (id, ann, _, _) = friends_with(usual_pool)
+    (id, ann, _, _) = three_friends(usual_pool)
     boats = ["Bo's boat", "Bo’s boat"]
     simulate(only: [], () => {
       replies = tasks.map_index(2, i => ann.send(Server.pools.add(id, boats[i])))

@@ -3,12 +3,14 @@ import calls
 import server/scenarios { TestClient, anonymous, checkpoint }
 import server/two_worlds
 import ./account { mailed_code, signed_in }
-import ./anniversaries { friends_after }
-import ./main { play }
-import ./players { player_id, seat, three_friends }
-import ./years { give, this_year }
+import ./anniversaries
 import ./giving
 import ./guessing
+import ./helpers/games {
+  friends_after, give, player_id, seat, spare_thing, this_year, three_friends,
+}
+import ./main { play }
+import ./players
 import ./pools
 import ./reset
 
@@ -90,10 +92,9 @@ test "only its giver can tell anything of a wrapped charm's word" {
         () => cy.post_call(Server.giving.give_clue(id, year_id, "x", ["night"])),
       )
 
-      dealt = this_year(ann, id).candidates
-      spare = ann.send(Server.bracelets.one(id)).pool.filter(thing => not dealt.has(thing))
+      spare = spare_thing(ann, id)
       for word in ["feather", "x"] {
-        _ = ann.post_call(Server.pools.correct(id, spare[0], word))
+        _ = ann.post_call(Server.pools.correct(id, spare, word))
         _ = ann.post_call(Server.pools.add(id, word))
         _ = ann.post_call(Server.pools.remove(id, word))
         _ = bo.post_call(Server.giving.give_clue(id, year_id, word, ["night"]))

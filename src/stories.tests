@@ -1,8 +1,8 @@
 import server/scenarios
-import ./main { play }
-import ./players { three_friends }
-import ./years { give }
 import ./guessing
+import ./helpers/games { give, three_friends }
+import ./main { play }
+import ./years
 
 test "only its giver tells a year's story, and not while it could be a hint" with scenarios {
   play(() => {

@@ -4,13 +4,14 @@ import server/scenarios { TestClient, wait }
 import ../share/words { Word }
 import ./account { signed_in }
 import ./anniversaries { Interval }
-import ./main { play }
-import ./players { link_code, player_id, three_friends }
-import ./years { Place, this_year }
 import ./bracelets
 import ./giving
 import ./guessing
+import ./helpers/games { link_code, player_id, this_year, three_friends }
+import ./main { play }
+import ./players
 import ./pools
+import ./years { Place }
 
 with scenarios
 

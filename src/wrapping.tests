@@ -2,15 +2,15 @@
 import tasks
 import server/scenarios { TestClient, wait }
 import ../share/words { Word }
-import ./anniversaries { friends_after }
 import ./bracelets { Parcel }
 import ./giving
 import ./guessing
+import ./helpers/games { friends_after, give, player_id, spare_thing, this_year }
 import ./helpers/samples { seven_charms }
 import ./main { play }
-import ./players { player_id }
+import ./players
 import ./pools
-import ./years { give, this_year }
+import ./years
 
 with scenarios
 
@@ -60,9 +60,7 @@ test "while a charm is wrapped, whatever is added to the pool gets the same refu
           == "A charm is wrapped, and a new thing might match it. Add things after the reveal."
     }
 
-    dealt = this_year(ann, id).candidates
-    spare = ann.send(Server.bracelets.one(id)).pool.filter(thing => not dealt.has(thing))
-    ann.send(Server.pools.remove(id, spare[0]))
+    ann.send(Server.pools.remove(id, spare_thing(ann, id)))
     expect ann.send(Server.bracelets.one(id)).pool.size == 19
 
     for player in [copy ann, cy] { player.send(Server.guessing.guess(id, year_id, 0)) }

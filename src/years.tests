@@ -1,29 +1,9 @@
 import server/scenarios { TestClient }
-import ./main { play }
-import ./players { three_friends }
-import ./giving
 import ./guessing
+import ./helpers/games { give, other_than, this_year, three_friends }
+import ./main { play }
 
 with scenarios
-
-pub fn this_year(player: TestClient, id: Str) -> ThisYear {
-  player.send(Server.years.current(id)) else panic("no year is open")
-}
-
-// Begins a year, which has to be `giver`'s, and gives its clue. Returns its id and its target.
-pub fn give(
-  giver: TestClient,
-  id: Str,
-  charm: Str = "soft",
-  clue: List<Word> = ["warm"],
-) -> (Int, Place) {
-  giver.send(Server.giving.begin(id))
-  open = this_year(giver, id)
-  giver.send(Server.giving.give_clue(id, open.id, charm, clue))
-  (open.id, open.target else panic("a giver sees the target"))
-}
-
-pub fn other_than(place: Place) -> Place { (place + 1) % 6 }
 
 test "a year is played, and its secrets come out with the last guess" {
   play(() => {

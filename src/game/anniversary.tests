@@ -1,5 +1,5 @@
-import ../helpers/samples { sample_bracelet }
 import ./year
+import ../helpers/samples { sample_bracelet }
 
 test "the next anniversary is the first multiple that hasn't begun, up to year 100" {
   (interval, finished, due) = each(

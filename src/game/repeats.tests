@@ -1,6 +1,6 @@
 import ./bracelet { Bracelet }
 import ./pool
-import ../helpers/samples { every_char_where, first_charms, flag, tags }
+import ../helpers/samples { every_char_where, first_charms, flag, scotland, tags }
 
 const five_things = "Owl\nKite\nTent\nDrum\nFog"
 

@@ -1,11 +1,10 @@
 import test_tabs { css }
 import server/scenarios { becomes_true }
 import ../account { joined }
-import ../anniversaries { friends_after, past_targets, play_years }
+import ../anniversaries
 import ../giving
+import ../helpers/games { friends_after, past_targets, play_years, this_year, three_friends }
 import ../main { play }
-import ../players { three_friends }
-import ../years { this_year }
 
 with scenarios, test_tabs
 

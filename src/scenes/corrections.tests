@@ -1,12 +1,11 @@
 import test_tabs { BrowserTab, css }
 import server/scenarios { TestClient, kill, start, wait }
-import ../corrections { friends_after_targets, friends_with, pool_of }
 import ../giving
 import ../guessing
+import ../helpers/games { friends_after_targets, give, pool_of, this_year, three_friends }
 import ../helpers/samples { paris_pool }
 import ../main { play }
 import ../pools
-import ../years { give, this_year }
 
 with scenarios, test_tabs
 
@@ -16,7 +15,7 @@ fn listed(tab: BrowserTab) -> Text { tab.texts(css(".things li")).join(", ") }
 
 test "the host corrects a thing where it's listed, and the others only see its new name" {
   play(() => {
-    (id, ann, bo, _) = friends_with(paris_pool)
+    (id, ann, bo, _) = three_friends(paris_pool)
     address = "/bracelets/{id}?show=pool"
     (anns, bos) = (ann.open_tab(address), bo.open_tab(address))
     expect bos.count(css(".things :is(button, input)")) == 0
@@ -35,7 +34,7 @@ test "the host corrects a thing where it's listed, and the others only see its n
 
 test "a correction that's refused says why and keeps the typing, which can then be put right" {
   play(() => {
-    (id, ann, _, _) = friends_with(paris_pool)
+    (id, ann, _, _) = three_friends(paris_pool)
     tab = ann.open_tab("/bracelets/{id}?show=pool")
     tab.click("Correct Kite")
     too_long = "k".repeat(41)
@@ -62,7 +61,7 @@ test "a correction that's refused says why and keeps the typing, which can then 
 
 test "a correction that's canceled saves nothing, and the next starts from the present name" {
   play(() => {
-    (id, ann, _, _) = friends_with(paris_pool)
+    (id, ann, _, _) = three_friends(paris_pool)
     tab = ann.open_tab("/bracelets/{id}?show=pool")
     tab.click("Correct Kite")
     tab.type(kite_field, "Sled")
@@ -75,7 +74,7 @@ test "a correction that's canceled saves nothing, and the next starts from the p
 
 test "a correction of a thing that has gone in another tab is refused, and its typing stays" {
   play(() => {
-    (id, ann, _, _) = friends_with("{paris_pool}\nSled")
+    (id, ann, _, _) = three_friends("{paris_pool}\nSled")
     address = "/bracelets/{id}?show=pool"
     (first, second) = (ann.open_tab(address), ann.open_tab(address))
     field = "New name for “Drum”"
@@ -103,7 +102,7 @@ test "a correction of a thing that has gone in another tab is refused, and its t
 
 test "a correction that has to wait for the year's end can be saved then, just as it was typed" {
   play(() => {
-    (id, ann, bo, cy) = friends_with(paris_pool)
+    (id, ann, bo, cy) = three_friends(paris_pool)
     tab = ann.open_tab("/bracelets/{id}?show=pool")
     tab.click("Correct Kite")
     tab.type(kite_field, "Box kite")
@@ -119,7 +118,7 @@ test "a correction that has to wait for the year's end can be saved then, just a
 
 test "a correction whose reply is lost is saved once, and isn't taken for a refusal" {
   play(() => {
-    (id, ann, _, _) = friends_with(paris_pool)
+    (id, ann, _, _) = three_friends(paris_pool)
     tab = ann.open_tab("/bracelets/{id}?show=pool")
     tab.click("Correct Kite")
     tab.type(kite_field, "Sled")

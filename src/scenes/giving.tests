@@ -1,9 +1,8 @@
 import test_tabs { css }
 import server/scenarios { becomes_true, wait }
 import ../bracelets
+import ../helpers/games { this_year, three_friends }
 import ../main { play }
-import ../players { three_friends }
-import ../years { this_year }
 
 with scenarios, test_tabs
 

@@ -2,9 +2,9 @@ import test_tabs { css }
 import server/scenarios { becomes_true, wait }
 import ../giving
 import ../guessing
+import ../helpers/games { give, other_than, this_year, three_friends }
 import ../main { play }
-import ../players { three_friends }
-import ../years { give, other_than, this_year }
+import ../years
 
 with scenarios, test_tabs
 

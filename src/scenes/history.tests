@@ -2,10 +2,9 @@ import test_tabs { BrowserTab, css }
 import server/scenarios { TestClient }
 import /share/words { Word }
 import ../guessing
+import ../helpers/games { give, other_than, this_year, three_friends }
 import ../main { play }
-import ../players { three_friends }
 import ../pools
-import ../years { give, other_than, this_year }
 
 with scenarios, test_tabs
 

@@ -1,10 +1,9 @@
 import test_tabs { css }
 import server/scenarios
 import ../account { joined }
-import ../bracelets { start_bracelet }
+import ../bracelets
+import ../helpers/games { give, start_bracelet, three_friends }
 import ../main { play }
-import ../players { three_friends }
-import ../years { give }
 
 with scenarios, test_tabs
 

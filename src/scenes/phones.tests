@@ -3,14 +3,13 @@ import calls
 import test_tabs { BrowserTab, css }
 import server/scenarios { TestClient, anonymous, as_user, becomes_true, checkpoint }
 import ../account { mailed_code, signed_in }
-import ../anniversaries { friends_after, play_years }
 import ../bracelets
 import ../giving
 import ../guessing
+import ../helpers/games { friends_after, link_code, other_than, play_years, this_year }
 import ../main { play }
-import ../players { link_code }
+import ../players
 import ../stories
-import ../years { other_than, this_year }
 
 with scenarios, test_tabs
 

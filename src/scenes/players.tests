@@ -1,9 +1,8 @@
 import test_tabs { css, open_tab }
 import server/scenarios { becomes_true }
 import ../account { join_by_form, joined }
-import ../bracelets { start_bracelet }
+import ../helpers/games { link_code, start_bracelet, three_friends }
 import ../main { play }
-import ../players { link_code, three_friends }
 
 with scenarios, test_tabs
 

@@ -1,7 +1,7 @@
 import test_tabs { css }
 import server/scenarios
+import ../helpers/games { three_friends }
 import ../main { play }
-import ../players { three_friends }
 
 test "the host edits the pool, which the others only read" with scenarios, test_tabs {
   play(() => {

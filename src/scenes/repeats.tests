@@ -3,7 +3,7 @@ import test_tabs { BrowserTab, css }
 import server/scenarios { TestClient, wait }
 import ../account { joined }
 import ../bracelets
-import ../corrections { friends_with, pool_of }
+import ../helpers/games { pool_of, three_friends }
 import ../helpers/samples { scotland, ten_things, two_boats, usual_pool }
 import ../main { play }
 
@@ -46,7 +46,7 @@ test "a host whose repeats leave too few things is told which they are" {
 
 test "a host who adds four repeats is told how many, and the first three" {
   play(() => {
-    (id, ann, _, _) = friends_with("{usual_pool}\nİzmir\nışık\nIce cream")
+    (id, ann, _, _) = three_friends("{usual_pool}\nİzmir\nışık\nIce cream")
     tab = add_to(ann, id, "izmir\nIŞIK\nIce\u{2011}cream\nIce–cream\nIcecream\nOwls")
     expect tab.is_visible("Added 2 things.") and tab.is_visible("11 things to guess")
     expect tab.is_visible(
@@ -95,7 +95,7 @@ test "each line either joins the pool or is counted as skipped, whatever the net
 
   typed = (["Sled"] + lines.map(line => line.text)).join("\n")
   play(() => {
-    (id, ann, _, _) = friends_with(usual_pool)
+    (id, ann, _, _) = three_friends(usual_pool)
     tab = ann.open_tab(if is_starting { "/start" } else { "/bracelets/{id}?show=pool" })
     if loses_reply { tab.set_network(:lost_reply(1)) }
     if is_starting {
@@ -121,7 +121,7 @@ test "each line either joins the pool or is counted as skipped, whatever the net
 
 test "a host who goes elsewhere while their lines are on the way is still told" {
   play(() => {
-    (id, ann, _, _) = friends_with(usual_pool)
+    (id, ann, _, _) = three_friends(usual_pool)
     tab = ann.open_tab("/bracelets/{id}?show=pool")
     tab.paste("More things", "Sled\nOWL")
     tab.set_network(:late_request(5s), only: "pools/add")

@@ -2,19 +2,16 @@
 import test_tabs { BrowserTab, css }
 import server/scenarios { wait }
 import /share/words { Word }
-import ../anniversaries { play_years }
-import ../corrections { friends_with }
 import ../guessing
+import ../helpers/games { give, other_than, play_years, three_friends }
 import ../helpers/samples { ten_charms, usual_pool }
 import ../main { play }
-import ../years { give, other_than }
 
 with scenarios, test_tabs
 
 // Ann's page, after this many years with an anniversary every three. She, Bo and Cy give in turn.
 fn after_years(count: Size) -> BrowserTab {
-  (id, ann, bo, cy) = friends_with(usual_pool)
-  ann.send(Server.anniversaries.choose(id, 3))
+  (id, ann, bo, cy) = three_friends(usual_pool, interval: 3)
   play_years(id, [ann, bo, cy], ten_charms[..count])
   ann.open_tab("/bracelets/{id}")
 }
@@ -68,8 +65,7 @@ fn shown_in(tab: BrowserTab, row: Size, part: Str) -> List<Text> {
 
 // Each year's clue is the charm before its own, and Cy always guesses wrong. The last is left open.
 fn during_year(number: Size) -> BrowserTab {
-  (id, ann, bo, cy) = friends_with(usual_pool)
-  ann.send(Server.anniversaries.choose(id, 3))
+  (id, ann, bo, cy) = three_friends(usual_pool, interval: 3)
   friends = [copy ann, bo, copy cy]
   for i in 0..number {
     clue = Word.of(if i == 0 { "warm" } else { ten_charms[i - 1] }) else never

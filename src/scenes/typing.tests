@@ -3,9 +3,8 @@ import test_tabs { BrowserTab, css }
 import server/scenarios { wait }
 import ../giving
 import ../guessing
+import ../helpers/games { give, three_friends }
 import ../main { play }
-import ../players { three_friends }
-import ../years { give }
 
 with scenarios, test_tabs
 

@@ -3,9 +3,9 @@ import test_tabs { css }
 import server/scenarios
 import ../account { joined }
 import ../bracelets
+import ../helpers/games { three_friends }
 import ../helpers/samples { six_things }
 import ../main { play }
-import ../players { three_friends }
 
 with scenarios, test_tabs
 

@@ -1,11 +1,10 @@
 import test_tabs { BrowserTab, css }
 import server/scenarios { TestClient, kill, start, wait }
-import ../anniversaries { friends_after, play_years }
 import ../guessing
+import ../helpers/games { friends_after, give, other_than, play_years, seat, this_year }
 import ../helpers/samples { seven_charms }
 import ../main { play }
-import ../players { seat }
-import ../years { give, other_than, this_year }
+import ../players
 
 with scenarios, test_tabs
 
