@@ -1,8 +1,9 @@
 import server/scenarios { TestClient }
 import ./bracelets
 import ./giving
-import ./guessing
-import ./helpers/games { friends_after, past_targets, play_years, this_year, three_friends }
+import ./helpers/games {
+  all_guess, friends_after, past_targets, play_years, this_year, three_friends,
+}
 import ./main { play }
 import ./players
 import ./pools
@@ -57,7 +58,7 @@ test "an anniversary stays one when the choice changes and its turn is passed" {
     expect dealt.is_giver and dealt.is_anniversary and old_targets_dealt(cy, id) == 3
 
     cy.send(Server.giving.give_clue(id, dealt.id, "feather", ["night"]))
-    for player in [copy ann, copy bo] { player.send(Server.guessing.guess(id, dealt.id, 0)) }
+    all_guess([ann, bo], id, dealt.id)
     play_years(id, [ann, bo, cy], ["six", "seven", "eight", "nine", "ten"])
     years = ann.send(Server.years.past(id))
     expect years.size == 10 and years.filter(it => it.is_anniversary).map(it => it.number) == [5]

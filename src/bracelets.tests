@@ -2,7 +2,7 @@ import server/scenarios { TestClient }
 import ./account { joined, signed_in }
 import ./giving
 import ./guessing
-import ./helpers/games { give, this_year, three_friends }
+import ./helpers/games { give, play_year, this_year, three_friends }
 import ./main { play }
 import ./stories
 import ./years
@@ -28,8 +28,7 @@ test "each player is told whether a bracelet is waiting for them" with scenarios
 test "a bracelet can be deleted in the middle of a year" with scenarios {
   play(() => {
     (id, ann, bo, cy) = three_friends()
-    (first, _) = give(ann, id)
-    for player in [copy bo, copy cy] { player.send(Server.guessing.guess(id, first, 0)) }
+    _ = play_year(id, [ann, bo, cy])
     _ = ann.send(Server.stories.tell(id, 1, calls.Edit.of("", "Well…")))
     (second, _) = give(bo, id, "loud")
     cy.send(Server.guessing.guess(id, second, 0))

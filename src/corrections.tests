@@ -2,10 +2,9 @@
 import tasks
 import server/scenarios { TestClient }
 import ./giving
-import ./guessing
 import ./helpers/games {
-  friends_after, friends_after_targets, give, past_targets, play_year_of, pool_of, spare_thing,
-  this_year, three_friends,
+  all_guess, friends_after, friends_after_targets, give, past_targets, play_year, pool_of,
+  spare_thing, this_year, three_friends,
 }
 import ./helpers/samples { numbers, paris_pool }
 import ./main { play }
@@ -108,7 +107,7 @@ test "while a charm is wrapped, every correction gets the same refusal" {
           == "A charm is wrapped, and a new name might match it. Correct things after the reveal."
     }
 
-    for player in [copy ann, cy] { player.send(Server.guessing.guess(id, year_id, 0)) }
+    all_guess([ann, cy], id, year_id)
     expect ann.send(Server.pools.correct(id, spare, "Feather boa")) fails e
       and e.message == "“Feather boa” can't join the pool, since “feather” is a charm."
     ann.send(Server.pools.correct(id, spare, "Canoe"))
@@ -148,7 +147,7 @@ fn targets_now(player: TestClient, id: Str) -> List<Text> {
 test "an ordinary year leaves out a corrected thing that has been a target" {
   play(() => {
     (id, ann, bo, cy) = three_friends("Tnet\n{numbers(6)}")
-    play_year_of("Tnet", id, [ann, bo, cy], "salt")
+    _ = play_year(id, [ann, bo, cy], target: "Tnet")
     ann.send(Server.pools.correct(id, "Tnet", "Tent"))
     ann.send(Server.giving.begin(id))
     for _ in 0..10 {
@@ -187,7 +186,7 @@ test "a thing and its years are corrected together, even if the server crashes o
   set_time_limit(2m)
   play(() => {
     (id, ann, bo, cy) = three_friends(paris_pool)
-    play_year_of("paris", id, [ann, bo, cy], "salt")
+    _ = play_year(id, [ann, bo, cy], target: "paris")
     same_call = ann.with_header("idempotency-key", "correction")
     _ = simulate(() => same_call.post_call(Server.pools.correct(id, "paris", "Paris")))
     same_call.send(Server.pools.correct(id, "paris", "Paris"))

@@ -5,7 +5,7 @@ import ./bracelets
 import ./giving
 import ./guessing
 import ./helpers/games {
-  give, link_code, player_id, seat, start_bracelet, this_year, three_friends,
+  all_guess, give, link_code, player_id, seat, start_bracelet, this_year, three_friends,
 }
 import ./main { play }
 import ./years
@@ -141,7 +141,7 @@ test "a year waits for a newcomer, and not for someone who has left" {
     (id, ann, bo, cy) = three_friends()
     (year_id, _) = give(ann, id)
     di = seat(ann, id, "Di")
-    for player in [bo, cy] { player.send(Server.guessing.guess(id, year_id, 0)) }
+    all_guess([bo, cy], id, year_id)
     expect ann.send(Server.years.past(id)).is_empty()
     di.send(Server.players.leave(id))
     expect ann.send(Server.years.past(id))[0].guesses.size == 2

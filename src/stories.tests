@@ -1,6 +1,5 @@
 import server/scenarios
-import ./guessing
-import ./helpers/games { give, three_friends }
+import ./helpers/games { all_guess, give, three_friends }
 import ./main { play }
 import ./years
 
@@ -10,7 +9,7 @@ test "only its giver tells a year's story, and not while it could be a hint" wit
     (year_id, _) = give(ann, id)
     telling = Server.stories.tell(id, 1, Edit.of("", "It's warm inside."))
     expect ann.send(telling) fails e and e.kind is :forbidden
-    for player in [copy bo, cy] { player.send(Server.guessing.guess(id, year_id, 0)) }
+    all_guess([bo, cy], id, year_id)
     expect bo.send(telling) fails e and e.kind is :forbidden
     _ = ann.send(telling)
     expect bo.send(Server.years.past(id))[0].story == "It's warm inside."

@@ -5,7 +5,7 @@ import ../share/words { Word }
 import ./bracelets { Parcel }
 import ./giving
 import ./guessing
-import ./helpers/games { friends_after, give, player_id, spare_thing, this_year }
+import ./helpers/games { all_guess, friends_after, give, player_id, spare_thing, this_year }
 import ./helpers/samples { seven_charms }
 import ./main { play }
 import ./players
@@ -63,7 +63,7 @@ test "while a charm is wrapped, whatever is added to the pool gets the same refu
     ann.send(Server.pools.remove(id, spare_thing(ann, id)))
     expect ann.send(Server.bracelets.one(id)).pool.size == 19
 
-    for player in [copy ann, cy] { player.send(Server.guessing.guess(id, year_id, 0)) }
+    all_guess([ann, cy], id, year_id)
     expect ann.send(Server.pools.add(id, "Canoe")).count == 1
     expect ann.send(Server.pools.add(id, "Feather boa")) fails e
       and e.message == "“Feather boa” can't join the pool, since “feather” is a charm."

@@ -44,8 +44,8 @@ pub fn friends_after(years: Size, interval: Interval? = 5) -> Friends {
 // targets. The first one's clue was "tall".
 pub fn friends_after_targets(first: Str, second: Str) -> Friends {
   (id, ann, bo, cy) = three_friends("{first}\n{second}\n{numbers(18)}", interval: 3)
-  play_year_of(first, id, [ann, bo, cy], "salt", clue: "tall")
-  play_year_of(second, id, [ann, bo, cy], "hush")
+  _ = play_year(id, [ann, bo, cy], "salt", ["tall"], target: first)
+  _ = play_year(id, [ann, bo, cy], "hush", target: second)
   (id, ann, bo, cy)
 }
 
@@ -67,37 +67,42 @@ pub fn seat(host: TestClient, id: Str, name: Str) -> TestClient {
 }
 
 // ## Playing
+// `play_year` plays a whole year. To do something in the middle of one, use `give` and `all_guess`.
 
-// Plays a golden year for each of these charms, with the clue "warm".
-pub fn play_years(id: Str, players: [TestClient], charms: [Str]) {
-  for charm in charms {
-    next = players[0].send(Server.bracelets.one(id)).players[0].id
-    giver = players.first_where(player => player_id(player, id) == next) else panic("who's next?")
-    (year_id, target) = give(giver, id, charm)
-    for player in players {
-      if player != giver { player.send(Server.guessing.guess(id, year_id, target)) }
-    }
-  }
-}
+// `decoy` is the candidate that any wrong guess chose.
+pub data Played { target: Text, decoy: Text }
 
-// Plays a year whose target is `thing`, by passing the turn on until that's dealt.
-pub fn play_year_of(thing: Str, id: Str, players: [TestClient], charm: Str, clue: Word = "warm") {
-  host = players[0]
-  host.send(Server.giving.begin(id))
+// Whichever of `players` is next gives the clue, and the others guess right unless they're among
+// `wrong`. If there's a `target`, the turn is first passed on until that's dealt.
+pub fn play_year(
+  id: Str,
+  players: [TestClient],
+  charm: Str = "soft",
+  clue: List<Word> = ["warm"],
+  wrong: [TestClient] = [],
+  target: Str? = none,
+) -> Played {
+  players[0].send(Server.giving.begin(id))
   loop {
     giver = players.first_where(player => this_year(player, id).is_giver) else panic("who gives?")
     open = this_year(giver, id)
-    if open.target is some(target) and open.candidates[target] == thing {
-      giver.send(Server.giving.give_clue(id, open.id, charm, [clue]))
-      for player in players {
-        if player != giver { player.send(Server.guessing.guess(id, open.id, target)) }
-      }
-
-      return
+    place = open.target else panic("a giver sees the target")
+    if target is some(wanted) and open.candidates[place] != wanted {
+      giver.send(Server.giving.pass(id, open.id))
+      continue
     }
 
-    host.send(Server.giving.pass(id, open.id))
+    giver.send(Server.giving.give_clue(id, open.id, charm, clue))
+    guessers = players.filter(player => player != giver)
+    all_guess(guessers.filter(player => not wrong.has(player)), id, open.id, place)
+    all_guess(guessers.filter(player => wrong.has(player)), id, open.id, other_than(place))
+    return Played { target: open.candidates[place], decoy: open.candidates[other_than(place)] }
   }
+}
+
+// Plays a golden year for each of these charms.
+pub fn play_years(id: Str, players: [TestClient], charms: [Str]) {
+  for charm in charms { _ = play_year(id, players, charm) }
 }
 
 // Begins a year, which has to be `giver`'s, and gives its clue. Returns its id and its target.
@@ -111,6 +116,10 @@ pub fn give(
   open = this_year(giver, id)
   giver.send(Server.giving.give_clue(id, open.id, charm, clue))
   (open.id, open.target else panic("a giver sees the target"))
+}
+
+pub fn all_guess(guessers: [TestClient], id: Str, year_id: Int, place: Place = 0) {
+  for guesser in guessers { guesser.send(Server.guessing.guess(id, year_id, place)) }
 }
 
 pub fn other_than(place: Place) -> Place { (place + 1) % 6 }

@@ -1,8 +1,9 @@
 import test_tabs { BrowserTab, css }
 import server/scenarios { TestClient, kill, start, wait }
 import ../giving
-import ../guessing
-import ../helpers/games { friends_after_targets, give, pool_of, this_year, three_friends }
+import ../helpers/games {
+  all_guess, friends_after_targets, give, pool_of, this_year, three_friends,
+}
 import ../helpers/samples { paris_pool }
 import ../main { play }
 import ../pools
@@ -109,7 +110,7 @@ test "a correction that has to wait for the year's end can be saved then, just a
     (year_id, _) = give(ann, id)
     tab.click("Save")
     expect tab.is_visible("“Kite” is a candidate this year, so it has to stay for now.")
-    for player in [bo, cy] { player.send(Server.guessing.guess(id, year_id, 0)) }
+    all_guess([bo, cy], id, year_id)
     wait(3s)
     tab.click("Save")
     expect listed(tab) == "Box kite, Drum, Fog, Owl, paris, Tent"

@@ -2,7 +2,7 @@ import test_tabs { css }
 import server/scenarios { becomes_true, wait }
 import ../giving
 import ../guessing
-import ../helpers/games { give, other_than, this_year, three_friends }
+import ../helpers/games { all_guess, give, other_than, this_year, three_friends }
 import ../main { play }
 import ../years
 
@@ -87,7 +87,7 @@ test "guessers are shown which charm is new, whether or not it's in the clue" {
     expect tab.is_visible("New this year, but not in the clue: salt") == not is_jingled
 
     // It's no longer new once the next year has begun.
-    for player in [copy bo, copy cy] { player.send(Server.guessing.guess(id, year_id, 0)) }
+    all_guess([bo, cy], id, year_id)
     expect cy.open_tab("/bracelets/{id}").count(marked) == 0
     ann.send(Server.giving.begin(id))
     expect cy.open_tab("/bracelets/{id}").count(marked) == 0

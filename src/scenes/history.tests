@@ -1,43 +1,22 @@
 import test_tabs { BrowserTab, css }
 import server/scenarios { TestClient }
 import /share/words { Word }
-import ../guessing
-import ../helpers/games { give, other_than, this_year, three_friends }
+import ../helpers/games { Played, give, play_year, three_friends }
 import ../main { play }
 import ../pools
 
 with scenarios, test_tabs
 
-// `decoy` is the candidate that any wrong guess chose.
-data Played { target: Text, decoy: Text }
-
-fn play_year(
-  id: Str,
-  giver: TestClient,
-  charm: Str,
-  clue: List<Word>,
-  right: [TestClient] = [],
-  wrong: [TestClient] = [],
-) -> Played {
-  (year_id, target) = give(giver, id, charm, clue)
-  things = this_year(giver, id).candidates
-  for player in right { player.send(Server.guessing.guess(id, year_id, target)) }
-  for player in wrong {
-    player.send(Server.guessing.guess(id, year_id, other_than(target)))
-  }
-
-  Played { target: things[target], decoy: things[other_than(target)] }
-}
-
 // Plays four years and gives the clue of a fifth. Returns Cy's page, and the four.
 fn four_years() -> (BrowserTab, List<Played>) {
   (id, ann, bo, cy) = three_friends()
   _ = ann.send(Server.pools.add(id, "Kite\nTent\nDrum\nFog"))  // so that no target comes twice
+  friends = [ann, bo, cy]
   played = [
-    play_year(id, ann, "salt", ["warm", "salt"], right: [bo, cy]),
-    play_year(id, bo, "hush", ["warm"], right: [ann], wrong: [cy]),
-    play_year(id, cy, "glow", ["glow", "night", "warm"], wrong: [ann, bo]),
-    play_year(id, ann, "far", ["salt", "warm"], right: [bo, cy]),
+    play_year(id, friends, "salt", ["warm", "salt"]),
+    play_year(id, friends, "hush", ["warm"], wrong: [cy]),
+    play_year(id, friends, "glow", ["glow", "night", "warm"], wrong: [ann, bo]),
+    play_year(id, friends, "far", ["salt", "warm"]),
   ]
   _ = give(bo, id, "soft", ["salt", "tall"])
   (cy.open_tab("/bracelets/{id}"), played)

@@ -2,8 +2,7 @@
 import test_tabs { BrowserTab, css }
 import server/scenarios { wait }
 import /share/words { Word }
-import ../guessing
-import ../helpers/games { give, other_than, play_years, three_friends }
+import ../helpers/games { give, play_year, play_years, three_friends }
 import ../helpers/samples { ten_charms, usual_pool }
 import ../main { play }
 
@@ -66,14 +65,13 @@ fn shown_in(tab: BrowserTab, row: Size, part: Str) -> List<Text> {
 // Each year's clue is the charm before its own, and Cy always guesses wrong. The last is left open.
 fn during_year(number: Size) -> BrowserTab {
   (id, ann, bo, cy) = three_friends(usual_pool, interval: 3)
-  friends = [copy ann, bo, copy cy]
-  for i in 0..number {
+  friends = [ann, bo, cy]
+  for i, charm in ten_charms[..number] {
     clue = Word.of(if i == 0 { "warm" } else { ten_charms[i - 1] }) else never
-    (year_id, target) = give(friends[i % 3], id, ten_charms[i], [clue])
-    for place, friend in friends {
-      if place == i % 3 or i == number - 1 { continue }
-      guess = if friend == cy { other_than(target) } else { target }
-      friend.send(Server.guessing.guess(id, year_id, guess))
+    if i < number - 1 {
+      _ = play_year(id, friends, charm, [clue], wrong: [cy])
+    } else {
+      _ = give(friends[i % 3], id, charm, [clue])
     }
   }
 

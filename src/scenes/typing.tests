@@ -2,8 +2,7 @@
 import test_tabs { BrowserTab, css }
 import server/scenarios { wait }
 import ../giving
-import ../guessing
-import ../helpers/games { give, three_friends }
+import ../helpers/games { all_guess, play_year, three_friends }
 import ../main { play }
 
 with scenarios, test_tabs
@@ -24,8 +23,7 @@ test "a thing that's typed while the last ones are on their way stays in the fie
 test "a half-written story is still there after its dialog has been closed" {
   play(() => {
     (id, ann, bo, cy) = three_friends()
-    (year_id, _) = give(ann, id)
-    for player in [bo, cy] { player.send(Server.guessing.guess(id, year_id, 0)) }
+    _ = play_year(id, [ann, bo, cy])
     tab = ann.open_tab("/bracelets/{id}?show=years")
     tab.click("Year 1")
     tab.click(css("dialog button", text: "Say what you were thinking"))
@@ -59,8 +57,7 @@ test "each field of a bracelet keeps its text, whatever happens in between" {
   play(() => {
     (field, interruption) = (each(Field.all), each(Interruption.all))
     (id, ann, bo, cy) = three_friends()
-    (first, _) = give(ann, id)
-    for player in [copy bo, copy cy] { player.send(Server.guessing.guess(id, first, 0)) }
+    _ = play_year(id, [ann, bo, cy])
     ann.send(Server.giving.begin(id))
     tab = ann.open_tab("/bracelets/{id}")
     match field {
@@ -78,7 +75,7 @@ test "each field of a bracelet keeps its text, whatever happens in between" {
       :next_year_ends => {
         if field is :charm { return }  // That year is waiting for this charm.
         bo.send(Server.giving.give_clue(id, 2, "loud", ["loud"]))
-        for player in [copy ann, cy] { player.send(Server.guessing.guess(id, 2, 0)) }
+        all_guess([ann, cy], id, 2)
         wait(3s)
       }
     }
@@ -91,8 +88,7 @@ test "each field of a bracelet keeps its text, whatever happens in between" {
 test "a story outlasts a reload, and its draft goes when it's saved or canceled" {
   play(() => {
     (id, ann, bo, cy) = three_friends()
-    (year_id, _) = give(ann, id)
-    for player in [bo, cy] { player.send(Server.guessing.guess(id, year_id, 0)) }
+    _ = play_year(id, [ann, bo, cy])
     tab = ann.open_tab("/bracelets/{id}")
     tab.click("Say what you were thinking")
     tab.type("What were you thinking?", "Sea air")

@@ -1,7 +1,7 @@
 import test_tabs { BrowserTab, css }
 import server/scenarios { TestClient, kill, start, wait }
 import ../guessing
-import ../helpers/games { friends_after, give, other_than, play_years, seat, this_year }
+import ../helpers/games { all_guess, friends_after, give, play_year, play_years, seat, this_year }
 import ../helpers/samples { seven_charms }
 import ../main { play }
 import ../players
@@ -70,7 +70,7 @@ test "the host is told why the pool has to wait, and can send the same things af
       )
     }
 
-    for player in [ann, cy] { player.send(Server.guessing.guess(id, year_id, 0)) }
+    all_guess([ann, cy], id, year_id)
     wait(3s)
     tab.click("Add to the pool")
     expect tab.is_visible("Added 1 thing.")
@@ -119,9 +119,7 @@ test "the reveal unwraps the charm of a giver who has left, and it's then like a
 test "an anniversary that isn't golden counts in the score as any year does" {
   play(() => {
     (id, ann, bo, cy) = friends_after(2, interval: 3)
-    (year_id, target) = give(cy, id, "feather")
-    ann.send(Server.guessing.guess(id, year_id, target))
-    bo.send(Server.guessing.guess(id, year_id, other_than(target)))
+    _ = play_year(id, [ann, bo, cy], "feather", wrong: [bo])
     play_years(id, [ann, bo, cy], ["four", "five", "six"])
     tab = ann.open_tab("/bracelets/{id}")
     expect tab.is_visible(
