@@ -1,22 +1,49 @@
+import /share/words { Word, mentions }
 import ./bracelet { Bracelet }
 import ./pool
-import ../helpers/samples { every_char_where, first_charms, flag, scotland, tags }
+import ../helpers/samples { every_char_where, flag, sample_bracelet, seven_charms, tags }
 
-const five_things = "Owl\nKite\nTent\nDrum\nFog"
+// No single word repeats one of these.
+const five_things = "A barn owl\nA box kite\nA bell tent\nA tin drum\nA sea fog"
 
 // Whether `line` repeats `thing`, on which starting, adding and correcting have to agree.
 fn is_repeat(thing: Str, line: Str) -> Bool {
-  (both, skipped) = bracelet.start("Ours", "ann", first_charms, "{five_things}\n{thing}\n{line}")
-  (before, _) = bracelet.start("Ours", "ann", first_charms, "{five_things}\n{thing}")
+  // A generated line may be one of these words, which then can't be a charm.
+  charms =
+    seven_charms.filter(charm => not mentions(thing, charm) and not mentions(line, charm))[..3]
+  (both, skipped) = bracelet.start("Ours", "ann", charms, "{five_things}\n{thing}\n{line}")
+  (before, _) = bracelet.start("Ours", "ann", charms, "{five_things}\n{thing}")
   var added = copy before, corrected = copy before
   expect pool.add(edit added, line) == skipped
-  pool.correct(edit corrected, "Kite", line) catch e {
+  pool.correct(edit corrected, "A box kite", line) catch e {
     expect e.message == "The pool already has “{before.pool[5]}”."
   }
 
   expect both == added and (added == before) == (corrected == before)
   expect (added == before) == (skipped.size == 1)
   added == before
+}
+
+test "things that differ by an accent, a sign or a picture are all kept" {
+  things = "C\nC++\nC#\nRose\nRosé\nBò\nBơ\nBố\n1.5\n15\n-15\n🐈 food\n🐕 food"
+  expect sample_bracelet(things).pool.join("\n") == things
+}
+
+test "any character that shows makes a different thing" (word: Word, extra: Char) {
+  shows = unicode.is_word_char(extra) or unicode.is_punctuation_or_symbol(extra)
+  if not shows or unicode.is_default_ignorable(extra) { return }
+  expect not is_repeat(word, "{extra}{word}")
+
+  // A dot on an "I" makes "İ", which is the same letter.
+  letters = unicode.trim_where(unicode.nfkd(word), c => unicode.mark_category(c) is not none)
+  dots_an_i = extra == '\u{307}' and ["i", "I", "ı"].any(letter => letters.ends_with(letter))
+  expect is_repeat(word, "{word}{extra}") == dots_an_i
+}
+
+test "capitals, hyphens and the way that a letter is typed don't" {
+  repeat =
+    each("CAFÉ AU LAIT", "cafe\u{301}-au-lait", " Café  au\u{a0}lait\u{200b}", "Ｃａｆé au lait")
+  expect is_repeat("Café au lait", repeat)
 }
 
 // A piece of a thing's name, and the ways to type it.
