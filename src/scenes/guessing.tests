@@ -2,7 +2,8 @@ import test_tabs { css }
 import server/scenarios { becomes_true, wait }
 import ../giving
 import ../guessing
-import ../helpers/games { all_guess, give, other_than, this_year, three_friends }
+import ../helpers/games { all_guess, give, other_than, play_year, this_year, three_friends }
+import ../helpers/samples { usual_pool }
 import ../main { play }
 import ../years
 
@@ -73,6 +74,29 @@ test "the reveal shows the target, who guessed what, and the giver's story" {
     wait(3s)
     anns.click("Save the story")
     expect becomes_true(5s, () => cys.is_visible("“Sea air.” — Ann"))
+  })
+}
+
+test "a story has up to 280 characters, and its giver can clear it" {
+  play(() => {
+    (id, ann, bo, cy) = three_friends(usual_pool)
+    _ = play_year(id, [ann, bo, cy])
+    (tab, field) = (ann.open_tab("/bracelets/{id}"), "What were you thinking?")
+    tab.click("Say what you were thinking")
+    tab.type(field, "s".repeat(281))
+    tab.click("Save the story")
+    expect tab.is_visible("Keep the story to 280 characters.")
+    expect tab.value(field) == "s".repeat(281)
+
+    tab.type(field, "s".repeat(280))
+    tab.click("Save the story")
+    expect bo.send(Server.years.past(id))[0].story == "s".repeat(280)
+
+    tab.click("Edit your story")
+    tab.type(field, "")
+    tab.click("Save the story")
+    expect bo.send(Server.years.past(id))[0].story == ""
+    expect tab.is_visible("Say what you were thinking")
   })
 }
 

@@ -2,6 +2,7 @@ import test_tabs { BrowserTab, css }
 import server/scenarios { TestClient }
 import /share/words { Word }
 import ../helpers/games { Played, give, play_year, three_friends }
+import ../helpers/samples { usual_pool }
 import ../main { play }
 import ../pools
 
@@ -75,6 +76,25 @@ test "the years are listed with their results, which add up to the score" {
     tab.click("Year 3")
     expect tab.texts(css("dialog h2")) == ["Year 3 was “{played[2].target}”"]
     expect tab.texts(css("dialog .candidate")).has("{played[2].decoy} guessed by Ann, Bo")
+  })
+}
+
+test "a finished year says whether all, some or none of the guessers understood" {
+  play(() => {
+    (id, ann, bo, cy) = three_friends(usual_pool)
+    _ = play_year(id, [ann, bo, cy], "salt")
+    _ = play_year(id, [ann, bo, cy], "hush", wrong: [cy])
+    _ = play_year(id, [ann, bo, cy], "glow", wrong: [ann, bo])
+    tab = ann.open_tab("/bracelets/{id}?show=years")
+    for (year, verdict) in [
+      ("Year 1", "Every guess was right."),
+      ("Year 2", "Some of you understood."),
+      ("Year 3", "Nobody understood, but now you all know."),
+    ] {
+      tab.click(year)
+      expect tab.has_text(css("dialog[open] .recap"), verdict)
+      tab.click("Close")
+    }
   })
 }
 

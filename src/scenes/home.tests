@@ -1,8 +1,11 @@
 import test_tabs { css }
-import server/scenarios
+import server/scenarios { TestClient }
 import ../account { joined }
 import ../bracelets
-import ../helpers/games { give, start_bracelet, three_friends }
+import ../giving
+import ../guessing
+import ../helpers/games { give, play_year, start_bracelet, this_year, three_friends }
+import ../helpers/samples { usual_pool }
 import ../main { play }
 
 with scenarios, test_tabs
@@ -18,6 +21,38 @@ test "the home screen lists one's own bracelets, with those that are waiting for
       == ["Your turn to guess", "Invite a friend", "Invite a friend"]
     expect tab.texts(css(".bracelets small")) == ["4 charms", "3 charms", "3 charms"]
     expect tab.texts(css(".charm"))[..3] == ["tall", "night", "soft"]
+  })
+}
+
+fn waiting_for(players: [TestClient]) -> List<Text> {
+  players.flat_map(player => player.open_tab("/").texts(css(".waiting-for")))
+}
+
+test "each player's home screen says what the year is waiting for" {
+  play(() => {
+    (id, ann, bo, cy) = three_friends(usual_pool)
+    friends = [ann, bo, cy]
+    expect waiting_for(friends) == List.filled(3, Text("Ready for a new year"))
+    ann.send(Server.giving.begin(id))
+    expect waiting_for(friends)
+      == ["Your turn to give", "Waiting for the clue", "Waiting for the clue"]
+    year_id = this_year(ann, id).id
+    ann.send(Server.giving.give_clue(id, year_id, "soft", ["soft"]))
+    bo.send(Server.guessing.guess(id, year_id, 0))
+    expect waiting_for(friends)
+      == ["Waiting for guesses", "Waiting for guesses", "Your turn to guess"]
+  })
+}
+
+test "after a hundred years, the bracelet is complete and no year can be begun" {
+  set_time_limit(5m)
+  play(() => {
+    (id, ann, bo, cy) = three_friends(usual_pool)
+    for year in 1..=100 { _ = play_year(id, [ann, bo, cy], "charm{year}") }
+    tab = bo.open_tab("/")
+    expect tab.is_visible("Complete") and tab.is_visible("103 charms")
+    tab.click("Cousins")
+    expect tab.is_visible("A whole century") and not tab.screen().contains("Begin year")
   })
 }
 
@@ -37,6 +72,21 @@ test "a host starts a bracelet, after being told of a charm that's in the pool" 
     expect tab.texts(css(".charm")) == ["warm", "dark", "loud"]
     pool = ann.send(Server.bracelets.one(ann.send(Server.bracelets.mine())[0].id)).pool
     expect pool.size == 21 and pool[..2] == ["Night train", "Owl"]
+  })
+}
+
+test "a name of 61 letters is refused and stays in its field, and one of 60 is taken" {
+  play(() => {
+    tab = joined("Ann").open_tab("/start")
+    tab.type("Name", "n".repeat(61))
+    tab.click("+ Creatures")
+    tab.click("Start the bracelet")
+    expect tab.is_visible("Enter a name of up to 60 characters.")
+    expect tab.value("Name") == "n".repeat(61) and tab.address() == "/start"
+
+    tab.type("Name", "n".repeat(60))
+    tab.click("Start the bracelet")
+    expect tab.address().starts_with("/bracelets/") and tab.texts(css("h1")) == ["n".repeat(60)]
   })
 }
 

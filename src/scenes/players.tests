@@ -2,6 +2,7 @@ import test_tabs { css, open_tab }
 import server/scenarios { becomes_true }
 import ../account { join_by_form, joined }
 import ../helpers/games { link_code, start_bracelet, three_friends }
+import ../helpers/samples { usual_pool }
 import ../main { play }
 
 with scenarios, test_tabs
@@ -22,6 +23,16 @@ test "a friend with no account follows the link, joins, and appears on the host'
     expect friend.is_visible("Here so far: Ann, Bo")
     expect friend.texts(css(".charm")) == ["warm", "tall", "night"]
     expect becomes_true(5s, () => host.texts(css(".player-name")) == ["Ann (you)", "Bo"])
+  })
+}
+
+test "a player who opens the link again is shown the way in, and isn't asked to join" {
+  play(() => {
+    (id, ann, bo, _) = three_friends(usual_pool)
+    tab = bo.open_tab("/join/{link_code(ann, id)}")
+    expect tab.is_visible("3 players so far") and not tab.is_visible("Join the game")
+    tab.click("You're in. Open it")
+    expect tab.address() == "/bracelets/{id}" and tab.texts(css("h1")) == ["Cousins"]
   })
 }
 

@@ -34,6 +34,21 @@ test "a host who starts with two boats is told which was skipped, for as long as
   })
 }
 
+test "a pack's thing can repeat one that was typed, and the notice goes when it's dismissed" {
+  play(() => {
+    tab = joined("Ann").open_tab("/start")
+    tab.type("Name", "Cousins")
+    tab.type("Things to guess", "owl")
+    for button in ["+ Creatures", "Start the bracelet", "Pool"] { tab.click(button) }
+    things = tab.texts(css(".things li"))
+    expect things.size == 20 and things.has("owl")
+    notice = "Skipped 1 line as a repeat: “Owl”."
+    expect tab.is_visible(notice)
+    tab.click("Dismiss")
+    expect not tab.is_visible(notice)
+  })
+}
+
 test "a host whose repeats leave too few things is told which they are" {
   play(() => {
     ann = joined("Ann")

@@ -47,6 +47,25 @@ test "a charm is found by when it was added, and by whom" {
   })
 }
 
+// Ann's dictionary and Cy's, once Cy has given year 3's clue and wrapped "feather".
+fn dictionaries_with_a_parcel() -> (BrowserTab, BrowserTab) {
+  (id, ann, bo, cy) = three_friends(usual_pool, interval: 3)
+  play_years(id, [ann, bo, cy], ten_charms[..2])
+  _ = give(cy, id, "feather")
+  address = "/bracelets/{id}?show=dictionary"
+  (ann.open_tab(address), cy.open_tab(address))
+}
+
+test "a wrapped charm is found by when it was added, and only its giver finds it by its word" {
+  play(() => {
+    (anns, cys) = dictionaries_with_a_parcel()
+    expect charms_found(anns, "feather").is_empty()
+    expect charms_found(anns, "This year") == ["wrapped"]
+    expect charms_found(cys, "feather") == ["feather (wrapped)"]
+    expect charms_found(cys, "This year") == ["feather (wrapped)"]
+  })
+}
+
 test "both tables sort their years by number" {
   play(() => {
     tab = after_years(10)
