@@ -88,10 +88,14 @@ pub State is saved_state.Stored {
     )
 
     state_rules.guard_players(before, after, edit tx)
-    state_rules.guard_wrapping(before, after, edit tx)
+    state_rules.guard_anniversaries(before, after, edit tx)
     state_rules.guard_charms(before, after, edit tx)
-    state_rules.guard_years(before, after, edit tx)
-    state_rules.guard_secrets(before, after, edit tx)
+    state_rules.guard_pool(before, after, edit tx)
+    state_rules.guard_deals(before, after, edit tx)
+    state_rules.guard_clues(before, after, edit tx)
+    state_rules.guard_guesses(before, after, edit tx)
+    state_rules.guard_reveals(before, after, edit tx)
+    state_rules.guard_stories(before, after, edit tx)
 
     // These four are here because they read secrets, which only this function may do.
     true_target = bracelets.all_changes(before.bracelets, (id, old_row, new_row) => {

@@ -1,5 +1,5 @@
-// The rules that `State.rules` holds every change to. One with a `proved require` is also proved of
-// every mutation, including any that's added later.
+// The rules that `State.rules` holds every change to, by subject. One with a `proved require` is
+// also proved of every mutation, including any that's added later.
 import server/saved_state { Tx }
 import ./game/bracelet { Bracelet }
 import ./game/rules
@@ -52,6 +52,28 @@ pub fn guard_players(before: State, after: State, edit tx: Tx) {
   tx.guard_rule("a deleted bracelet leaves nothing behind", nothing_left)
 }
 
+// `State.rules` has two more, which read the wrapped word.
+pub fn guard_anniversaries(before: State, after: State, edit tx: Tx) {
+  as_begun = each_change(before, after, rules.keeps_anniversaries)
+  kept_as_begun = tx.keeps_rule("a year is an anniversary just if it was begun as one", as_begun)
+  proved require kept_as_begun
+
+  old_charms = each_change(before, after, rules.anniversary_uses_old_charms)
+  kept_old_charms = tx.keeps_rule("an anniversary's clue has only older charms", old_charms)
+  proved require kept_old_charms
+
+  pool_waits = each_change(before, after, rules.pool_waits_for_unwrapping)
+  kept_pool_waits = tx.keeps_rule("nothing joins the pool while a charm is wrapped", pool_waits)
+  proved require kept_pool_waits
+
+  stays_wrapped = after.wrapped_charms.all_changes(before.wrapped_charms, (id, _, _) => {
+    before.bracelets.get(id)?.wrapped_by() is none or after.bracelets.get(id)?.wrapped_by() is none
+  })
+
+  kept_wrapped = tx.keeps_rule("a wrapped charm stays as it is until the reveal", stays_wrapped)
+  proved require kept_wrapped
+}
+
 pub fn guard_charms(before: State, after: State, edit tx: Tx) {
   charms_stay = each_change(before, after, rules.keeps_charms)
   kept_charms = tx.keeps_rule("a charm is never changed or taken off", charms_stay)
@@ -70,7 +92,9 @@ pub fn guard_charms(before: State, after: State, edit tx: Tx) {
   kept_charms_free =
     tx.keeps_rule("a new charm matches no charm, and no word in the pool", charms_are_free)
   proved require kept_charms_free
+}
 
+pub fn guard_pool(before: State, after: State, edit tx: Tx) {
   things_are_free = each_change(before, after, rules.new_things_are_free)
   kept_things_free = tx.keeps_rule("no word of a new thing matches a charm", things_are_free)
   proved require kept_things_free
@@ -78,9 +102,13 @@ pub fn guard_charms(before: State, after: State, edit tx: Tx) {
   things_differ = each_change(before, after, rules.new_things_are_different)
   kept_things_differ = tx.keeps_rule("a new name in the pool repeats no other", things_differ)
   proved require kept_things_differ
+
+  years_follow = each_change(before, after, rules.years_follow_their_targets)
+  kept_years_follow = tx.keeps_rule("a thing keeps its years as a target", years_follow)
+  proved require kept_years_follow
 }
 
-pub fn guard_years(before: State, after: State, edit tx: Tx) {
+pub fn guard_deals(before: State, after: State, edit tx: Tx) {
   fair_candidates = each_change(before, after, (_, now) => rules.candidates_are_in_pool(now))
   tx.guard_rule("a year's six candidates differ, and stay in the pool", fair_candidates)
 
@@ -98,52 +126,6 @@ pub fn guard_years(before: State, after: State, edit tx: Tx) {
   kept_deal = tx.keeps_rule("a year stays as it was dealt", deal_stays)
   proved require kept_deal
 
-  on_time = each_change(before, after, rules.keeps_anniversaries)
-  kept_on_time = tx.keeps_rule("a year is an anniversary just if it was begun as one", on_time)
-  proved require kept_on_time
-
-  clue_is_fair =
-    each_change(before, after, (was, now) => rules.new_clue_is_fair(tx.user_id, was, now))
-  kept_clue_fair =
-    tx.keeps_rule("a clue is the giver's, and has up to three different charms", clue_is_fair)
-  proved require kept_clue_fair
-
-  clue_stays = each_change(before, after, rules.keeps_clue)
-  kept_clue = tx.keeps_rule("a clue stays as it was given", clue_stays)
-  proved require kept_clue
-
-  same_year = each_change(before, after, rules.closes_the_open_year)
-  kept_same_year = tx.keeps_rule("a year finishes with its giver, candidates and clue", same_year)
-  proved require kept_same_year
-
-  past_stays = each_change(before, after, rules.keeps_past_years)
-  kept_past = tx.keeps_rule("a finished year never changes", past_stays)
-  proved require kept_past
-
-  years_follow = each_change(before, after, rules.years_follow_their_targets)
-  kept_years_follow = tx.keeps_rule("a thing keeps its years as a target", years_follow)
-  proved require kept_years_follow
-
-  closed_fairly =
-    each_change(before, after, (was, now) => rules.is_closed_fairly(tx.user_id, tx.now, was, now))
-  kept_closed_fairly =
-    tx.keeps_rule("guessing closes early only for someone who may hurry it", closed_fairly)
-  proved require kept_closed_fairly
-
-  counted_once = each_change(before, after, rules.counts_guesses_once)
-  tx.guard_rule("a year closes with a guess, and counts each guesser once", counted_once)
-
-  own_story = after.stories.all_changes(before.stories, ((id, number), _, story) => {
-    if story is none { return not after.bracelets.has(id) }
-    was = before.bracelets.get(id) else return false
-    was.players.has(tx.user_id) and was.past_year(number)?.giver == tx.user_id
-  })
-
-  kept_own_story = tx.keeps_rule("only its giver tells a finished year's story", own_story)
-  proved require kept_own_story
-}
-
-pub fn guard_secrets(before: State, after: State, edit tx: Tx) {
   givers_target = after.targets.all_changes(before.targets, (id, _, new_row) => {
     target = new_row else return true
     open_year(after, id)?.giver == target.owner
@@ -159,7 +141,21 @@ pub fn guard_secrets(before: State, after: State, edit tx: Tx) {
 
   kept_target = tx.keeps_rule("a target stays for as long as its year is open", target_stays)
   proved require kept_target
+}
 
+pub fn guard_clues(before: State, after: State, edit tx: Tx) {
+  clue_is_fair =
+    each_change(before, after, (was, now) => rules.new_clue_is_fair(tx.user_id, was, now))
+  kept_clue_fair =
+    tx.keeps_rule("a clue is the giver's, and has up to three different charms", clue_is_fair)
+  proved require kept_clue_fair
+
+  clue_stays = each_change(before, after, rules.keeps_clue)
+  kept_clue = tx.keeps_rule("a clue stays as it was given", clue_stays)
+  proved require kept_clue
+}
+
+pub fn guard_guesses(before: State, after: State, edit tx: Tx) {
   own_guess = after.guesses.all_changes(before.guesses, ((id, player), _, new_row) => {
     guess = new_row else return true
     open = open_year(before, id) else return false
@@ -179,21 +175,35 @@ pub fn guard_secrets(before: State, after: State, edit tx: Tx) {
   proved require kept_guess
 }
 
-pub fn guard_wrapping(before: State, after: State, edit tx: Tx) {
-  old_charms = each_change(before, after, rules.anniversary_uses_old_charms)
-  kept_old_charms = tx.keeps_rule("an anniversary's clue has only older charms", old_charms)
-  proved require kept_old_charms
+// `State.rules` has two more, which read the target and the guesses.
+pub fn guard_reveals(before: State, after: State, edit tx: Tx) {
+  same_year = each_change(before, after, rules.closes_the_open_year)
+  kept_same_year = tx.keeps_rule("a year finishes with its giver, candidates and clue", same_year)
+  proved require kept_same_year
 
-  pool_waits = each_change(before, after, rules.pool_waits_for_unwrapping)
-  kept_pool_waits = tx.keeps_rule("nothing joins the pool while a charm is wrapped", pool_waits)
-  proved require kept_pool_waits
+  closed_fairly =
+    each_change(before, after, (was, now) => rules.is_closed_fairly(tx.user_id, tx.now, was, now))
+  kept_closed_fairly =
+    tx.keeps_rule("guessing closes early only for someone who may hurry it", closed_fairly)
+  proved require kept_closed_fairly
 
-  stays_wrapped = after.wrapped_charms.all_changes(before.wrapped_charms, (id, _, _) => {
-    before.bracelets.get(id)?.wrapped_by() is none or after.bracelets.get(id)?.wrapped_by() is none
+  counted_once = each_change(before, after, rules.counts_guesses_once)
+  tx.guard_rule("a year closes with a guess, and counts each guesser once", counted_once)
+
+  past_stays = each_change(before, after, rules.keeps_past_years)
+  kept_past = tx.keeps_rule("a finished year never changes", past_stays)
+  proved require kept_past
+}
+
+pub fn guard_stories(before: State, after: State, edit tx: Tx) {
+  own_story = after.stories.all_changes(before.stories, ((id, number), _, story) => {
+    if story is none { return not after.bracelets.has(id) }
+    was = before.bracelets.get(id) else return false
+    was.players.has(tx.user_id) and was.past_year(number)?.giver == tx.user_id
   })
 
-  kept_wrapped = tx.keeps_rule("a wrapped charm stays as it is until the reveal", stays_wrapped)
-  proved require kept_wrapped
+  kept_own_story = tx.keeps_rule("only its giver tells a finished year's story", own_story)
+  proved require kept_own_story
 }
 
 // Whether `rule` holds for each bracelet that has been added or edited since `before`.

@@ -6,67 +6,6 @@ import ./pool
 import ./repeats { repeat_key }
 import ./year { PastYear }
 
-// ## Charms and the pool
-
-pub fn keeps_charms(was: Bracelet, now: Bracelet) -> Bool {
-  was.charms.size <= now.charms.size
-    and every i in 0..was.charms.size { now.charms[i] == was.charms[i] }
-}
-
-pub fn gains_a_charm_with_each_clue(was: Bracelet, now: Bracelet) -> Bool {
-  i128(now.charms.size) - was.charms.size == clue_count(now) - clue_count(was)
-}
-
-// An anniversary's clue counts once it's over. Until then its charm is in `State.wrapped_charms`.
-fn clue_count(bracelet: Bracelet) -> i128 {
-  has_open_clue = bracelet.this_year is some(open) and open.has_clue() and not open.is_anniversary
-  i128(bracelet.past_years.size) + if has_open_clue { 1 } else { 0 }
-}
-
-pub fn new_charms_are_free(was: Bracelet, now: Bracelet) -> Bool {
-  every i in was.charms.size..now.charms.size {
-    (every earlier in 0..i { not matches(now.charms[earlier], now.charms[i]) })
-      and now.pool.all(thing => not mentions(thing, now.charms[i]))
-  }
-}
-
-pub fn new_things_are_free(was: Bracelet, now: Bracelet) -> Bool {
-  if now.pool == was.pool { return true }
-  charms = SpelledCharms(now.charms)
-  now.pool.all(thing => was.pool.has(thing) or charms.first_in(thing) is none)
-}
-
-// Things that were saved before they counted as repeats may stay.
-pub fn new_things_are_different(was: Bracelet, now: Bracelet) -> Bool {
-  claim result == pool.are_new_things_different(was.pool, now.pool)
-
-  if now.pool == was.pool { return true }
-  keys = now.pool.map(thing => repeat_key(thing))
-  prove every i in 0..now.pool.size { keys[i] == repeat_key(now.pool[i]) }
-  every i in 0..now.pool.size {
-    now.pool.count(it => it == now.pool[i]) <= was.pool.count(it => it == now.pool[i])
-      or every other in 0..now.pool.size { other == i or keys[other] != keys[i] }
-  }
-}
-
-// A new thing can't be checked against a wrapped charm without giving it away.
-pub fn pool_waits_for_unwrapping(was: Bracelet, now: Bracelet) -> Bool {
-  now.wrapped_by() is none or now.pool == was.pool or now.pool.all(thing => was.pool.has(thing))
-}
-
-// A pool that changes and keeps its size has been corrected. Each finished year then stays with its
-// target, under whatever name that has now.
-pub fn years_follow_their_targets(was: Bracelet, now: Bracelet) -> Bool {
-  if now.pool == was.pool or now.pool.size != was.pool.size {
-    return now.corrected_targets == was.corrected_targets
-  }
-
-  was.past_years.size <= now.past_years.size and every i in 0..was.past_years.size {
-    name = was.target_now(i)
-    now.target_now(i) == if was.pool.find(name) is some(at) { now.pool[at] } else { name }
-  }
-}
-
 // ## Players
 
 // Only `player` may have come or gone.
@@ -96,7 +35,90 @@ pub fn removal_replaces_link(player: Str, was: Bracelet, now: Bracelet) -> Bool 
     or was.players.all(other => other == player or now.players.has(other))
 }
 
-// ## Years
+// ## Anniversaries
+
+// A year is an anniversary if the host's choice says so when it's begun, and then stays what it is.
+pub fn keeps_anniversaries(was: Bracelet, now: Bracelet) -> Bool {
+  if just_closed(was, now) is some(closed) {
+    return closed.is_anniversary == was.this_year?.is_anniversary and now.this_year is none
+  }
+
+  open = now.this_year else return true
+  if was.this_year is some(begun) { return open.is_anniversary == begun.is_anniversary }
+  number = was.past_years.size + 1
+  open.is_anniversary == (was.anniversary_interval is some(interval) and number % interval == 0)
+}
+
+// A year's charm only comes with its clue, so those before the clue are from before the year.
+pub fn anniversary_uses_old_charms(was: Bracelet, now: Bracelet) -> Bool {
+  open = now.this_year else return true
+  not open.is_anniversary or was.this_year == open or open.clue.all(word => was.charms.has(word))
+}
+
+// A new thing can't be checked against a wrapped charm without giving it away.
+pub fn pool_waits_for_unwrapping(was: Bracelet, now: Bracelet) -> Bool {
+  now.wrapped_by() is none or now.pool == was.pool or now.pool.all(thing => was.pool.has(thing))
+}
+
+// ## Charms
+
+pub fn keeps_charms(was: Bracelet, now: Bracelet) -> Bool {
+  was.charms.size <= now.charms.size
+    and every i in 0..was.charms.size { now.charms[i] == was.charms[i] }
+}
+
+pub fn gains_a_charm_with_each_clue(was: Bracelet, now: Bracelet) -> Bool {
+  i128(now.charms.size) - was.charms.size == clue_count(now) - clue_count(was)
+}
+
+// An anniversary's clue counts once it's over. Until then its charm is in `State.wrapped_charms`.
+fn clue_count(bracelet: Bracelet) -> i128 {
+  has_open_clue = bracelet.this_year is some(open) and open.has_clue() and not open.is_anniversary
+  i128(bracelet.past_years.size) + if has_open_clue { 1 } else { 0 }
+}
+
+pub fn new_charms_are_free(was: Bracelet, now: Bracelet) -> Bool {
+  every i in was.charms.size..now.charms.size {
+    (every earlier in 0..i { not matches(now.charms[earlier], now.charms[i]) })
+      and now.pool.all(thing => not mentions(thing, now.charms[i]))
+  }
+}
+
+// ## The pool
+
+pub fn new_things_are_free(was: Bracelet, now: Bracelet) -> Bool {
+  if now.pool == was.pool { return true }
+  charms = SpelledCharms(now.charms)
+  now.pool.all(thing => was.pool.has(thing) or charms.first_in(thing) is none)
+}
+
+// Things that were saved before they counted as repeats may stay.
+pub fn new_things_are_different(was: Bracelet, now: Bracelet) -> Bool {
+  claim result == pool.are_new_things_different(was.pool, now.pool)
+
+  if now.pool == was.pool { return true }
+  keys = now.pool.map(thing => repeat_key(thing))
+  prove every i in 0..now.pool.size { keys[i] == repeat_key(now.pool[i]) }
+  every i in 0..now.pool.size {
+    now.pool.count(it => it == now.pool[i]) <= was.pool.count(it => it == now.pool[i])
+      or every other in 0..now.pool.size { other == i or keys[other] != keys[i] }
+  }
+}
+
+// A pool that changes and keeps its size has been corrected. Each finished year then stays with its
+// target, under whatever name that has now.
+pub fn years_follow_their_targets(was: Bracelet, now: Bracelet) -> Bool {
+  if now.pool == was.pool or now.pool.size != was.pool.size {
+    return now.corrected_targets == was.corrected_targets
+  }
+
+  was.past_years.size <= now.past_years.size and every i in 0..was.past_years.size {
+    name = was.target_now(i)
+    now.target_now(i) == if was.pool.find(name) is some(at) { now.pool[at] } else { name }
+  }
+}
+
+// ## Deals
 
 pub fn candidates_are_in_pool(now: Bracelet) -> Bool {
   open = now.this_year else return true
@@ -104,6 +126,12 @@ pub fn candidates_are_in_pool(now: Bracelet) -> Bool {
 }
 
 pub fn is_new_deal(was: Bracelet, now: Bracelet) -> Bool { now.deal_count != was.deal_count }
+
+// However the line has changed, passing a turn takes it away from whoever had it.
+pub fn passes_to_another(was: Bracelet, now: Bracelet) -> Bool {
+  passed = was.this_year else return true
+  not is_new_deal(was, now) or now.this_year?.giver != passed.giver
+}
 
 // A deal goes to the first player in line who isn't the giver already. It only replaces a year that
 // may be passed on.
@@ -121,24 +149,6 @@ pub fn is_dealt_fairly(player: Str, time: Moment, was: Bracelet, now: Bracelet) 
     and dealt.waiting_since == time
 }
 
-// However the line has changed, passing a turn takes it away from whoever had it.
-pub fn passes_to_another(was: Bracelet, now: Bracelet) -> Bool {
-  passed = was.this_year else return true
-  not is_new_deal(was, now) or now.this_year?.giver != passed.giver
-}
-
-// A year is an anniversary if the host's choice says so when it's begun, and then stays what it is.
-pub fn keeps_anniversaries(was: Bracelet, now: Bracelet) -> Bool {
-  if just_closed(was, now) is some(closed) {
-    return closed.is_anniversary == was.this_year?.is_anniversary and now.this_year is none
-  }
-
-  open = now.this_year else return true
-  if was.this_year is some(begun) { return open.is_anniversary == begun.is_anniversary }
-  number = was.past_years.size + 1
-  open.is_anniversary == (was.anniversary_interval is some(interval) and number % interval == 0)
-}
-
 // Between deals, a year can only gain its clue, which starts its wait again.
 pub fn keeps_deal(time: Moment, was: Bracelet, now: Bracelet) -> Bool {
   if is_new_deal(was, now) { return true }
@@ -151,6 +161,8 @@ pub fn keeps_deal(time: Moment, was: Bracelet, now: Bracelet) -> Bool {
     and open.waiting_since == if open.clue == dealt.clue { dealt.waiting_since } else { time }
 }
 
+// ## Clues
+
 pub fn new_clue_is_fair(player: Str, was: Bracelet, now: Bracelet) -> Bool {
   open = now.this_year else return true
   if not open.has_clue() or was.this_year == open { return true }
@@ -160,16 +172,27 @@ pub fn new_clue_is_fair(player: Str, was: Bracelet, now: Bracelet) -> Bool {
     and every i in 0..open.clue.size { not open.clue[..i].has(open.clue[i]) }
 }
 
-// A year's charm only comes with its clue, so those before the clue are from before the year.
-pub fn anniversary_uses_old_charms(was: Bracelet, now: Bracelet) -> Bool {
-  open = now.this_year else return true
-  not open.is_anniversary or was.this_year == open or open.clue.all(word => was.charms.has(word))
-}
-
 // Once a year has its clue, it either stays as it is or is closed with that clue.
 pub fn keeps_clue(was: Bracelet, now: Bracelet) -> Bool {
   open = was.this_year else return true
   not open.has_clue() or now.this_year == open or just_closed(was, now)?.clue == open.clue
+}
+
+// ## Guesses
+
+pub fn is_guesser(player: Str, bracelet: Bracelet) -> Bool {
+  open = bracelet.this_year else return false
+  open.has_clue() and player != open.giver and bracelet.players.has(player)
+}
+
+pub fn reveals_guess_of(player: Str, was: Bracelet, now: Bracelet) -> Bool {
+  just_closed(was, now) is some(closed) and closed.guesses.any(guess => guess.player == player)
+}
+
+// ## Reveals
+
+pub fn just_closed(was: Bracelet, now: Bracelet) -> PastYear? {
+  now.past_years.get(was.past_years.size)
 }
 
 // A target and a guess are only positions, so the candidates have to keep their order.
@@ -182,27 +205,6 @@ pub fn closes_the_open_year(was: Bracelet, now: Bracelet) -> Bool {
     and now.this_year?.id != open.id
 }
 
-pub fn keeps_past_years(was: Bracelet, now: Bracelet) -> Bool {
-  was.past_years.size <= now.past_years.size <= was.past_years.size + 1
-    and every i in 0..was.past_years.size { now.past_years[i] == was.past_years[i] }
-}
-
-pub fn is_guesser(player: Str, bracelet: Bracelet) -> Bool {
-  open = bracelet.this_year else return false
-  open.has_clue() and player != open.giver and bracelet.players.has(player)
-}
-
-pub fn reveals_guess_of(player: Str, was: Bracelet, now: Bracelet) -> Bool {
-  just_closed(was, now) is some(closed) and closed.guesses.any(guess => guess.player == player)
-}
-
-// A year closes with at least one guess, and with at most one from each of its guessers.
-pub fn counts_guesses_once(was: Bracelet, now: Bracelet) -> Bool {
-  closed = just_closed(was, now) else return true
-  guessers = closed.guesses.map(guess => guess.player)
-  0 < guessers.size == Set.of(guessers).size and guessers.all(player => is_guesser(player, was))
-}
-
 // A year is closed by everyone's guesses, or by a player who may hurry it.
 pub fn is_closed_fairly(player: Str, time: Moment, was: Bracelet, now: Bracelet) -> Bool {
   closed = just_closed(was, now) else return true
@@ -213,6 +215,14 @@ pub fn is_closed_fairly(player: Str, time: Moment, was: Bracelet, now: Bracelet)
   open.has_clue() and (has_all_guesses or open.may_be_hurried(player, was.host, time))
 }
 
-pub fn just_closed(was: Bracelet, now: Bracelet) -> PastYear? {
-  now.past_years.get(was.past_years.size)
+// A year closes with at least one guess, and with at most one from each of its guessers.
+pub fn counts_guesses_once(was: Bracelet, now: Bracelet) -> Bool {
+  closed = just_closed(was, now) else return true
+  guessers = closed.guesses.map(guess => guess.player)
+  0 < guessers.size == Set.of(guessers).size and guessers.all(player => is_guesser(player, was))
+}
+
+pub fn keeps_past_years(was: Bracelet, now: Bracelet) -> Bool {
+  was.past_years.size <= now.past_years.size <= was.past_years.size + 1
+    and every i in 0..was.past_years.size { now.past_years[i] == was.past_years[i] }
 }
