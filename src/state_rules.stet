@@ -1,5 +1,6 @@
 // The rules that `State.rules` holds every change to, by subject. One with a `proved require` is
-// also proved of every mutation, including any that's added later.
+// also proved of every mutation, including any that's added later. state.tests has the same
+// subjects in the same order, and breaks each rule in a test whose title has the rule's own words.
 import server/saved_state { Tx }
 import ./game/bracelet { Bracelet }
 import ./game/rules
