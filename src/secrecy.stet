@@ -1,13 +1,14 @@
-// Proofs that no query about the game gives away a secret. Nothing calls these. Each runs the
-// queries or a move, changes a secret that's someone else's, and runs them again.
+// Proofs that no query about the game gives away a secret, and that no refusal of a call in
+// bracelet_calls.stet gives away a wrapped charm. Each changes a secret, and compares the replies
+// from before and after. These functions are only there to be proved, and never run.
 import server/backend { Now, Tx, User }
 import server/private_rows { Private }
 import ../share/words { Word }
+import ./bracelet_calls { Call, reply, send }
 import ./bracelets
 import ./game/year { Place }
 import ./players
 import ./state { State }
-import ./strangers { Call }
 import ./years
 
 pub fn keeps_target(
@@ -78,8 +79,8 @@ pub fn refusals_keep_wrapped_charm(
   db.wrapped_charms.put(id, Private(wrapped.owner, other))
 
   // allow(lost-edit): only the reply matters
-  with_first = reply(() => strangers.send(edit before, edit tx, user, now, id, call))
-  with_other = reply(() => strangers.send(edit db, edit tx, user, now, id, call))
+  with_first = reply(() => send(edit before, edit tx, user, now, id, call))
+  with_other = reply(() => send(edit db, edit tx, user, now, id, call))
 
   // The proof only finds its way a few moves at a time.
   prove if call is :one | :current | :past { identical(with_first, with_other) }
@@ -114,11 +115,4 @@ fn look_alike(a: State, b: State, user: User, now: Now, asked: Text) -> ProofOnl
     reply(() => years.past(user, b, asked)),
   )
   proof_only(identical(from_a, from_b))
-}
-
-// A refusal could give a secret away too.
-pub type Reply<T, E> = given(T) | refused(E)
-
-pub fn reply<T, E>(ask: fn() -> T fails E) -> Reply<T, E> {
-  :given(ask() catch refusal { return :refused(refusal) })
 }

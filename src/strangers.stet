@@ -1,37 +1,10 @@
-// Proofs that someone who doesn't play a bracelet sees nothing of it. Nothing calls these.
-import calls { Edit }
+// Proofs that someone who doesn't play a bracelet sees nothing of it, and is refused by each call in
+// bracelet_calls.stet. These functions are only there to be proved, and never run.
 import server/backend { Now, Tx, User }
-import ../share/words { Word }
-import ./anniversaries { Interval }
+import ./bracelet_calls { Call, reply, send }
 import ./bracelets
-import ./game/year { Place }
-import ./giving
-import ./guessing
-import ./players
-import ./pools
-import ./secrecy { reply }
-import ./state { State, Story }
-import ./stories
+import ./state { State }
 import ./years
-
-// Add any new export that takes a bracelet's id here, with its other arguments.
-pub type Call =
-  | one
-  | current
-  | past
-  | delete
-  | choose(Interval?)
-  | give_clue(Int, Text, List<Word>)
-  | guess(Int, Place)
-  | close(Int)
-  | leave
-  | remove_player(Text)
-  | make_host(Text)
-  | replace_link
-  | add_things(Text)
-  | remove_thing(Text)
-  | correct_thing(Text, Text)
-  | tell(Int, Edit<Story>)
 
 // They get the same refusal as from a server that has no bracelets at all.
 pub fn id_tells_nothing(
@@ -54,28 +27,6 @@ pub fn id_tells_nothing(
   prove expected is :refused(_)
   prove actual is :refused(_)
   proof_only(actual is :refused(_) and identical(actual, expected))
-}
-
-pub fn send(edit db: State, edit tx: Tx, user: User, now: Now, id: Text, call: Call) {
-  match call {
-    :one => _ = bracelets.one(user, db, id)
-    :current => _ = years.current(user, db, now, id)
-    :past => _ = years.past(user, db, id)
-    :delete => bracelets.delete(user, edit db, id)
-    :choose(interval) => anniversaries.choose(user, edit db, id, interval)
-    :give_clue(year_id, charm, clue) =>
-      giving.give_clue(user, edit db, edit tx, id, year_id, charm, clue)
-    :guess(year_id, place) => guessing.guess(user, edit db, id, year_id, place)
-    :close(year_id) => guessing.close(user, edit db, edit tx, id, year_id)
-    :leave => players.leave(user, edit db, id)
-    :remove_player(player) => players.remove(user, edit db, edit tx, id, player)
-    :make_host(player) => players.make_host(user, edit db, id, player)
-    :replace_link => players.replace_link(user, edit db, edit tx, id)
-    :add_things(things) => _ = pools.add(user, edit db, id, things)
-    :remove_thing(thing) => pools.remove(user, edit db, id, thing)
-    :correct_thing(thing, name) => pools.correct(user, edit db, id, thing, name)
-    :tell(number, story) => _ = stories.tell(user, edit db, id, number, story)
-  }
 }
 
 // Nor does any of its rows show through a bracelet that they do play.
