@@ -1,6 +1,5 @@
 import ../src/helpers/samples { every_char_where }
 
-
 test "a charm is one word, in any script" {
   expect is_word(each("moon", "Café", "cafe\u{301}", "R2D2", "луна", "月", "चाँद", "1999"))
   expect is_word("a".repeat(20)) and not is_word("a".repeat(21))

@@ -1,5 +1,5 @@
-// Proofs that someone who doesn't play a bracelet sees nothing of it, and is refused by each call in
-// bracelet_calls.stet. These functions are only there to be proved, and never run.
+// Proofs that someone who doesn't play a bracelet sees nothing of it, and is refused by each call
+// in bracelet_calls.stet. These functions are only there to be proved, and never run.
 import server/backend { Now, Tx, User }
 import ./bracelet_calls { Call, reply, send }
 import ./bracelets

@@ -71,7 +71,10 @@ pub fn start(
   skipped = pool.add(edit bracelet, things)
   if bracelet.pool.size < candidate_count {
     why = if repeats.notice_of(skipped) is some(notice) { " {notice}" } else { "" }
-    fail calls.invalid("The pool needs {candidate_count} different things.{why}", field: "things")
+    fail calls.invalid(
+      "The pool needs {candidate_count} different things.{why}",
+      field: pool.things_field,
+    )
   }
 
   for typed in first_charms {

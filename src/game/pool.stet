@@ -12,6 +12,10 @@ const max_text_size = max_pool_size * 200
 // A ligature can stand for eighteen characters, and every new charm is checked against them all.
 const max_spelled_out = 120
 
+// A refusal is shown at one of the host's fields: the lines to add, or a thing's new name.
+pub const things_field = "things"
+const name_field = "name"
+
 // Adds a thing for each line, unless the pool already has it. Returns those that were skipped.
 pub fn add(edit bracelet: Bracelet, lines: Str) -> List<Thing> {
   claim identical(bracelet, Bracelet { ..old bracelet, pool: bracelet.pool })
@@ -32,10 +36,15 @@ pub fn add(edit bracelet: Bracelet, lines: Str) -> List<Thing> {
 
   // This comes first, since an answer that depended on what was typed could give the word away.
   if bracelet.wrapped_by() is not none {
-    fail refusal("A charm is wrapped, and a new thing might match it. Add things after the reveal.")
+    fail calls.invalid(
+      "A charm is wrapped, and a new thing might match it. Add things after the reveal.",
+      field: things_field,
+    )
   }
 
-  if lines.size > max_text_size { fail refusal("That's more text than a pool can hold.") }
+  if lines.size > max_text_size {
+    fail calls.invalid("That's more text than a pool can hold.", field: things_field)
+  }
 
   spelled = SpelledCharms(bracelet.charms)
   var known = Set.of(bracelet.pool.map(thing => repeat_key(thing))), skipped = List<Thing>()
@@ -49,7 +58,7 @@ pub fn add(edit bracelet: Bracelet, lines: Str) -> List<Thing> {
     invariant bracelet.pool.size + skipped.size
       == old bracelet.pool.size + lines.lines()[..at].count(has_text)
 
-    thing = read_thing(line, "things") else continue
+    thing = read_thing(line, things_field) else continue
     if known.add(repeat_key(thing)) {
       add_thing(edit bracelet.pool, thing, spelled)
     } else {
@@ -127,11 +136,11 @@ pub fn correct(edit bracelet: Bracelet, seen: Str, typed: Str) {
   key = repeat_key(name)
   for at, other in bracelet.pool {
     if at != position and repeat_key(other) == key {
-      fail calls.invalid("The pool already has “{other}”.", field: "name")
+      fail calls.invalid("The pool already has “{other}”.", field: name_field)
     }
   }
 
-  check_no_charm(name, SpelledCharms(bracelet.charms), "name")
+  check_no_charm(name, SpelledCharms(bracelet.charms), name_field)
   bracelet.pool[position] = name
   for i in 0..bracelet.past_years.size {
     invariant every year in 0..was.past_years.size {
@@ -153,14 +162,14 @@ fn check_not_dealt(bracelet: Bracelet, thing: Str) {
 fn read_name(typed: Str) -> Thing {
   lines = unicode.trim(typed).lines()
   if lines.size > 1 {
-    fail calls.invalid("A thing's name is one line.", field: "name")
+    fail calls.invalid("A thing's name is one line.", field: name_field)
   }
 
-  read_thing(lines.first() else "", "name")
-    else fail calls.invalid("A thing's name can't be blank.", field: "name")
+  read_thing(lines.first() else "", name_field)
+    else fail calls.invalid("A thing's name can't be blank.", field: name_field)
 }
 
-// Returns none for a blank line. A refusal is shown at the form's `field`.
+// Returns none for a blank line.
 fn read_thing(line: Str, field: Str) -> Thing? {
   claim if succeeds { (result is not none) == has_text(line) }
 
@@ -183,8 +192,11 @@ fn add_thing(edit pool: List<Thing>, thing: Thing, spelled: SpelledCharms) {
 
   claim pool == if succeeds { (old pool) + [thing] } else { old pool }
 
-  check_no_charm(thing, spelled, "things")
-  if pool.size >= max_pool_size { fail refusal("A pool holds at most {max_pool_size} things.") }
+  check_no_charm(thing, spelled, things_field)
+  if pool.size >= max_pool_size {
+    fail calls.invalid("A pool holds at most {max_pool_size} things.", field: things_field)
+  }
+
   pool.push(thing)
 }
 
@@ -193,5 +205,3 @@ fn check_no_charm(thing: Thing, spelled: SpelledCharms, field: Str) {
     fail calls.invalid("“{thing}” can't join the pool, since “{charm}” is a charm.", field: field)
   }
 }
-
-fn refusal(message: Str) -> calls.CallError { calls.invalid(message, field: "things") }

@@ -1,6 +1,5 @@
 import ../helpers/samples { add_past_year, noon, numbers, sample_bracelet, six_things }
 
-
 fn dealt() -> Bracelet {
   var ours = sample_bracelet()
   _ = deal(edit ours, "seed", noon)
