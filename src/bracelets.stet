@@ -135,12 +135,12 @@ export mutation start(
   anniversary_interval: Interval? = none,
 ) -> Started {
   check_room_for_another(db, user)
-  var (started, skipped) = bracelet.start(title, user.id, charms, things)
-  started.anniversary_interval = anniversary_interval
-  started.invitation_code = tx.new_id()
+  var started = bracelet.start(title, user.id, charms, things)
+  started.bracelet.anniversary_interval = anniversary_interval
+  started.bracelet.invitation_code = tx.new_id()
   id = tx.new_id()
-  db.bracelets.insert(id, started)
-  Started { id, repeats_notice: repeats.notice_of(skipped) }
+  db.bracelets.insert(id, take started.bracelet)
+  Started { id, repeats_notice: repeats.notice_of(started.skipped) }
 }
 
 pub fn check_room_for_another(db: State, user: User) {

@@ -35,31 +35,28 @@ spec fn Bracelet.has_no_clash(self) -> Bool {
   }
 }
 
-// Returns the new bracelet, and the lines of `things` that were skipped as repeats.
-pub fn start(
-  title: Title,
-  host: Str,
-  first_charms: [Text],
-  things: Str,
-) -> (Bracelet, List<Thing>) {
+// `skipped` has the lines that didn't join its pool, since they were repeats.
+pub data NewBracelet { bracelet: Bracelet, skipped: List<Thing> }
+
+pub fn start(title: Title, host: Str, first_charms: [Text], things: Str) -> NewBracelet {
   claim if succeeds {
-    result.0.charms.size == first_charm_count and result.0.has_no_clash()
+    result.bracelet.charms.size == first_charm_count and result.bracelet.has_no_clash()
   }
 
-  claim if succeeds { pool.are_new_things_different([], result.0.pool) }
+  claim if succeeds { pool.are_new_things_different([], result.bracelet.pool) }
 
   // Each charm is the whole of what was typed.
   claim if succeeds {
-    every i in 0..first_charm_count { result.0.charms[i] == unicode.trim(first_charms[i]) }
+    every i in 0..first_charm_count { result.bracelet.charms[i] == unicode.trim(first_charms[i]) }
   }
 
   claim if succeeds {
-    identical(result.0, Bracelet {
+    identical(result.bracelet, Bracelet {
       title,
       host,
       players: [host],
-      pool: result.0.pool,
-      charms: result.0.charms,
+      pool: result.bracelet.pool,
+      charms: result.bracelet.charms,
     })
   }
 
@@ -83,7 +80,7 @@ pub fn start(
     bracelet.add_charm(read_charm(typed))
   }
 
-  (bracelet, skipped)
+  NewBracelet { bracelet, skipped }
 }
 
 pub fn read_charm(typed: Str) -> Word {

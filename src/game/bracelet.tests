@@ -1,7 +1,7 @@
 import ../helpers/samples { numbers, six_things }
 
 fn start_with(charms: [Text], things: Str = six_things) -> Bracelet {
-  start("Ours", "ann", charms, things).0
+  start("Ours", "ann", charms, things).bracelet
 }
 
 test "a bracelet starts with its three charms, and a tidied pool" {

@@ -11,16 +11,16 @@ fn is_repeat(thing: Str, line: Str) -> Bool {
   // A generated line may be one of these words, which then can't be a charm.
   charms =
     seven_charms.filter(charm => not mentions(thing, charm) and not mentions(line, charm))[..3]
-  (both, skipped) = bracelet.start("Ours", "ann", charms, "{five_things}\n{thing}\n{line}")
-  (before, _) = bracelet.start("Ours", "ann", charms, "{five_things}\n{thing}")
+  both = bracelet.start("Ours", "ann", charms, "{five_things}\n{thing}\n{line}")
+  before = bracelet.start("Ours", "ann", charms, "{five_things}\n{thing}").bracelet
   var added = copy before, corrected = copy before
-  expect pool.add(edit added, line) == skipped
+  expect pool.add(edit added, line) == both.skipped
   pool.correct(edit corrected, "A box kite", line) catch e {
     expect e.message == "The pool already has “{before.pool[5]}”."
   }
 
-  expect both == added and (added == before) == (corrected == before)
-  expect (added == before) == (skipped.size == 1)
+  expect both.bracelet == added and (added == before) == (corrected == before)
+  expect (added == before) == (both.skipped.size == 1)
   added == before
 }
 

@@ -66,7 +66,7 @@ pub const noon = Moment.epoch() + 12h
 
 // Ann hosts Bo and Cy, and this many years are over.
 pub fn sample_bracelet(things: Str = six_things, years: Size = 0) -> Bracelet {
-  var ours = bracelet.start("Ours", "ann", first_charms, things).0
+  var ours = bracelet.start("Ours", "ann", first_charms, things).bracelet
   ours.players = ["ann", "bo", "cy"]
   for _ in 0..years { add_past_year(edit ours) }
   ours
