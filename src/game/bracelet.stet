@@ -43,7 +43,7 @@ pub fn start(title: Title, host: Str, first_charms: [Text], things: Str) -> NewB
     result.bracelet.charms.size == first_charm_count and result.bracelet.has_no_clash()
   }
 
-  claim if succeeds { pool.are_new_things_different([], result.bracelet.pool) }
+  claim if succeeds { pool.adds_no_repeat([], result.bracelet.pool) }
 
   // Each charm is the whole of what was typed.
   claim if succeeds {

@@ -24,7 +24,7 @@ pub fn add(edit bracelet: Bracelet, lines: Str) -> List<Thing> {
     (old bracelet.pool).has(thing) or every charm in bracelet.charms { not mentions(thing, charm) }
   }
 
-  claim are_new_things_different(old bracelet.pool, bracelet.pool)
+  claim adds_no_repeat(old bracelet.pool, bracelet.pool)
 
   // Each line that isn't blank either joins the pool or is returned, and then it's a repeat.
   claim if succeeds {
@@ -49,7 +49,7 @@ pub fn add(edit bracelet: Bracelet, lines: Str) -> List<Thing> {
   spelled = SpelledCharms(bracelet.charms)
   var known = Set.of(bracelet.pool.map(thing => repeat_key(thing))), skipped = List<Thing>()
   for at, line in lines.lines() {
-    invariant are_new_things_different(old bracelet.pool, bracelet.pool)
+    invariant adds_no_repeat(old bracelet.pool, bracelet.pool)
     invariant every key: Text {
       known.has(key) == any thing in bracelet.pool { repeat_key(thing) == key }
     }
@@ -69,8 +69,9 @@ pub fn add(edit bracelet: Bracelet, lines: Str) -> List<Thing> {
   skipped
 }
 
-// Each thing either was there already, as many times, or repeats no other.
-pub spec fn are_new_things_different(was: [Thing], now: [Thing]) -> Bool {
+// Each thing either was there already, as many times, or repeats no other. Claims use this, and it
+// never runs. `rules.new_things_are_different` checks it at each change, and is proved to agree.
+pub spec fn adds_no_repeat(was: [Thing], now: [Thing]) -> Bool {
   every i in 0..now.size {
     now.count(it => it == now[i]) <= was.count(it => it == now[i])
       or every other in 0..now.size { other == i or repeat_key(now[other]) != repeat_key(now[i]) }
@@ -118,7 +119,7 @@ pub fn correct(edit bracelet: Bracelet, seen: Str, typed: Str) {
     bracelet.pool.count(it => it == thing) <= max(1, was.pool.count(it => it == thing))
   }
 
-  claim are_new_things_different(was.pool, bracelet.pool)
+  claim adds_no_repeat(was.pool, bracelet.pool)
 
   // As in `add`, this comes first.
   if bracelet.wrapped_by() is not none {

@@ -92,9 +92,11 @@ pub fn new_things_are_free(was: Bracelet, now: Bracelet) -> Bool {
   now.pool.all(thing => was.pool.has(thing) or charms.first_in(thing) is none)
 }
 
-// Things that were saved before they counted as repeats may stay.
+// Things that were saved before they counted as repeats may stay. This is the quick form of
+// `pool.adds_no_repeat`, with each key worked out once. Keep them apart, so that a slip in one
+// shows.
 pub fn new_things_are_different(was: Bracelet, now: Bracelet) -> Bool {
-  claim result == pool.are_new_things_different(was.pool, now.pool)
+  claim result == pool.adds_no_repeat(was.pool, now.pool)
 
   if now.pool == was.pool { return true }
   keys = now.pool.map(thing => repeat_key(thing))
