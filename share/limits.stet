@@ -4,6 +4,11 @@ pub const first_charm_count = 3
 pub const candidate_count = 6
 pub const max_clue_size = 3
 
+// The most characters in a charm, and in a thing's name. Saved games have to fit these, so they
+// can't be lowered.
+pub const max_charm_length = 20
+pub const max_thing_length = 40
+
 // How many of an anniversary's candidates are drawn from the old targets.
 pub const returning_count = 3
 

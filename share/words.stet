@@ -2,17 +2,18 @@
 // decides, and the page uses this to warn a giver as they type.
 import text_search
 import unicode
+import ./limits { max_charm_length, max_thing_length }
 
 pub type Word = Text where is_word(it)
 pub type Thing = Text where is_thing(it)
 
-pub const not_a_word = "A charm is one word, of up to 20 letters or digits."
+pub const not_a_word = "A charm is one word, of up to {max_charm_length} letters or digits."
 
 pub fn is_word(text: Str) -> Bool {
-  text.char_count() <= 20 and has_letter(text) and parts_of(text) == [text]
+  text.char_count() <= max_charm_length and has_letter(text) and parts_of(text) == [text]
 }
 
-pub fn is_thing(text: Str) -> Bool { text.char_count() <= 40 and has_letter(text) }
+pub fn is_thing(text: Str) -> Bool { text.char_count() <= max_thing_length and has_letter(text) }
 
 // Says why `word` can't be a new charm, or returns none if it can.
 pub fn clash(word: Str, charms: [Word], pool: [Thing]) -> Text? {

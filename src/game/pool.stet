@@ -1,7 +1,7 @@
 // The things to guess.
 import calls
 import unicode
-import /share/limits { candidate_count, max_pool_size }
+import /share/limits { candidate_count, max_pool_size, max_thing_length }
 import /share/words { SpelledCharms, Thing, mentions }
 import ./bracelet { Bracelet }
 import ./repeats { repeat_key }
@@ -181,7 +181,7 @@ fn read_thing(line: Str, field: Str) -> Thing? {
   }
 
   fail calls.invalid(
-    "“{unicode.truncate(text, 45)}” needs a word, and at most 40 characters.",
+    "“{unicode.truncate(text, 45)}” needs a word, and at most {max_thing_length} characters.",
     field: field,
   )
 }
