@@ -76,6 +76,23 @@ test "both tables sort their years by number" {
   })
 }
 
+// The dictionary's charms, once this column's heading has been pressed.
+fn sorted_by(tab: BrowserTab, column: Str) -> Text {
+  tab.click(column)
+  charms_found(tab, "").join(" ")
+}
+
+test "someone else's wrapped word sorts last either way, and the first three charms tie on Added" {
+  play(() => {
+    (anns, cys) = dictionaries_with_a_parcel()
+    expect sorted_by(anns, "Charm") == "hush night salt tall warm wrapped"
+    expect sorted_by(anns, "Charm") == "warm tall salt night hush wrapped"
+    expect sorted_by(cys, "Charm") == "feather (wrapped) hush night salt tall warm"
+    expect sorted_by(anns, "Added") == "warm tall night salt hush wrapped"
+    expect sorted_by(anns, "Added") == "wrapped hush salt warm tall night"
+  })
+}
+
 // The texts of `part` in the table's row at this position.
 fn shown_in(tab: BrowserTab, row: Size, part: Str) -> List<Text> {
   tab.texts(css("tbody tr:nth-child({row + 1}) {part}"))

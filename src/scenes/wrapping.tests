@@ -24,6 +24,20 @@ test "an anniversary's form says that the new charm can't be jingled, and doesn'
   })
 }
 
+test "the form's parcel is bare until something is typed, and then has that on its label" {
+  play(() => {
+    (id, _, bo, _) = friends_after(4)
+    tab = bo.open_tab("/bracelets/{id}")
+    tab.click("Begin year 5")
+    for typed in ["", "feather", "two words", " "] {
+      tab.type("1. Add this year's charm", typed)
+      is_bare = typed.is_blank()
+      expect tab.count(css(".parcel[aria-label='A parcel']")) == if is_bare { 1 } else { 0 }
+      expect tab.texts(css(".parcel-label")).join("") == typed.trim()
+    }
+  })
+}
+
 // Looks at the home screen, the play screen and the dictionary. `word` is "" for a bare parcel.
 fn expect_parcel(player: TestClient, id: Str, word: Str) -> BrowserTab {
   tab = player.open_tab("/")
