@@ -25,12 +25,12 @@ pub view Charm(word: Str, is_jingling: Bool = false) {
 
 pub view NewBadge() { <span class="badge new-charm">"new"</span> }
 
-// A wrapped charm. Only its giver has a `word`, which is on its label.
-pub view Wrapped(word: Str = "") {
-  if word.is_empty() {
-    <span class="charm parcel" role="img" aria-label="A parcel"></span>
+// A wrapped charm. As in `Parcel`, only its giver has a `word`, which is on its label.
+pub view Wrapped(word: Str?) {
+  if word is some(label) {
+    <span class="charm parcel"><span class="parcel-label">{label}</span></span>
   } else {
-    <span class="charm parcel"><span class="parcel-label">{word}</span></span>
+    <span class="charm parcel" role="img" aria-label="A parcel"></span>
   }
 }
 
@@ -38,7 +38,7 @@ pub view ParcelLink(parcel: Parcel?) {
   wrapped = parcel else return
 
   <Link>
-    <Wrapped word={wrapped.word else ""}/>
+    <Wrapped word={wrapped.word}/>
     <small class="muted">"wrapped"</small>
   </Link>
 }
@@ -63,9 +63,9 @@ pub view Tag(word: Str) {
   <span class="tag enamel-{character_of(word) % 7}">{word}</span>
 }
 
-pub view WrappedTag(word: Str) {
+pub view WrappedTag(word: Str?) {
   <span class="tag wrapped-tag">
     <Icon name={icons.gift}/>
-    if word.is_empty() { "wrapped" } else { "{word} (wrapped)" }
+    if word is some(label) { "{label} (wrapped)" } else { "wrapped" }
   </span>
 }

@@ -69,7 +69,7 @@ pub view ClueForm(game: Game, year: ThisYear, memories: [Memory]) {
         }
         <Link>
           if year.is_anniversary {
-            <Wrapped word={@word}/>
+            <Wrapped word={if @word.is_empty() { none } else { @word }}/>
           } else if @word.is_empty() {
             <span class="blank" aria-hidden="true"><Charm word="?"/></span>
           } else {

@@ -9,44 +9,40 @@ import ./anniversary { AnniversaryBadge }
 import ./charms { Tag, WrappedTag }
 import ./history { meanings_of, target_of, uses_of }
 
-// The table searches and sorts these texts, though some cells draw more. A parcel's word is blank
-// for all but its giver.
+// The table searches and sorts these fields, though some cells draw more.
 data Entry {
-  word: Text,
-  is_wrapped: Bool,
+  word: Word?,  // As in `Parcel`, this is none for someone else's wrapped word.
   meanings: Text,
   mistaken_for: Text,
   jingles: Int,
-  added: Int,
-  origin: Text,
+  origin: Text,      // What the Added column says.
+  origin_rank: Int,  // What that column sorts by. The first charms tie, since they came together.
 }
 
 Entry is fields.Fields
 
 fn entries_for(charms: [Word], parcel: Parcel?, memories: [Memory]) -> List<Entry> {
   var entries = List.filled_by(charms.size, i => entry_for(charms[i], i, memories))
-  if parcel is some(wrapped) {
-    entries.push(Entry {
-      ..entry_for(wrapped.word else "", charms.size, memories),
-      is_wrapped: true,
-    })
-  }
-
+  if parcel is some(wrapped) { entries.push(entry_for(wrapped.word, charms.size, memories)) }
   entries
 }
 
-fn entry_for(word: Str, position: Int, memories: [Memory]) -> Entry {
-  uses = uses_of(word, memories)
-  added = max(0, position + 1 - first_charm_count)
+fn entry_for(word: Word?, position: Int, memories: [Memory]) -> Entry {
+  uses = word.map(known => uses_of(known, memories)) else []
   Entry {
     word,
-    is_wrapped: false,
-    meanings: meanings_of(word, memories).join(", "),
+    meanings: word.map(known => meanings_of(known, memories).join(", ")) else "",
     mistaken_for: wrong_guesses(uses).join(", "),
     jingles: uses.size,
-    added,
-    origin: origin(added, memories),
+    origin: origin(position, memories),
+    origin_rank: max(position, first_charm_count - 1),
   }
+}
+
+fn origin(position: Int, memories: [Memory]) -> Text {
+  if position < first_charm_count { return "At the start" }
+  memory = memories.get(position - first_charm_count) else return "This year"
+  "Year {memory.number}, by {memory.giver}"
 }
 
 fn wrong_guesses(memories: [Memory]) -> List<Text> {
@@ -67,7 +63,7 @@ pub view DictionaryTab(charms: [Word], parcel: Parcel?, memories: [Memory], on.o
     data_table.column("word", "Charm"),
     data_table.column("meanings", "Has helped to mean", sortable: false),
     data_table.column("mistaken_for", "Mistaken for", sortable: false, cell_class: "mistakes"),
-    data_table.column("added", "Added", cell_class: "added", searchable: false, also_shows: [
+    data_table.column("origin_rank", "Added", cell_class: "added", searchable: false, also_shows: [
       "origin",
     ]),
     data_table.column(
@@ -78,7 +74,7 @@ pub view DictionaryTab(charms: [Word], parcel: Parcel?, memories: [Memory], on.o
       searchable: false,
     ),
   ]
-  live table = data_table.table(@entries, entry => "charm {entry.word}", @columns)
+  live table = data_table.table(@entries, entry => entry.word else "a parcel", @columns)
 
   <div class="row">
     <h2>"Your private language"</h2>
@@ -87,14 +83,15 @@ pub view DictionaryTab(charms: [Word], parcel: Parcel?, memories: [Memory], on.o
   <data_table.Table table={@table} label="Dictionary">
     view cell(entry, field) {
       match field {
-        "word" if entry.is_wrapped => <WrappedTag word={entry.word}/>
-        "word" => <Tag word={entry.word}/>
+        // No charm on the bracelet has the parcel's word.
+        "word" if entry.word is some(word) and word != parcel?.word => <Tag word={word}/>
+        "word" => <WrappedTag word={entry.word}/>
         "meanings" => <Meanings
           word={entry.word}
           memories={memories}
           on.open_year={on.open_year(value)}
         />
-        "added" => <span class="muted">{entry.origin}</span>
+        "origin_rank" => <span class="muted">{entry.origin}</span>
         else => <span class="muted">{@table.cell_text(entry, field)}</span>
       }
     }
@@ -102,14 +99,8 @@ pub view DictionaryTab(charms: [Word], parcel: Parcel?, memories: [Memory], on.o
   <data_table.Footer table={@table}/>
 }
 
-fn origin(year: Int, memories: [Memory]) -> Text {
-  if year == 0 { return "At the start" }
-  memory = memories.get(year - 1) else return "This year"
-  "Year {year}, by {memory.giver}"
-}
-
-view Meanings(word: Str, memories: [Memory], on.open_year: Int) {
-  live uses = uses_of(word, memories)
+view Meanings(word: Word?, memories: [Memory], on.open_year: Int) {
+  live uses = word.map(known => uses_of(known, memories)) else []
 
   <div class="entry-meanings">
     if @uses.is_empty() { <i class="muted">"nothing yet"</i> }

@@ -27,7 +27,7 @@ data Line {
   number: Int,
   name: Text,
   target: Text,
-  mark: Text,
+  mark: Text,  // This is only for the search, which can't read the badge that the cell draws.
   clue: Text,
   giver: Text,
   new_charm: Text,
