@@ -10,7 +10,8 @@ import ./play_tab { PlayTab }
 import ./players_tab { PlayersTab }
 import ./pool_tab { PoolTab }
 import ./recap { Recap }
-import ./years_tab { Score, YearsTab }
+import ./score { Score }
+import ./years_tab { YearsTab }
 
 table Tab    | label: Str {
   play       | "Play"

@@ -5,7 +5,7 @@ import widgets/toasts
 import ../../share/words { Thing }
 import ../../src/bracelets { Game }
 import ../../src/pools
-import ./packs { ThingsField, tell_of_repeats }
+import ./things_field { ThingsField, tell_of_repeats }
 
 pub view PoolTab(game: Game) {
   var correcting: List<Thing> = []

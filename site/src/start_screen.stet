@@ -6,7 +6,7 @@ import ../../src/bracelets
 import ./anniversary { IntervalField }
 import ./charms { Chain, Charm, Link }
 import ./layout { Field, Shell }
-import ./packs { ThingsField, tell_of_repeats }
+import ./things_field { ThingsField, tell_of_repeats }
 
 // None of these is in a pack.
 const suggestions: List<Text> = [

@@ -1,4 +1,4 @@
-// Every finished year, newest first, and the score that they add up to.
+// Every finished year, newest first.
 import fields
 import extra/data_table
 import ../../src/years { Memory }
@@ -6,21 +6,6 @@ import ./anniversary { AnniversaryBadge, anniversary_mark }
 import ./charms { Tags }
 import ./history { accuracy, medal_for, target_of }
 import ./recap { MedalBadge }
-
-pub view Score(memories: [Memory]) {
-  live anniversaries = memories.filter(memory => memory.is_anniversary)
-
-  <p class="score">
-    "{golden_count(memories)} of {memories.size.with_noun("year", "years")} golden · {accuracy(memories)} guesses right"
-    if not @anniversaries.is_empty() {
-      " · {golden_count(@anniversaries)} of {@anniversaries.size.with_noun("anniversary", "anniversaries")} golden"
-    }
-  </p>
-}
-
-fn golden_count(memories: [Memory]) -> Int {
-  memories.count(memory => medal_for(memory) is :golden)
-}
 
 // The table searches and sorts these texts, though some cells draw more.
 data Line {
