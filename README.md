@@ -102,7 +102,7 @@ A new build also checks that the saved targets, guesses and wrapped charms fit t
 - That the refusal of a new thing or a correction is the same whatever was typed while a charm is wrapped, and that every way of closing an anniversary works.
 - That checking a pool against a bracelet takes little work, however long both are and whatever their letters.
 - That what's being typed outlasts a look at another tab, that a correction outlasts its refusal, and that a story outlasts its dialog, the next year and a reload.
-- Races, screens that are out of date, lost replies, crashes and restarts. test/upgrade.py starts the server on data from before there were corrections, and test/saved_repeats.py on a pool with two things that now count as repeats.
+- Races, screens that are out of date, lost replies, crashes and restarts. test/upgrade_before_corrections.py starts the server on data from before there were corrections, and test/upgrade_two_boats.py on a pool with two things that now count as repeats.
 - That each screen fits widths from 320 pixels up, in Chromium, even with the longest names, and what each table's search finds.
 - Accounts, and the rest of the page, including the names that it shows, the order of a charm's meanings, what a charm was mistaken for, the parcels and the score. The chimes and the unwrapping's motion are only tested not to break it.
 

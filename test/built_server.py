@@ -1,5 +1,5 @@
-"""What the scripts share: starting the built server, and calling it as a player."""
-import contextlib, json, os, re, subprocess, time, urllib.request, uuid
+"""What the scripts share: unpacking old data, starting the built server, and calling it as a player."""
+import contextlib, json, os, re, subprocess, time, urllib.request, uuid, zipfile
 
 URL = os.environ["URL"]
 slowest = {}
@@ -53,6 +53,13 @@ def wait_for(find):
             return found
         time.sleep(0.05)
     raise TimeoutError("the server didn't get there in 30 seconds")
+
+
+def unpack_old_data(zip_name):
+    """Unpacks an older build's data where the server will find it. Returns the replies in shown.json."""
+    zipfile.ZipFile(os.path.join(os.path.dirname(__file__), zip_name)).extractall()
+    with open("shown.json") as shown:
+        return json.load(shown)
 
 
 @contextlib.contextmanager

@@ -2,12 +2,9 @@
 """Starts the built server on data that was saved by the last build without corrections.
 Ann hosts Bo and Cy, with 20 things and an anniversary every 3 years. Year 1's target was
 "Lighthuose", and year 2's was "Owl". shown.json has what that build sent Ann."""
-import json, os, zipfile
-from built_server import Player, serving
+from built_server import Player, serving, unpack_old_data
 
-zipfile.ZipFile(os.path.join(os.path.dirname(__file__), "before_corrections.zip")).extractall()
-with open("shown.json") as shown:
-    game, years = json.load(shown)
+game, years = unpack_old_data("before_corrections.zip")
 id = game["id"]
 
 

@@ -2,12 +2,9 @@
 """Starts the built server on data from a build that took "Bo's boat" and "Bo’s boat" for two things.
 Ann hosts Bo and Cy, with both boats in a pool of six, and year 1 is open. shown.json has what that
 build sent Ann."""
-import json, os, zipfile
-from built_server import Player, serving
+from built_server import Player, serving, unpack_old_data
 
-zipfile.ZipFile(os.path.join(os.path.dirname(__file__), "two_boats.zip")).extractall()
-with open("shown.json") as shown:
-    game, first_year = json.load(shown)
+game, first_year = unpack_old_data("two_boats.zip")
 id = game["id"]
 
 
