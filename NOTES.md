@@ -57,7 +57,7 @@
 
 ### Players
 - A person plays up to 50 bracelets.
-- Any player may begin the next year. Whoever started the bracelet gives first, and a newcomer joins the end of the line. So someone gives two years running if everyone ahead of them leaves.
+- Any player may begin the next year, as long as there are two. Whoever started the bracelet gives first, and a newcomer joins the end of the line. So someone gives two years running if everyone ahead of them leaves.
 - Someone who joins during a year may guess in it. Someone who leaves takes their open guess along, but their charms and past guesses stay.
 - If the giver leaves before the clue, the year has to be begun again. Whether it's an anniversary then goes by the host's choice at that time.
 - Removing a player replaces the invitation link. The host can only leave after naming another.

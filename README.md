@@ -1,25 +1,82 @@
 # One Charm a Year
 
-A cooperative clue game for 2 to 12 friends, to play in one sitting or over weeks, for up to 100 years. You share a bracelet that starts with three words. Each year, one of you gets a secret target, adds one word for good, and jingles up to three charms as the clue. The others choose from six candidates. A dictionary keeps what every charm has helped to mean, so the group grows a private language.
+This is a cooperative clue game for 2 to 12 friends, to play in one sitting or over weeks. You share a bracelet that starts with three words, called charms, and those are the only words that a clue may use.
 
-Every few years comes an anniversary, which can only be won with that language. Three old targets are among the candidates, and the giver's new charm stays wrapped, and out of the clue, until the reveal. The host chooses how often when starting a bracelet, and later on its Years tab.
+Each round stands for a year. One of you, the giver, gets a secret target from the host's pool of things, adds one charm for good, and jingles up to three charms as the clue. The others choose from six candidates. A dictionary keeps what every charm has helped to mean, so the group grows a private language. The game ends when the bracelet is full, after 100 years.
 
-The host can correct a thing's name on the Pool tab, and it keeps its years as a target. That has to wait while it's one of the open year's candidates, or while a charm is wrapped.
-
-    stet run --watch    # serves it at http://127.0.0.1:8081, and prints the mail that it would send
-    stet test           # runs the tests. With --scripts, it also tries the built server
-    stet prove          # proves the claims
-
-Those need Node 22.15 or later, and three scripts need Python 3. Create an account with the code that's printed, start a bracelet, and send friends its link. The built server starts with no settings, but nobody can sign up until it can send mail. On your own machine, SMTP=log prints it instead.
+Every few years comes an anniversary, which can only be won with that language. Old targets come back among the candidates, and the giver's new charm stays wrapped, and out of the clue, until the reveal. The host chooses how often when starting a bracelet, and later on its Years tab.
 
 NOTES.md has the rest of the rules.
 
-A new charm is refused if it matches a charm or a word in the pool, which is one simple rule: they differ only in capitals, accents or a regular English plural. It has its limits. "wolves" gets past "Wolf", "東京" past "東京タワー", and "0wl" or "Оwl" with a Cyrillic "О" past "Owl".
+## Play a first year
+You need Stet, and Node 22.15 or later. Run this in the project's folder, and leave it running:
 
-A line that repeats a thing in the pool is skipped, and the host is told. Capitals don't make a new thing, and nor does a dash for a space, a curly quotation mark for a straight one, or any of I, i, İ and ı for another. Accents, flags and raised or lowered digits do. No rule can always tell: "kır" repeats "kir" and "Floor -1" repeats "Floor 1", but "H₂O" doesn't repeat "H2O".
+    stet run --watch
 
-## What's proved
-### Of every change to a game
+The first build takes a little while, and then it prints `Open http://127.0.0.1:8081`. It sends no mail, but prints each one in the terminal, so you can make up the addresses. It saves its games in data/.
+
+You'll play both Ann and Bo. A browser is signed in to one account at a time, so give Ann an ordinary window and Bo a private one.
+
+1. As Ann, open http://127.0.0.1:8081 and press **Create an account**. Enter `ann@example.com`, `Ann` and `a long password`, and press **Join**.
+2. The terminal prints a line such as `mail:   zzm4-7u3t-cvxk`. Enter your own code from that line, and press **Join** again.
+3. Press **Start a bracelet**, and name it `Cousins`. Leave its charms as warm, night and loud. Press **+ Creatures** to fill the pool, and then **Start the bracelet**.
+4. Press **Copy link**, and open that link in Bo's window. Create his account in the same way, with `bo@example.com` and `Bo`, and press **Join the game**.
+5. As Ann, press **Begin year 1**. Six cards are dealt at random, and the golden one is her secret target. Bo sees the same six, with none marked.
+6. Type `wild` as this year's charm. Pick **wild** and **night** on the bracelet, press **Give the clue**, and confirm with **Jingle**.
+7. As Bo, pick the card that's golden in Ann's window, and press **Make my guess**.
+
+Both windows now reveal the target, and say "Every guess was right." The Dictionary tab lists the target as something that wild and night have helped to mean, and Bo will give in year 2.
+
+## Matches and repeats
+A new charm is refused if it matches a charm or a word in the pool. Two words match if they differ only in capitals, accents or a regular English plural. That rule is simple, and has its limits. "wolves" gets past "Wolf", "東京" past "東京タワー", and "0wl" or "Оwl" with a Cyrillic "О" past "Owl".
+
+A pool doesn't take the same thing twice, such as "Owl" and "OWL". NOTES.md says what counts as a repeat, but no rule can always tell. "kır" repeats "kir" and "Floor -1" repeats "Floor 1", but "H₂O" doesn't repeat "H2O".
+
+## What's proved, and what's only tested
+A proof covers every input, while a test tries some. In short, these are proved:
+- While a year is open, looking at the game shows the target to the giver alone, and tells nobody what someone else has guessed or wrapped.
+- A bracelet starts with three charms, gains exactly one for each clue, and never loses any. A clue uses only those charms.
+- A new charm matches no other charm and no word in the pool, and a new thing repeats no other.
+- The reveal has the target that was dealt and the guesses that were made. A finished year never changes, apart from its story.
+- Only the host changes the pool or removes a player. Someone who doesn't play a bracelet can't open it, and can only join it by its link.
+- A charm's meanings are the targets of the finished clues that it was in, and nothing else.
+
+These are only tested:
+- The right words count as a match, and the right lines as a repeat.
+- A fair move is accepted, the players give in turn, and the candidates are drawn as NOTES.md says.
+- A move doesn't give a secret away, in its reply or in what it saves for all to see.
+- The page shows what it's sent and sends what was picked, and accounts work.
+- A game outlasts races, lost replies, crashes and upgrades.
+
+[The last section](#the-proofs-and-tests-in-detail) says just what each proof covers. These commands run the checks. The tests need Chromium, and three of the scripts need Python 3.
+
+    stet prove            # proves the claims, which can take a few minutes
+    stet test             # runs the tests
+    stet test --scripts   # also tries the built server, with the scripts in test/
+
+## Where things are
+- src/game/ is the game, as plain functions on a bracelet. share/words.stet says when two words match, src/game/repeats.stet when two things are the same, and share/limits.stet has the game's main limits.
+- src/state.stet has the saved tables, src/state_rules.stet the rules for changing them, and src/valid_state.stet how they agree. After changing a saved type, run `stet accept`.
+- src/access.stet and src/secrets.stet say who may see and do what. src/secrecy.stet and src/strangers.stet prove things of the calls that are listed in src/bracelet_calls.stet. Most other files in src/ export the calls that the page makes.
+- site/ is the page, which starts in site/src/app.stet. It uses Stet's own parts, apart from tooltips and `MultiSelect`, which would hide the bracelet and its meanings.
+- Most tests are in .tests files beside the code. The page's are in src/scenes/, and the helpers that tests share are in src/helpers/.
+
+## Putting it online
+Stet's support for web pages is still experimental.
+
+Anyone can sign up, with a code that's mailed to them. The built server starts with no settings, but nobody can sign up until it can send mail. To try it on your own machine, set SMTP=log, which prints the mail instead. The site's admins give roles, and can demote or disable each other. Staff can invite members and disable them.
+
+For a hosting service, run `stet release --verify --target x86_64-linux-gnu` and then `stet deploy docker`, which adds a Dockerfile and out/backup. Ship everything in out/, and give it these settings:
+- HOST=0.0.0.0 serves other machines, and PORT is 8080 by default. HOSTS lists the names that people call it by, separated by commas, such as notes.example.com or a router's nas.lan or nas.fritz.box. The server refuses any other, apart from an address or a local name such as localhost.
+- STET_BEHIND_PROXY=https says that a proxy in front of it handles TLS. With no proxy, as on a local network, set it to `none`. Passwords and cookies then travel unencrypted.
+- DATA is the folder that it saves in, which has to be on a disk that lasts. After the first start, set DATA_THERE=1, so that it won't start empty if that disk is missing. Back it up with `out/backup --from FOLDER --to NEW_FOLDER`, and never with cp.
+- ADMIN_EMAIL and ADMIN_PASSWORD add an admin. Use an address that's yours, since its mail can reset the password. If no admin can sign in, a new address adds another.
+- SMTP is the mail relay's HOST:PORT, and SMTP_LOGIN is user:password@HOST if it needs a login. MAIL_FROM is the sender's address, and SITE_URL is where a mail's links lead.
+
+Data from before there were anniversaries or corrections opens as it is. A build from then may not start on data that this one has saved, so take a backup before you upgrade.
+
+## The proofs and tests in detail
+### Proved of every change to a game
 These hold of each call that changes anything, including any that's added later.
 
 Charms and clues:
@@ -49,7 +106,7 @@ The host:
 - Nobody is seated by someone else, and the only change that an outsider can make to a bracelet is to join it.
 - A corrected thing keeps all its years as a target, and no other change moves a year from one name to another. This is proved of a correction that leaves the pool's size alone, as today's does. It wouldn't cover a new call that also added or removed a thing.
 
-### Of today's calls
+### Proved of today's calls
 A call that's added later isn't covered until it's added to these proofs.
 
 Moves:
@@ -85,7 +142,7 @@ What a charm has helped to mean:
 - They assume that Stet's store and sign-in work as they say, and that its ids, which make the invitation links, can't be guessed.
 - They say nothing of a call that panics, or of how long a reply takes.
 
-## What's checked on every change
+### Checked on every change
 These aren't proved, but a change that breaks one isn't saved:
 - A year's six candidates differ and stay in the pool.
 - A year closes with at least one guess, at most one from each guesser, and none from anyone else.
@@ -95,35 +152,13 @@ These aren't proved, but a change that breaks one isn't saved:
 
 A new build also checks that the saved targets, guesses and wrapped charms fit their open years, and doesn't start if they don't.
 
-## What's only tested
-- Which moves and corrections are accepted, whose turn it is, and that the last guess closes the year. src/whole_game.tests plays generated games against a plain model.
-- How the candidates are drawn, including an anniversary's and by a corrected thing's years, and the limits on players, pools and years.
-- That the page sends a charm whole in any script, or keeps it in its field if it's refused, and that an opened bracelet is sent with the charms and the pool that were saved.
-- That the refusal of a new thing or a correction is the same whatever was typed while a charm is wrapped, and that every way of closing an anniversary works.
-- That checking a pool against a bracelet takes little work, however long both are and whatever their letters.
-- That what's being typed outlasts a look at another tab, that a correction outlasts its refusal, and that a story outlasts its dialog, the next year and a reload.
-- Races, screens that are out of date, lost replies, crashes and restarts. test/upgrade_before_corrections.py starts the server on data from before there were corrections, and test/upgrade_two_boats.py on a pool with two things that now count as repeats.
-- That each screen fits widths from 320 pixels up, in Chromium, even with the longest names, and what each table's search finds.
-- Accounts, and the rest of the page, including the names that it shows, the order of a charm's meanings, what a charm was mistaken for, the parcels and the score. The chimes and the unwrapping's motion are only tested not to break it.
-
-## Where things are
-- src/game/ is the game, as plain functions on a bracelet. share/words.stet says when two words match, and src/game/repeats.stet when two things are the same.
-- src/state.stet has the saved tables, src/state_rules.stet the rules for changing them, and src/valid_state.stet how they agree. After changing a saved type, run `stet accept`.
-- src/access.stet and src/secrets.stet say who may see and do what. Most other files in src/ export the calls that the page makes.
-- site/ is the page, which starts in site/src/app.stet. Its tests are in src/scenes/.
-
-The page uses Stet's look, data tables, tabs, dialogs, drafts, toasts, avatars and icons. It leaves two parts that might fit. Tooltips would hide a charm's meanings, which players need to compare at a glance. `MultiSelect` would have a giver pick from a list and not from the bracelet, and a pool of hundreds of things is easier to write as lines.
-
-Anyone can sign up, with a code that's mailed to them. The site's admins give roles, and can demote or disable each other. Staff can invite members and disable them. Neither has any special rights in a game.
-
-## Putting it online
-Stet's pages are experimental, and `stet doc KNOWN.pages` lists their known bugs.
-
-For a hosting service, run `stet release --verify --target x86_64-linux-gnu` and then `stet deploy docker`, which adds a Dockerfile and out/backup. Ship everything in out/, and give it these settings. `stet doc DEPLOY BACKUPS` has the rest.
-- HOST=0.0.0.0 serves other machines, and PORT is 8080 by default. HOSTS lists the names that people call it by, separated by commas, such as notes.example.com or a router's nas.lan or nas.fritz.box. The server refuses any other, apart from an address or a local name such as localhost.
-- STET_BEHIND_PROXY=https says that a proxy in front of it handles TLS. With no proxy, as on a local network, set it to `none`. Passwords and cookies then travel unencrypted.
-- DATA is the folder that it saves in, which has to be on a disk that lasts. After the first start, set DATA_THERE=1, so that it won't start empty if that disk is missing. Back it up with `out/backup --from FOLDER --to NEW_FOLDER`, and never with cp.
-- ADMIN_EMAIL and ADMIN_PASSWORD add an admin. Use an address that's yours, since its mail can reset the password. If no admin can sign in, a new address adds another.
-- SMTP is the mail relay's HOST:PORT, and SMTP_LOGIN is user:password@HOST if it needs a login. MAIL_FROM is the sender's address, and SITE_URL is where a mail's links lead.
-
-Data from before there were anniversaries or corrections opens as it is. A build from then may not start on data that this one has saved, so take a backup before you upgrade.
+### Only tested
+- src/whole_game.tests plays generated games against a plain model. That tests which moves and corrections are accepted, whose turn it is, and that the last guess closes the year.
+- The candidates are drawn by the rules, including an anniversary's and by a corrected thing's years. The limits on players, pools, years, stories and a bracelet's name hold.
+- The page sends a charm whole in any script, or keeps it in its field if it's refused. An opened bracelet is sent with the charms and the pool that were saved.
+- While a charm is wrapped, the refusal of a new thing or a correction is the same whatever was typed. Every way of closing an anniversary works.
+- Checking a pool against a bracelet takes little work, however long both are and whatever their letters.
+- What's being typed outlasts a look at another tab, a correction outlasts its refusal, and a story outlasts its dialog, the next year and a reload.
+- The game copes with races, screens that are out of date, lost replies, crashes and restarts. test/upgrade_before_corrections.py starts the server on data from before there were corrections, and test/upgrade_two_boats.py on a pool with two things that now count as repeats.
+- Each screen fits widths from 320 pixels up, in Chromium, even with the longest names. Each table's search finds what it should.
+- Accounts and the rest of the page work, including the first year above, the names that the page shows, the order of a charm's meanings, what a charm was mistaken for, the parcels and the score. The chimes and the unwrapping's motion are only tested not to break it.
